@@ -1,0 +1,116 @@
+// Package gopackage parses and type-checks one Go package, and reports what it declares.
+package gopackage
+
+import (
+	"bytes"
+	"errors"
+	"fmt"
+	"go/ast"
+	"go/build"
+	"go/parser"
+	"go/scanner"
+	"go/token"
+	"go/types"
+	"io"
+	"strings"
+)
+
+type File struct {
+	Name     string
+	Contents []byte
+}
+
+// A Package has passed the type checker. Everything refers to a declaration by its index.
+type Package struct {
+	Name         string
+	Declarations []Declaration
+	SkippedFiles []string
+
+	fileSet *token.FileSet
+	checked *types.Package
+	info    *types.Info
+}
+
+// Load returns the package that these files make up, or else Go's error messages.
+func Load(files []File) (*Package, []string) {
+	p := &Package{fileSet: token.NewFileSet()}
+	syntax, problems := p.parse(files)
+	if len(problems) == 0 {
+		problems = p.check(syntax)
+	}
+	if len(problems) > 0 {
+		return nil, problems
+	}
+	for _, file := range syntax {
+		p.declareAll(file)
+	}
+	return p, nil
+}
+
+func (p *Package) parse(files []File) (syntax []*ast.File, problems []string) {
+	for _, file := range files {
+		built, err := isBuilt(file)
+		if err != nil {
+			problems = append(problems, err.Error())
+			continue
+		}
+		if !built {
+			p.SkippedFiles = append(p.SkippedFiles, file.Name)
+			continue
+		}
+		tree, err := parser.ParseFile(p.fileSet, file.Name, file.Contents, parser.SkipObjectResolution)
+		var mistakes scanner.ErrorList
+		if errors.As(err, &mistakes) {
+			for _, mistake := range mistakes {
+				problems = append(problems, mistake.Error())
+			}
+		} else if err != nil {
+			problems = append(problems, err.Error())
+		}
+		syntax = append(syntax, tree)
+	}
+	if len(syntax) == 0 && len(problems) == 0 {
+		problems = append(problems, "there are no Go files to build")
+	}
+	return syntax, problems
+}
+
+// isBuilt says whether `go build` would include the file on this system.
+func isBuilt(file File) (bool, error) {
+	if strings.HasSuffix(file.Name, "_test.go") {
+		return false, nil
+	}
+	context := build.Default
+	context.OpenFile = func(string) (io.ReadCloser, error) {
+		return io.NopCloser(bytes.NewReader(file.Contents)), nil
+	}
+	return context.MatchFile("", file.Name)
+}
+
+func (p *Package) check(syntax []*ast.File) (problems []string) {
+	p.Name = syntax[0].Name.Name
+	p.info = &types.Info{
+		Types: map[ast.Expr]types.TypeAndValue{},
+		Defs:  map[*ast.Ident]types.Object{},
+		Uses:  map[*ast.Ident]types.Object{},
+	}
+	config := types.Config{
+		Importer: noImports{},
+		Error:    func(err error) { problems = append(problems, err.Error()) },
+	}
+	// The error that Check returns is the first of those that were collected.
+	p.checked, _ = config.Check(p.Name, p.fileSet, syntax, p.info)
+	return problems
+}
+
+type noImports struct{}
+
+func (noImports) Import(string) (*types.Package, error) {
+	return nil, errors.New("the package has to be self-contained")
+}
+
+// place ignores //line comments, so that it always names a file in the package.
+func (p *Package) place(pos token.Pos) string {
+	position := p.fileSet.PositionFor(pos, false)
+	return fmt.Sprintf("%s:%d", position.Filename, position.Line)
+}

@@ -1,0 +1,57 @@
+// untangle FOLDER
+//
+// Lists what the Go package in a folder declares.
+import cli
+import io
+import system
+import ./source { File, GoReader, Source }
+
+// Proposes how to divide a Go package into smaller ones that don't import each other in a circle.
+data Options {
+  folder: cli.File,  // the folder that holds the package's Go files
+}
+
+Options is cli.Cli { folder as "FOLDER" }
+
+// The ways that a run can fail. Each one holds the lines to show to the user.
+type Failure = bad_input(List<Text>) | output_lost(Text)
+
+fn read_go_files(folder: Path) -> List<File> {
+  var files = List<File>()
+  for name in io.list_names(folder) {
+    if not name.ends_with(".go") { continue }
+    path: Path = "{folder}/{name}"
+    if io.stat(path)?.kind != :folder { files.push(File { name, contents: io.read(path) }) }
+  }
+
+  files
+}
+
+fn read_source(folder: Path) -> Source {
+  files = read_go_files(folder) catch e { fail Failure.bad_input(["{e}"]) }
+  GoReader.read(files) catch e { fail Failure.bad_input(e.messages) }
+}
+
+fn run(options: Options) {
+  code = read_source(options.folder.path())
+  lines = code.declarations.map(it => "{it.kind.keyword} {it.name} ({it.place})\n")
+  io.write_stdout(lines.join("")) catch e { fail Failure.output_lost("{e}") }
+}
+
+// Prints each line on standard error, with any control characters escaped, and returns the code.
+fn complain(exit_code: u8, lines: [Text]) -> u8 {
+  for line in lines { io.print_error("untangle: {system.unquoted_line(line)}") }
+  exit_code
+}
+
+fn main() -> u8 {
+  options = cli.read<Options>("untangle") catch e { return cli.report(e) }
+  run(options) catch failure {
+    return match failure {
+      :bad_input(lines) => complain(2, lines)
+      :output_lost(reason) => complain(3, ["the output is incomplete: {reason}"])
+    }
+  }
+
+  0
+}

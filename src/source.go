@@ -1,0 +1,35 @@
+// The Go side of source.stet. stet adds its types and a main function to this package.
+package main
+
+import (
+	"strings"
+
+	"untangle/src/gopackage"
+)
+
+func Read(files []File) (Source, error) {
+	p, problems := gopackage.Load(mapped(files, func(file File) gopackage.File {
+		return gopackage.File(file)
+	}))
+	if p == nil {
+		// A message may quote bytes from the source, and only UTF-8 can be passed back.
+		return Source{}, Invalid{Messages: mapped(problems, func(problem string) string {
+			return strings.ToValidUTF8(problem, "\uFFFD")
+		})}
+	}
+	return Source{
+		PackageName: p.Name,
+		Declarations: mapped(p.Declarations, func(d gopackage.Declaration) Declaration {
+			return Declaration{Name: d.Name, Kind: Kind(d.Kind), Place: d.Place}
+		}),
+		SkippedFiles: p.SkippedFiles,
+	}, nil
+}
+
+func mapped[From, To any](items []From, convert func(From) To) []To {
+	converted := make([]To, len(items))
+	for i, item := range items {
+		converted[i] = convert(item)
+	}
+	return converted
+}

@@ -1,0 +1,59 @@
+// These tests call the real Go code.
+import ./helpers { go }
+
+fn declared(code: Source) -> List<Text> {
+  code.declarations.map(it => "{it.kind.keyword} {it.name} {it.place}")
+}
+
+fn file(name: Str, text: Str) -> File { File { name, contents: copy text.bytes } }
+
+test "every kind of declaration is found, but nothing local" {
+  code = go(
+    `const a, b = 1, 2; var (c int; _ = c); type t struct{}`
+      + "\n"
+      + `func (t) m() {}; func init() {}; func init() { type local int; var _ local }`
+  )
+  expect code.package_name == "shop"
+  expect declared(code) == [
+    "const a a.go:1", "const b a.go:1", "var c a.go:1", "var _ a.go:1", "type t a.go:1",
+    "method t.m a.go:2", "func init a.go:2", "func init a.go:2",
+  ]
+}
+
+test "a method is named after its type, through pointers, aliases and type parameters" {
+  code = go(
+    `type box[T any] struct{}; func (*box[T]) get() {}; `
+      + `type t int; type p = *t; func (p) m() {}; func (t) _() {}`
+  )
+  expect code.declarations.map(it => it.name) == ["box", "box.get", "t", "p", "t.m", "t._"]
+}
+
+test "files that Go wouldn't build are skipped and named" {
+  code = GoReader.read([
+    file("a.go", "package shop; var a int"),
+    file("a_plan9.go", "package shop; var a int"),
+    file("a_test.go", "package shop_test"),
+    file("gen.go", "//go:build ignore\n\npackage main"),
+  ])
+  expect declared(code) == ["var a a.go:1"]
+  expect code.skipped_files == ["a_plan9.go", "a_test.go", "gen.go"]
+}
+
+test "source that Go rejects is refused with Go's messages" {
+  expect go("var a = b") fails Invalid { messages: ["a.go:1:23: undefined: b"] }
+  expect go("func (") fails Invalid { messages: ["a.go:1:21: expected ')', found 'EOF'"] }
+  expect GoReader.read([]) fails Invalid { messages: ["there are no Go files to build"] }
+  expect GoReader.read([file("a.go", "package a"), file("b.go", "package b")]) fails Invalid {
+    messages: ["b.go:1:1: package b; expected package a"],
+  }
+}
+
+test "damaged source is read or refused, and never crashes the reader" (at: u8, byte: u8) {
+  var contents =
+    copy `package shop; type t struct{ n int }; func (x *t) m() t { return t{x.n} }`.bytes
+  contents[Int(at) % contents.size] = byte
+  _ = GoReader.read([File { name: "a.go", contents }]) catch e {
+    expect not e.messages.is_empty()
+    return
+  }
+}
