@@ -22,6 +22,12 @@ func Read(files []File) (Source, error) {
 		Declarations: mapped(p.Declarations, func(d gopackage.Declaration) Declaration {
 			return Declaration{Name: d.Name, Kind: Kind(d.Kind), Place: d.Place}
 		}),
+		References: mapped(p.References, func(r gopackage.Reference) Reference {
+			return Reference(r)
+		}),
+		Bonds: mapped(p.Bonds, func(b gopackage.Bond) Bond {
+			return Bond{First: b.First, Second: b.Second, Kind: BondKind(b.Kind)}
+		}),
 		SkippedFiles: p.SkippedFiles,
 	}, nil
 }

@@ -57,3 +57,43 @@ test "damaged source is read or refused, and never crashes the reader" (at: u8, 
     return
   }
 }
+
+fn references(text: Str) -> List<Text> {
+  code = go(text)
+  code.references.map(r => "{code.declarations[r.from].name}>{code.declarations[r.to].name}")
+}
+
+fn bonds(text: Str) -> List<Text> {
+  code = go(text)
+  code.bonds.map(bond => {
+    "{code.declarations[bond.first].name}+{code.declarations[bond.second].name} {bond.kind.name}"
+  })
+}
+
+test "references come from types, values, signatures and bodies" {
+  expect references(`const n = 2; type t [n]int; var v t; func f(t) int { return v[0] + n }`)
+    == ["t>n", "v>t", "f>t", "f>v", "f>n"]
+  expect references(`type c interface{ ~int }; func f[T c]() {}; var g = f[int]`) == ["f>c", "g>f"]
+  expect references(`type e int; type s struct{ *e }`) == ["s>e"]
+  expect references(`const x, y = 1, 2; var a, b = x, y`) == ["a>x", "b>y"]
+}
+
+test "a reference is reported once, at its first place, and never to itself" {
+  expect go("var v int; func f() \{\nf()\nv++\nv++ }").references
+    == [Reference { from: 1, to: 0, place: "a.go:3" }]
+}
+
+test "a local, a field or a label that's spelled like a declaration isn't a reference" {
+  expect references(`var v int; func f(v int) int { v: for { break v }; return v }`) == []
+  expect references(`var v int; type t struct{ v int }; var w = t{v: 1}.v`) == ["w>t"]
+}
+
+test "methods, lists of names and sequences of constants are bound" {
+  expect bonds(`func (*t) m() {}; type t int; type p = t; func (p) n() {}`)
+    == ["t+t.m method_of_type", "t+t.n method_of_type"]
+  expect bonds(`func f() (int, int); var a, b = f()`) == ["a+b same_list"]
+  expect bonds(`const (a = iota; b; c = 9)`) == ["a+b same_sequence", "a+c same_sequence"]
+  expect bonds(`const (a = 5; b = iota)`) == ["a+b same_sequence"]
+  expect bonds(`const (a = 5; b)`) == ["a+b same_sequence"]
+  expect bonds(`const (a = 1; b = 2); var (c int; d int); type (e int; f int)`) == []
+}

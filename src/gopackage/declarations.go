@@ -22,6 +22,10 @@ type Declaration struct {
 	Name  string
 	Kind  Kind
 	Place string
+
+	object types.Object
+	// The code that moves with it. No code belongs to two declarations.
+	syntax []ast.Node
 }
 
 func (p *Package) declareAll(file *ast.File) {
@@ -29,9 +33,9 @@ func (p *Package) declareAll(file *ast.File) {
 		switch declaration := declaration.(type) {
 		case *ast.FuncDecl:
 			if declaration.Recv == nil {
-				p.declare(declaration.Name, Function)
+				p.declare(declaration.Name, Function, declaration)
 			} else {
-				p.declare(declaration.Name, Method)
+				p.declare(declaration.Name, Method, declaration)
 			}
 		case *ast.GenDecl:
 			p.declareGroup(declaration)
@@ -40,28 +44,58 @@ func (p *Package) declareAll(file *ast.File) {
 }
 
 func (p *Package) declareGroup(group *ast.GenDecl) {
+	first := len(p.Declarations)
 	for _, spec := range group.Specs {
 		switch spec := spec.(type) {
 		case *ast.TypeSpec:
-			p.declare(spec.Name, NamedType)
+			p.declare(spec.Name, NamedType, spec)
 		case *ast.ValueSpec:
-			kind := Variable
 			if group.Tok == token.CONST {
-				kind = Constant
-			}
-			for _, name := range spec.Names {
-				p.declare(name, kind)
+				p.declareValues(spec, Constant)
+			} else {
+				p.declareValues(spec, Variable)
 			}
 		}
 	}
+	if group.Tok == token.CONST && p.dependsOnOrder(group) {
+		p.bindFrom(first, SameSequence)
+	}
 }
 
-func (p *Package) declare(ident *ast.Ident, kind Kind) {
-	name := ident.Name
-	if kind == Method {
-		name = receiverOf(p.info.Defs[ident]).Name() + "." + name
+// declareValues gives each name its own value, and the first name whatever they share.
+func (p *Package) declareValues(spec *ast.ValueSpec, kind Kind) {
+	first := len(p.Declarations)
+	for i, name := range spec.Names {
+		syntax := []ast.Node{name}
+		if i == 0 && spec.Type != nil {
+			syntax = append(syntax, spec.Type)
+		}
+		if i < len(spec.Values) {
+			syntax = append(syntax, spec.Values[i])
+		}
+		p.declare(name, kind, syntax...)
 	}
-	p.Declarations = append(p.Declarations, Declaration{name, kind, p.place(ident.Pos())})
+	p.bindFrom(first, SameList)
+}
+
+func (p *Package) declare(ident *ast.Ident, kind Kind, syntax ...ast.Node) {
+	name, object := ident.Name, p.info.Defs[ident]
+	if kind == Method {
+		name = receiverOf(object).Name() + "." + name
+	}
+	p.declarationOf[object] = len(p.Declarations)
+	p.Declarations = append(p.Declarations, Declaration{name, kind, p.place(ident.Pos()), object, syntax})
+}
+
+// inspect calls visit with each node of each declaration's code, in order.
+func (p *Package) inspect(visit func(declaration int, node ast.Node)) {
+	for i, declaration := range p.Declarations {
+		for _, root := range declaration.syntax {
+			for node := range ast.Preorder(root) {
+				visit(i, node)
+			}
+		}
+	}
 }
 
 // receiverOf returns the type that a method belongs to, looking through pointers and aliases.

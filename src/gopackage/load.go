@@ -1,4 +1,4 @@
-// Package gopackage parses and type-checks one Go package, and reports what it declares.
+// Package gopackage parses and type-checks one Go package, and reports what refers to what.
 package gopackage
 
 import (
@@ -24,16 +24,19 @@ type File struct {
 type Package struct {
 	Name         string
 	Declarations []Declaration
+	References   []Reference
+	Bonds        []Bond
 	SkippedFiles []string
 
-	fileSet *token.FileSet
-	checked *types.Package
-	info    *types.Info
+	fileSet       *token.FileSet
+	checked       *types.Package
+	info          *types.Info
+	declarationOf map[types.Object]int
 }
 
 // Load returns the package that these files make up, or else Go's error messages.
 func Load(files []File) (*Package, []string) {
-	p := &Package{fileSet: token.NewFileSet()}
+	p := &Package{fileSet: token.NewFileSet(), declarationOf: map[types.Object]int{}}
 	syntax, problems := p.parse(files)
 	if len(problems) == 0 {
 		problems = p.check(syntax)
@@ -44,6 +47,8 @@ func Load(files []File) (*Package, []string) {
 	for _, file := range syntax {
 		p.declareAll(file)
 	}
+	p.bindMethods()
+	p.findReferences()
 	return p, nil
 }
 
