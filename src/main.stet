@@ -1,17 +1,19 @@
-// untangle FOLDER
+// untangle FOLDER PACKAGE=NAME,NAME...
 //
-// Lists what the Go package in a folder declares.
+// Proposes how to divide the Go package in a folder among the packages that the pins name.
 import cli
 import io
 import system
+import ./pins { Problem }
 import ./source { File, GoReader, Source }
 
 // Proposes how to divide a Go package into smaller ones that don't import each other in a circle.
 data Options {
   folder: cli.File,  // the folder that holds the package's Go files
+  pins: List<Text>,  // a new package and what has to be in it, as in billing=Invoice,Charge
 }
 
-Options is cli.Cli { folder as "FOLDER" }
+Options is cli.Cli { folder as "FOLDER", pins as "PIN" }
 
 // The ways that a run can fail. Each one holds the lines to show to the user.
 type Failure = bad_input(List<Text>) | output_lost(Text)
@@ -34,7 +36,14 @@ fn read_source(folder: Path) -> Source {
 
 fn run(options: Options) {
   code = read_source(options.folder.path())
-  lines = code.declarations.map(it => "{it.kind.keyword} {it.name} ({it.place})\n")
+  problem = Problem.from_arguments(code, options.pins) catch e {
+    fail Failure.bad_input([e.message()])
+  }
+
+  lines = problem.pins.map(pin => {
+    "{problem.packages[pin.package]}: {problem.code.declarations[pin.declaration].name}\n"
+  })
+
   io.write_stdout(lines.join("")) catch e { fail Failure.output_lost("{e}") }
 }
 

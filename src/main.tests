@@ -3,7 +3,7 @@ import server/scenarios { CommandResult, run_command }
 
 fn with_tool(scene: fn()) {
   files = [
-    ("shop/a.go", "package shop\ntype Invoice int\n"),
+    ("shop/a.go", "package shop\ntype Invoice int\nvar Latest Invoice\n"),
     ("shop/notes.txt", "not Go"),
     ("shop/folder.go/b.go", "not in the package"),
     ("broken/a.go", "package broken\nvar a = b\n"),
@@ -15,9 +15,10 @@ fn refusal(message: Str) -> CommandResult {
   CommandResult { exit_code: 2, stderr: "untangle: {message}\n" }
 }
 
-test "the declarations are listed" with scenarios {
+test "the pins are listed" with scenarios {
   with_tool(() => {
-    expect run_command("shop") == CommandResult { stdout: "type Invoice (a.go:2)\n" }
+    expect run_command("shop billing=Invoice web=Latest")
+      == CommandResult { stdout: "billing: Invoice\nweb: Latest\n" }
   })
 }
 
@@ -25,5 +26,16 @@ test "a missing or broken package is refused" with scenarios {
   with_tool(() => {
     expect run_command("nowhere") == refusal(`"nowhere": no such file or folder`)
     expect run_command("broken") == refusal("a.go:2:9: undefined: b")
+  })
+}
+
+test "a bad pin is refused" with scenarios {
+  with_tool(() => {
+    expect run_command("shop billing") == refusal(`expected PACKAGE=NAME,NAME... but got "billing"`)
+    expect run_command("shop billing=Bill") == refusal(`nothing is declared as or at "Bill"`)
+    expect run_command("shop a=Invoice b=Invoice") == refusal("Invoice is pinned to both a and b")
+    expect run_command("shop billing=Invoice") == refusal(
+      "pin declarations to at least two packages (the part that stays behind counts as one)"
+    )
   })
 }

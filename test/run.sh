@@ -3,5 +3,5 @@
 set -eu
 
 mkdir shop
-printf 'package shop\ntype Invoice int\n' > shop/a.go
-test "$("$PROGRAM" shop)" = 'type Invoice (a.go:2)'
+printf 'package shop\ntype Invoice int\nvar Latest Invoice\n' > shop/a.go
+"$PROGRAM" shop billing=Invoice web=Latest | grep -q Invoice

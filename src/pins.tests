@@ -1,0 +1,25 @@
+import ./helpers { go }
+
+fn pinned(arguments: [Text]) -> List<Text> {
+  code = go(["type t int", "func (t) m() \{}", "func init() \{}", "func init() \{}"].join("\n"))
+  problem = Problem.from_arguments(code, arguments)
+  problem.pins.map(pin => "{problem.packages[pin.package]} {pin.declaration}")
+}
+
+test "a pin names declarations by their name or their place" {
+  expect pinned(["a=t,t.m", "b=a.go:4"]) == ["a 0", "a 1", "b 3"]
+  expect pinned(["a=t", "b=init"]) == ["a 0", "b 2", "b 3"]
+}
+
+test "a package or a pin may be repeated, and spaces don't matter" {
+  expect pinned(["a=t", "b=a.go:3", "a = t, t.m"]) == ["a 0", "b 2", "a 1"]
+}
+
+test "mistakes in the pins are refused" {
+  argument = each("a", "a=", "=t", "a=t,", "a=t,,t.m", "")
+  expect pinned(["b=init", argument]) fails BadPin.malformed(argument)
+  expect pinned(["a=t", "b=m"]) fails BadPin.unknown("m")
+  expect pinned(["a=init", "b=a.go:4"]) fails BadPin.pinned_twice("init", "a", "b")
+  expect pinned(["a=t", "a=init"]) fails BadPin.too_few_packages
+  expect pinned([]) fails BadPin.too_few_packages
+}
