@@ -1,0 +1,103 @@
+// What makes a division acceptable. The search may propose anything, but the only way to a Plan is
+// through the check in this file.
+import ./pins { Problem }
+
+// `homes` has the package of each declaration. `layers` has the height of each package, and a
+// package may import only those below it.
+pub data Layout { homes: List<Size>, layers: List<Size> }
+
+// Each declaration has one home, which is one of the packages.
+pub spec fn places_everything(problem: Problem, layout: Layout) -> Bool {
+  layout.homes.size == problem.code.declarations.size
+    and layout.layers.size == problem.packages.size
+    and every home in layout.homes { home < problem.packages.size }
+}
+
+// Package `user` is package `used`, or is above it.
+pub spec fn may_use(layout: Layout, user: Size, used: Size) -> Bool {
+  user < layout.layers.size
+    and used < layout.layers.size
+    and (user == used or layout.layers[user] > layout.layers[used])
+}
+
+pub spec fn obeys_rules(problem: Problem, layout: Layout) -> Bool {
+  homes = layout.homes
+  places_everything(problem, layout)
+    and (every pin in problem.pins { homes[pin.declaration] == pin.package })
+    and (every bond in problem.code.bonds { homes[bond.first] == homes[bond.second] })
+    and every r in problem.code.references { may_use(layout, homes[r.from], homes[r.to]) }
+}
+
+pub type Plan { pub readonly problem: Problem, pub readonly layout: Layout }
+  claim obeys_rules(@problem, @layout)
+
+pub fn Plan.checked(problem: Problem, layout: Layout) -> Plan? {
+  claim (result is not none) == obeys_rules(problem, layout)
+  claim if result is some(plan) { plan.problem == problem and plan.layout == layout }
+
+  homes = layout.homes
+  layers = layout.layers
+  if homes.size != problem.code.declarations.size or layers.size != problem.packages.size {
+    return none
+  }
+
+  if homes.any(home => home >= layers.size) { return none }
+  if problem.pins.any(pin => homes[pin.declaration] != pin.package) { return none }
+  if problem.code.bonds.any(bond => homes[bond.first] != homes[bond.second]) { return none }
+  imports_upward = problem.code.references.any(r => {
+    homes[r.from] != homes[r.to] and layers[homes[r.from]] <= layers[homes[r.to]]
+  })
+
+  if imports_upward { none } else { Plan { problem, layout } }
+}
+
+// Something in package `user` refers to something in another package, `used`.
+pub spec fn Plan.needs_import(self, user: Int, used: Int) -> Bool {
+  user != used and any r in @problem.code.references {
+    @layout.homes[r.from] == user and @layout.homes[r.to] == used
+  }
+}
+
+// Each package on the route imports the next.
+spec fn follows_imports(plan: Plan, route: [Size]) -> Bool {
+  route.size >= 2 and every i in 1..route.size { plan.needs_import(route[i - 1], route[i]) }
+}
+
+// The harm that the layers are there to prevent: however far you follow the imports, you never come
+// back to where you began.
+pub proof fn imports_never_circle(plan: Plan, route: [Size]) {
+  require follows_imports(plan, route)
+  claim route[0] != route[route.size - 1]
+
+  layers = plan.layout.layers
+  prove every i in 1..route.size {
+    route[0] < layers.size and route[i] < layers.size and layers[route[i]] < layers[route[0]]
+  }
+}
+
+// The declarations in a package, in the order of the source.
+pub fn Plan.contents(self, package: Size) -> List<Size> {
+  claim every declaration in result { declaration < @layout.homes.size }
+  claim every declaration, home in @layout.homes { result.has(declaration) == (home == package) }
+  claim every i in 1..result.size { result[i - 1] < result[i] }
+
+  var contents = List<Size>()
+  for declaration, home in @layout.homes {
+    if home == package { contents.push(declaration) }
+  }
+
+  contents
+}
+
+// The packages that a package imports, in the order that it first uses them.
+pub fn Plan.imports(self, package: Size) -> List<Size> {
+  claim every used: Size { result.has(used) == @needs_import(package, used) }
+
+  var imports = List<Size>()
+  for reference in @problem.code.references {
+    used = @layout.homes[reference.to]
+    if @layout.homes[reference.from] == package and used != package { imports.push_unique(used) }
+  }
+
+  imports
+}
