@@ -3,8 +3,12 @@
 // Proposes how to divide the Go package in a folder among the packages that the pins name.
 import cli
 import io
+import printf
 import system
+import ./conflict { Conflict }
+import ./needs { Needs }
 import ./pins { Problem }
+import ./report
 import ./source { File, GoReader, Source }
 
 // Proposes how to divide a Go package into smaller ones that don't import each other in a circle.
@@ -34,17 +38,29 @@ fn read_source(folder: Path) -> Source {
   GoReader.read(files) catch e { fail Failure.bad_input(e.messages) }
 }
 
-fn run(options: Options) {
+// A file's name is the package's author's to choose, so it may hold control characters.
+fn print_lines(lines: [Text]) {
+  text = lines.map(line => printf.replace_control_chars(line) + "\n").join("")
+  io.write_stdout(text) catch e { fail Failure.output_lost("{e}") }
+}
+
+// Returns the exit code.
+fn run(options: Options) -> u8 {
   code = read_source(options.folder.path())
   problem = Problem.from_arguments(code, options.pins) catch e {
     fail Failure.bad_input([e.message()])
   }
 
-  lines = problem.pins.map(pin => {
-    "{problem.packages[pin.package]}: {problem.code.declarations[pin.declaration].name}\n"
-  })
+  if Conflict.find(problem, Needs.of(problem.code)) is some(conflict) {
+    print_lines(report.explain_conflict(conflict))
+    return 1
+  }
 
-  io.write_stdout(lines.join("")) catch e { fail Failure.output_lost("{e}") }
+  print_lines(problem.pins.map(pin => {
+    "{problem.packages[pin.package]}: {problem.code.declarations[pin.declaration].name}"
+  }))
+
+  0
 }
 
 // Prints each line on standard error, with any control characters escaped, and returns the code.
@@ -56,11 +72,9 @@ fn complain(exit_code: u8, lines: [Text]) -> u8 {
 fn main() -> u8 {
   options = cli.read<Options>("untangle") catch e { return cli.report(e) }
   run(options) catch failure {
-    return match failure {
+    match failure {
       :bad_input(lines) => complain(2, lines)
       :output_lost(reason) => complain(3, ["the output is incomplete: {reason}"])
     }
   }
-
-  0
 }

@@ -6,6 +6,8 @@ fn with_tool(scene: fn()) {
     ("shop/a.go", "package shop\ntype Invoice int\nvar Latest Invoice\n"),
     ("shop/notes.txt", "not Go"),
     ("shop/folder.go/b.go", "not in the package"),
+    ("knot/a.go", "package knot\ntype Invoice int\nfunc (Invoice) Send() \{ render() }\n"),
+    ("knot/b.go", "package knot\nfunc Serve(Invoice) \{}\nfunc render() \{}\n"),
     ("broken/a.go", "package broken\nvar a = b\n"),
   ]
   scenarios.run(main, autostart: false, files: files.map(x => (x.0, x.1.bytes)), scene)
@@ -37,5 +39,27 @@ test "a bad pin is refused" with scenarios {
     expect run_command("shop billing=Invoice") == refusal(
       "pin declarations to at least two packages (the part that stays behind counts as one)"
     )
+  })
+}
+
+test "pins that can't be honored are explained by the references that stop them" with scenarios {
+  explanation = """
+    The pins can't be honored, as they force a circle: billing -> web -> billing
+
+    billing depends on web, because
+      Invoice is pinned to billing
+      Invoice is bound to Invoice.Send (a.go:3), as a method stays with its type
+      Invoice.Send refers to render (a.go:3)
+      render is pinned to web
+
+    web depends on billing, because
+      Serve is pinned to web
+      Serve refers to Invoice (b.go:2)
+      Invoice is pinned to billing
+
+    """
+  with_tool(() => {
+    expect run_command("knot billing=Invoice web=Serve,render")
+      == CommandResult { exit_code: 1, stdout: explanation }
   })
 }

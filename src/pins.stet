@@ -8,6 +8,11 @@ pub data Pin { declaration: Size, package: Size }
 pub data Problem { code: Source, packages: List<Text>, pins: List<Pin> }
   where pins.all(pin => pin.declaration < code.declarations.size and pin.package < packages.size)
 
+// The declarations that are pinned to a package.
+pub fn Problem.pinned_to(self, package: Int) -> List<Int> {
+  @pins.filter(pin => pin.package == package).map(pin => Int(pin.declaration))
+}
+
 pub type BadPin =
   | malformed(argument: Text)
   | unknown(name: Text)

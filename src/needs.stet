@@ -1,0 +1,42 @@
+// References and bonds as one graph. If one declaration needs another, its package has to be the
+// other's, or import it. A bond is a need in both directions.
+import graph { Graph, Network }
+import ./pins { Problem }
+import ./source { Source }
+
+// The index of a reference or a bond in the source.
+pub type Cause = reference(Size) | bond(Size)
+
+pub data Need { from: Size, to: Size, cause: Cause }
+
+// Edge number n of the network is `list[n]`.
+pub data Needs { list: List<Need>, network: Network }
+
+pub fn Needs.of(code: Source) -> Needs {
+  var list = List<Need>()
+  for index, reference in code.references {
+    list.push(Need { from: reference.from, to: reference.to, cause: :reference(index) })
+  }
+
+  for index, bond in code.bonds {
+    list.push(Need { from: bond.first, to: bond.second, cause: :bond(index) })
+    list.push(Need { from: bond.second, to: bond.first, cause: :bond(index) })
+  }
+
+  edges: List<(Int, Int)> = list.map(need => (Int(need.from), Int(need.to)))
+  network = Network.from_edges(code.declarations.size, edges) else panic("the graph is too large")
+  Needs { list, network }
+}
+
+// A graph of the packages, with an edge wherever one's pins need another's, directly or not. Every
+// division has to respect these, and if they don't form a circle, some division does.
+pub fn Needs.between_packages(self, problem: Problem) -> Graph {
+  Graph.filled_by(problem.packages.size, (edges, package) => {
+    is_needed = @network.graph.reached(problem.pinned_to(package))
+    for used in 0..problem.packages.size {
+      if used != package and problem.pinned_to(used).any(pinned => is_needed[pinned]) {
+        edges.add(used)
+      }
+    }
+  })
+}
