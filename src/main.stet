@@ -5,9 +5,8 @@ import cli
 import io
 import printf
 import system
-import ./conflict { Conflict }
-import ./needs { Needs }
 import ./pins { Problem }
+import ./planner
 import ./report
 import ./source { File, GoReader, Source }
 
@@ -51,16 +50,16 @@ fn run(options: Options) -> u8 {
     fail Failure.bad_input([e.message()])
   }
 
-  if Conflict.find(problem, Needs.of(problem.code)) is some(conflict) {
-    print_lines(report.explain_conflict(conflict))
-    return 1
+  match planner.solve(problem) {
+    :divided(plan) => {
+      print_lines(report.describe_plan(plan))
+      0
+    }
+    :refused(conflict) => {
+      print_lines(report.explain_conflict(conflict))
+      1
+    }
   }
-
-  print_lines(problem.pins.map(pin => {
-    "{problem.packages[pin.package]}: {problem.code.declarations[pin.declaration].name}"
-  }))
-
-  0
 }
 
 // Prints each line on standard error, with any control characters escaped, and returns the code.

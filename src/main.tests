@@ -3,7 +3,8 @@ import server/scenarios { CommandResult, run_command }
 
 fn with_tool(scene: fn()) {
   files = [
-    ("shop/a.go", "package shop\ntype Invoice int\nvar Latest Invoice\n"),
+    ("shop/a.go", "package shop\ntype Invoice int\nvar Latest Invoice\nconst limit = 9\n"),
+    ("shop/a_test.go", "package shop\n"),
     ("shop/notes.txt", "not Go"),
     ("shop/folder.go/b.go", "not in the package"),
     ("knot/a.go", "package knot\ntype Invoice int\nfunc (Invoice) Send() \{ render() }\n"),
@@ -17,10 +18,22 @@ fn refusal(message: Str) -> CommandResult {
   CommandResult { exit_code: 2, stderr: "untangle: {message}\n" }
 }
 
-test "the pins are listed" with scenarios {
+test "each package is listed with its imports and contents" with scenarios {
+  listing = """
+    package billing
+      type Invoice (a.go:2, pinned)
+
+    package web
+      imports billing
+      var Latest (a.go:3, pinned)
+      const limit (a.go:4)
+
+    Divided the 3 declarations of shop into 2 packages.
+    Left out, as tests or not built on this system: a_test.go
+
+    """
   with_tool(() => {
-    expect run_command("shop billing=Invoice web=Latest")
-      == CommandResult { stdout: "billing: Invoice\nweb: Latest\n" }
+    expect run_command("shop web=Latest billing=Invoice") == CommandResult { stdout: listing }
   })
 }
 

@@ -1,7 +1,43 @@
 // What the user reads. Each function returns lines of text.
 import ./conflict { Conflict }
 import ./needs { Need }
+import ./plan { Plan }
 import ./source { Source }
+
+// Lists the packages from the bottom up, so that each comes after those that it imports.
+pub fn describe_plan(plan: Plan) -> List<Text> {
+  packages = List.filled_by(plan.problem.packages.size, package => Size(package))
+  var lines = List<Text>()
+  for package in packages.sorted_by(package => plan.layout.layers[package]) {
+    lines.append(describe_package(plan, package))
+    lines.push("")
+  }
+
+  code = plan.problem.code
+  declarations = code.declarations.size.with_noun("declaration", "declarations")
+  lines.push("Divided the {declarations} of {code.package_name} into {packages.size} packages.")
+  if not code.skipped_files.is_empty() {
+    lines.push("Left out, as tests or not built on this system: {code.skipped_files.join(", ")}")
+  }
+
+  lines
+}
+
+fn describe_package(plan: Plan, package: Size) -> List<Text> {
+  problem = plan.problem
+  var lines: List<Text> = ["package {problem.packages[package]}"]
+  imports = plan.imports(package).map(used => problem.packages[used]).sorted()
+  if not imports.is_empty() { lines.push("  imports {imports.join(", ")}") }
+
+  pinned = Set.of(problem.pinned_to(package))
+  for index in plan.contents(package) {
+    declaration = problem.code.declarations[index]
+    mark = if pinned.has(index) { ", pinned" } else { "" }
+    lines.push("  {declaration.kind.keyword} {declaration.name} ({declaration.place}{mark})")
+  }
+
+  lines
+}
 
 pub fn explain_conflict(conflict: Conflict) -> List<Text> {
   packages = conflict.problem.packages

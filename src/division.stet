@@ -1,0 +1,47 @@
+// A division as the search sees it: the packages are stacked in layers, and a unit needs only those
+// in its own layer or below. So there can't be a circle of imports.
+import ./plan { Layout }
+import ./units { Units }
+
+// `stack` lists the packages from the bottom up, and `layer_of` has each unit's position in it.
+pub data Division { stack: List<Size>, layer_of: List<Size> }
+
+// Puts each unit as near to the layer that it wishes for as the pins allow. Returns none if they
+// don't allow this stack.
+pub fn Division.fit(units: Units, stack: [Size], wish: fn(Size) -> Size) -> Division? {
+  layers = layers_of(stack)
+
+  // A unit can't be below any pinned unit that it needs, directly or not.
+  var floors = List<Size>()
+  for unit in units.list {
+    floor = unit.needs.map(needed => floors[needed]).max() else 0
+    if unit.pinned_to is some(package) {
+      if floor > layers[package] { return none }
+      floors.push(layers[package])
+    } else {
+      floors.push(floor)
+    }
+  }
+
+  // Nor can it be above a unit that needs it. Until its turn comes, a unit's entry is that ceiling.
+  var layer_of = List.filled(units.list.size, Size(stack.size - 1))
+  for index, unit in reverse units.list {
+    wanted = if unit.pinned_to is none { max(wish(index), floors[index]) } else { floors[index] }
+    layer_of[index] = min(layer_of[index], wanted)
+    for needed in unit.needs { layer_of[needed] = min(layer_of[needed], layer_of[index]) }
+  }
+
+  Division { stack, layer_of }
+}
+
+// The layer of each package.
+pub fn layers_of(stack: [Size]) -> List<Size> {
+  var layers = List.filled(stack.size, Size(0))
+  for layer, package in stack { layers[package] = layer }
+  layers
+}
+
+pub fn Division.layout(self, units: Units) -> Layout {
+  homes = units.of_declaration.map(unit => @stack[@layer_of[unit]])
+  Layout { homes, layers: layers_of(@stack) }
+}

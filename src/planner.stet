@@ -1,0 +1,34 @@
+// From the pins to a plan, or to the reason that there's none.
+import ./conflict { Conflict }
+import ./division { Division }
+import ./needs { Needs }
+import ./pins { Problem }
+import ./plan { Plan }
+import ./units { Units }
+
+pub type Outcome = divided(Plan) | refused(Conflict)
+
+pub fn solve(problem: Problem) -> Outcome {
+  claim match result {
+    :divided(plan) => plan.problem == problem
+    :refused(conflict) => conflict.problem == problem
+  }
+
+  needs = Needs.of(problem.code)
+  if Conflict.find(problem, needs) is some(conflict) { return :refused(conflict) }
+
+  units = Units.bind(problem, needs)
+  division = first_division(problem, needs, units)
+  :divided(Plan.checked(problem, division.layout(units)) else panic("the division breaks a rule"))
+}
+
+// Everything starts as high as it can, so the lower packages, which are the ones that others share,
+// get only what their pins need. Where the pins leave a choice, packages named earlier are lower.
+fn first_division(problem: Problem, needs: Needs, units: Units) -> Division {
+  order = needs.between_packages(problem).reverse_toposort() catch _ {
+    panic("pins with no conflict form no circle")
+  }
+
+  stack = order.map(package => Size(package))
+  Division.fit(units, stack, _ => stack.size - 1) else panic("the stack follows the pins")
+}

@@ -1,0 +1,37 @@
+import ./helpers { pinned_go }
+
+fn plan_for(code: Str, pins: Str) -> Plan {
+  :divided(plan) = solve(pinned_go(code, pins)) else panic("the pins were refused")
+  plan
+}
+
+// Gives each package's contents, as in "x: a b; y: c".
+fn divided(code: Str, pins: Str) -> Text {
+  plan = plan_for(code, pins)
+  packages = List.filled_by(plan.problem.packages.size, package => {
+    names = plan.contents(package).map(index => plan.problem.code.declarations[index].name)
+    "{plan.problem.packages[package]}: {names.join(" ")}"
+  })
+
+  packages.join("; ")
+}
+
+test "a lower package gets what its pins need, and the top one gets the rest" {
+  code = "var A = B; var B = C; var C = D; var D int; var E = D; var Alone int"
+  expect divided(code, "top=A low=C") == "top: A B E Alone; low: C D"
+}
+
+test "what's between two pins of one package joins them" {
+  expect divided("var A = B; var B = C; var C int; var D = B", "x=A,C y=D") == "x: A B C; y: D"
+}
+
+test "methods, sequences and circles move with a pinned member" {
+  code = `type T int; func (T) M() {}; const (A = iota; B); func F() { G() }; func G() { F() }; var V int`
+  expect divided(code, "x=T.M,B,G y=V") == "x: T T.M A B F G; y: V"
+}
+
+test "what two unrelated packages both need goes to the one that's named first" {
+  code = "var A = Shared; var B = Shared; var Shared int"
+  expect divided(code, "x=A y=B") == "x: A Shared; y: B"
+  expect divided(code, "y=B x=A") == "y: B Shared; x: A"
+}

@@ -1,0 +1,35 @@
+// Declarations that can't be parted, whether by a bond or a circle of references, form a unit. The
+// search moves whole units, and no units need each other in a circle.
+import ./needs { Needs }
+import ./pins { Problem }
+
+pub data Unit {
+  // The other units that it needs. They all have lower numbers.
+  needs: List<Size> = [],
+  pinned_to: Size? = none,
+}
+
+pub data Units { list: List<Unit>, of_declaration: List<Size> }
+
+// The pins mustn't have a Conflict, so that no unit is pinned to two packages.
+pub fn Units.bind(problem: Problem, needs: Needs) -> Units {
+  components = needs.network.graph.strongly_connected_components()
+  of_declaration = components.labels.map(label => Size(label))
+  var list = List.filled(components.count, Unit {})
+  for need in needs.list {
+    from = of_declaration[need.from]
+    to = of_declaration[need.to]
+    if from != to { list[from].needs.push(to) }
+  }
+
+  for edit unit in list {
+    unit.needs.sort()
+    unit.needs.dedup()
+  }
+
+  for pin in problem.pins {
+    list[of_declaration[pin.declaration]].pinned_to = pin.package
+  }
+
+  Units { list, of_declaration }
+}
