@@ -28,6 +28,10 @@ func Read(files []File) (Source, error) {
 		Bonds: mapped(p.Bonds, func(b gopackage.Bond) Bond {
 			return Bond{First: b.First, Second: b.Second, Kind: BondKind(b.Kind)}
 		}),
+		NameGroups: mapped(p.NameGroups, func(g gopackage.NameGroup) NameGroup {
+			names := mapped(g.Names, func(n gopackage.PrivateName) PrivateName { return PrivateName(n) })
+			return NameGroup{Names: names, Mentions: g.Mentions}
+		}),
 		SkippedFiles: p.SkippedFiles,
 	}, nil
 }

@@ -26,17 +26,27 @@ pub table BondKind | reason: Str {
 // Two declarations that have to stay together. For a method, `first` is its type.
 pub data Bond { first: Size, second: Size, kind: BondKind }
 
+// An unexported name at the top level, or an unexported field or method, such as `Invoice.total`.
+pub data PrivateName { name: Text, place: Text, declaration: Size }
+
+// Private names that can only be made public together. `mentions` has the declarations that declare
+// or use any of them. The names stay private just if those all land in one package.
+pub data NameGroup { names: List<PrivateName>, mentions: List<Size> }
+  where names.size > 0, mentions.size > 0, names.all(name => mentions.has(name.declaration))
+
 // A declaration is known everywhere by its index in `declarations`.
 pub data Source {
   package_name: Text,
   declarations: List<Declaration>,
   references: List<Reference>,
   bonds: List<Bond>,
+  name_groups: List<NameGroup>,
   // The files that the Go compiler wouldn't build here, such as tests.
   skipped_files: List<Text>,
 }
   where references.all(r => r.from < declarations.size and r.to < declarations.size),
-    bonds.all(bond => bond.first < declarations.size and bond.second < declarations.size)
+    bonds.all(bond => bond.first < declarations.size and bond.second < declarations.size),
+    name_groups.all(group => group.mentions.all(mention => mention < declarations.size))
 
 // The files aren't a valid Go package. Each message is one of Go's errors.
 pub data Invalid { messages: List<Text> }

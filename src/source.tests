@@ -97,3 +97,46 @@ test "methods, lists of names and sequences of constants are bound" {
   expect bonds(`const (a = 5; b)`) == ["a+b same_sequence"]
   expect bonds(`const (a = 1; b = 2); var (c int; d int); type (e int; f int)`) == []
 }
+
+// Gives each group's names and then who mentions them, as in "t.x: t f".
+fn private_names(text: Str) -> List<Text> {
+  code = go(text)
+  code.name_groups.map(group => {
+    mentions = group.mentions.map(index => code.declarations[index].name)
+    "{group.names.map(it => it.name).join(" ")}: {mentions.join(" ")}"
+  })
+}
+
+test "a private name is listed with the declarations that mention it" {
+  expect private_names(`func F() int { return v + W }; var v, W int; var unused int`) == ["v: F v"]
+  expect private_names(`func F(x int) { y := x; _ = y }; func init() {}; var _ = F`) == []
+}
+
+test "private fields and methods count, even where their type isn't named" {
+  expect private_names(
+    `type T struct{ x, y int }; func (T) m() {}; var V T; var A = V.x; var B = V.m`
+  ) == ["T.x: T A", "T.m: T.m B"]
+  expect private_names(`type I interface{ m() }; var V I; var A = V.m`) == ["I.m: I A"]
+  expect private_names(`var V struct{ x int }; var A = V.x`) == ["V.x: V A"]
+  expect private_names(`type T struct{ x int }; type U T; var A = U{x: 1}`) == ["T.x: T A"]
+}
+
+test "members of generic types are traced to their declarations" {
+  expect private_names(
+    `type T[E any] struct{ x E }; func (T[E]) m() {}; var V T[int]; var A, B = V.x, V.m`
+  ) == ["T.x: T A", "T.m: T.m B"]
+}
+
+test "a literal without keys uses every field" {
+  point = `type P struct{ x, Y int }; `
+  expect private_names(point + `var A = P{1, 2}; var B = P{}; var C = P{Y: 2}`) == ["P.x: P A"]
+  expect private_names(point + `var A = []*P{{1, 2}}; var B = []P{}`) == ["P.x: P A"]
+  expect private_names(point + `func A[T P]() T { return T{1, 2} }`) == ["P.x: P A"]
+}
+
+test "an embedded field is its type's name, which a promoted member doesn't need" {
+  expect private_names(
+    `type e struct{ X int }; type T struct{ *e }; var V T; var A = V.e; var B = V.X`
+  ) == ["e: e T A"]
+  expect private_names(`type T struct{ error }; var V T; var A = V.error`) == ["T.error: T A"]
+}

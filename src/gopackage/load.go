@@ -26,6 +26,7 @@ type Package struct {
 	Declarations []Declaration
 	References   []Reference
 	Bonds        []Bond
+	NameGroups   []NameGroup
 	SkippedFiles []string
 
 	fileSet       *token.FileSet
@@ -49,6 +50,7 @@ func Load(files []File) (*Package, []string) {
 	}
 	p.bindMethods()
 	p.findReferences()
+	p.findPrivateNames()
 	return p, nil
 }
 

@@ -1,0 +1,154 @@
+package gopackage
+
+import (
+	"go/ast"
+	"go/types"
+	"slices"
+)
+
+// A PrivateName is an unexported name at the top level, or an unexported field or method.
+type PrivateName struct {
+	Name        string
+	Place       string
+	Declaration int
+}
+
+// A NameGroup holds names that can only be exported together. Mentions lists the declarations that
+// declare or use any of them, in order.
+type NameGroup struct {
+	Names    []PrivateName
+	Mentions []int
+}
+
+// nameTable numbers the private names in the order of the source.
+type nameTable struct {
+	*Package
+	names    []PrivateName
+	mentions [][]int
+	numberOf map[types.Object]int
+}
+
+func (p *Package) findPrivateNames() {
+	table := nameTable{Package: p, numberOf: map[types.Object]int{}}
+	table.addNames()
+	p.inspect(table.addMentions)
+	p.NameGroups = table.groups()
+}
+
+func (t *nameTable) addNames() {
+	embeddedTypes := map[types.Object]types.Object{}
+	t.inspect(func(declaration int, node ast.Node) {
+		ident, ok := node.(*ast.Ident)
+		if !ok || ident.IsExported() {
+			return
+		}
+		object, owner := t.info.Defs[ident], t.Declarations[declaration]
+		name := owner.Name
+		if object != owner.object {
+			if !isMember(object) {
+				return
+			}
+			if used := t.info.Uses[ident]; used != nil && used.Parent() == t.checked.Scope() {
+				embeddedTypes[object] = used
+				return
+			}
+			name += "." + ident.Name
+		}
+		t.numberOf[object] = len(t.names)
+		t.names = append(t.names, PrivateName{name, t.place(ident.Pos()), declaration})
+		t.mentions = append(t.mentions, []int{declaration})
+	})
+
+	// An embedded field is named after its type, so exporting the field means exporting the type.
+	for field, embedded := range embeddedTypes {
+		t.numberOf[field] = t.numberOf[embedded]
+	}
+}
+
+// isMember says whether an object inside a declaration is a field or an interface's method.
+func isMember(object types.Object) bool {
+	switch object := object.(type) {
+	case *types.Var:
+		return object.IsField()
+	case *types.Func:
+		return true
+	}
+	return false
+}
+
+func (t *nameTable) addMentions(declaration int, node ast.Node) {
+	switch node := node.(type) {
+	case *ast.Ident:
+		t.mention(t.info.Uses[node], declaration)
+	case *ast.CompositeLit:
+		// A literal such as point{1, 2} sets every field without naming any.
+		if len(node.Elts) == 0 {
+			return
+		}
+		if _, hasKeys := node.Elts[0].(*ast.KeyValueExpr); hasKeys {
+			return
+		}
+		for _, structure := range structsBehind(t.info.TypeOf(node)) {
+			for i := range structure.NumFields() {
+				t.mention(structure.Field(i), declaration)
+			}
+		}
+	}
+}
+
+func (t *nameTable) mention(object types.Object, declaration int) {
+	if number, isPrivate := t.number(object); isPrivate {
+		t.mentions[number] = append(t.mentions[number], declaration)
+	}
+}
+
+// number treats a member of an instantiated type as the member that the source declares.
+func (t *nameTable) number(object types.Object) (number int, isPrivate bool) {
+	switch member := object.(type) {
+	case *types.Var:
+		object = member.Origin()
+	case *types.Func:
+		object = member.Origin()
+	}
+	number, isPrivate = t.numberOf[object]
+	return number, isPrivate
+}
+
+// structsBehind returns the structs that a value of this type may be, or may point to.
+func structsBehind(typ types.Type) (structs []*types.Struct) {
+	seen := map[types.Type]bool{} // A pointer type may point to itself.
+	var visit func(types.Type)
+	visit = func(typ types.Type) {
+		if seen[typ] {
+			return
+		}
+		seen[typ] = true
+		switch typ := typ.Underlying().(type) {
+		case *types.Struct:
+			structs = append(structs, typ)
+		case *types.Pointer:
+			visit(typ.Elem())
+		case *types.Interface: // This is the constraint of a type parameter.
+			for i := range typ.NumEmbeddeds() {
+				visit(typ.EmbeddedType(i))
+			}
+		case *types.Union:
+			for i := range typ.Len() {
+				visit(typ.Term(i).Type())
+			}
+		}
+	}
+	visit(typ)
+	return structs
+}
+
+// groups leaves out the names that only one declaration mentions, as no division can expose them.
+func (t *nameTable) groups() (groups []NameGroup) {
+	for number, name := range t.names {
+		mentions := slices.Compact(slices.Sorted(slices.Values(t.mentions[number])))
+		if len(mentions) > 1 {
+			groups = append(groups, NameGroup{[]PrivateName{name}, mentions})
+		}
+	}
+	return groups
+}
