@@ -3,7 +3,10 @@ import server/scenarios { CommandResult, run_command }
 
 fn with_tool(scene: fn()) {
   files = [
-    ("shop/a.go", "package shop\ntype Invoice int\nvar Latest Invoice\nconst limit = 9\n"),
+    (
+      "shop/a.go",
+      "package shop\ntype Invoice struct\{ due int }\nvar Latest = Invoice\{limit}\nconst limit = 9\n",
+    ),
     ("shop/a_test.go", "package shop\n"),
     ("shop/notes.txt", "not Go"),
     ("shop/folder.go/b.go", "not in the package"),
@@ -18,10 +21,12 @@ fn refusal(message: Str) -> CommandResult {
   CommandResult { exit_code: 2, stderr: "untangle: {message}\n" }
 }
 
-test "each package is listed with its imports and contents" with scenarios {
+test "each package is listed with its imports, its contents and the names to make public"
+    with scenarios {
   listing = """
     package billing
       type Invoice (a.go:2, pinned)
+      make public: Invoice.due (a.go:2), for web
 
     package web
       imports billing
@@ -29,6 +34,7 @@ test "each package is listed with its imports and contents" with scenarios {
       const limit (a.go:4)
 
     Divided the 3 declarations of shop into 2 packages.
+    1 private name must become public.
     Left out, as tests or not built on this system: a_test.go
 
     """

@@ -1,6 +1,7 @@
 // What makes a division acceptable. The search may propose anything, but the only way to a Plan is
 // through the check in this file.
 import ./pins { Problem }
+import ./source { NameGroup }
 
 // `homes` has the package of each declaration. `layers` has the height of each package, and a
 // package may import only those below it.
@@ -100,4 +101,23 @@ pub fn Plan.imports(self, package: Size) -> List<Size> {
   }
 
   imports
+}
+
+// Two declarations that mention these names are in different packages.
+pub spec fn Plan.parts(self, group: NameGroup) -> Bool {
+  any one in group.mentions {
+    any other in group.mentions { @layout.homes.get(one) != @layout.homes.get(other) }
+  }
+}
+
+// The names that have to become public, in the order of the source.
+pub fn Plan.exposed(self) -> List<NameGroup> {
+  claim every group: NameGroup {
+    result.has(group) == (@problem.code.name_groups.has(group) and @parts(group))
+  }
+
+  homes = @layout.homes
+  @problem.code.name_groups.filter(group => {
+    group.mentions.any(mention => homes[mention] != homes[group.mentions[0]])
+  })
 }

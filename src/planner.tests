@@ -35,3 +35,13 @@ test "what two unrelated packages both need goes to the one that's named first" 
   expect divided(code, "x=A y=B") == "x: A Shared; y: B"
   expect divided(code, "y=B x=A") == "y: B Shared; x: A"
 }
+
+fn exposed(code: Str, pins: Str) -> List<Text> {
+  plan_for(code, pins).exposed().flat_map(group => group.names.map(it => it.name))
+}
+
+test "just the private names that cross a boundary are exposed" {
+  code = "var A = b + C; var b = d; var C int; var d int"
+  expect exposed(code, "top=A low=b,C") == ["b"]
+  expect exposed(code, "top=A,b,d low=C") == []
+}

@@ -2,20 +2,24 @@
 import ./conflict { Conflict }
 import ./needs { Need }
 import ./plan { Plan }
-import ./source { Source }
+import ./source { NameGroup, Source }
 
 // Lists the packages from the bottom up, so that each comes after those that it imports.
 pub fn describe_plan(plan: Plan) -> List<Text> {
   packages = List.filled_by(plan.problem.packages.size, package => Size(package))
+  exposed = plan.exposed()
   var lines = List<Text>()
   for package in packages.sorted_by(package => plan.layout.layers[package]) {
     lines.append(describe_package(plan, package))
+    lines.append(describe_exposed(plan, package, exposed))
     lines.push("")
   }
 
   code = plan.problem.code
   declarations = code.declarations.size.with_noun("declaration", "declarations")
   lines.push("Divided the {declarations} of {code.package_name} into {packages.size} packages.")
+  names = exposed.sum(group => group.names.size).with_noun("private name", "private names")
+  lines.push("{names} must become public.")
   if not code.skipped_files.is_empty() {
     lines.push("Left out, as tests or not built on this system: {code.skipped_files.join(", ")}")
   }
@@ -34,6 +38,23 @@ fn describe_package(plan: Plan, package: Size) -> List<Text> {
     declaration = problem.code.declarations[index]
     mark = if pinned.has(index) { ", pinned" } else { "" }
     lines.push("  {declaration.kind.keyword} {declaration.name} ({declaration.place}{mark})")
+  }
+
+  lines
+}
+
+// Lists the exposed names that a package declares, each with the other packages that need it.
+fn describe_exposed(plan: Plan, package: Size, exposed: [NameGroup]) -> List<Text> {
+  homes = plan.layout.homes
+  var lines = List<Text>()
+  for group in exposed {
+    names = group.names.filter(name => homes[name.declaration] == package)
+    if names.is_empty() { continue }
+    others = Set.of(group.mentions.map(mention => homes[mention])).filter(home => home != package)
+    users = others.map(other => plan.problem.packages[other]).sorted().join(", ")
+    for name in names {
+      lines.push("  make public: {name.name} ({name.place}), for {users}")
+    }
   }
 
   lines
