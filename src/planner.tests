@@ -45,3 +45,9 @@ test "just the private names that cross a boundary are exposed" {
   expect exposed(code, "top=A low=b,C") == ["b"]
   expect exposed(code, "top=A,b,d low=C") == []
 }
+
+test "parting a type from an interface exposes the private method of both" {
+  code = `type I interface{ m() }; type T int; func (T) m() {}; var V I = T(0)`
+  expect exposed(code, "top=T,V low=I") == ["I.m", "T.m"]
+  expect exposed(code, "top=V low=I,T") == []
+}

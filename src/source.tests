@@ -140,3 +140,35 @@ test "an embedded field is its type's name, which a promoted member doesn't need
   ) == ["e: e T A"]
   expect private_names(`type T struct{ error }; var V T; var A = V.error`) == ["T.error: T A"]
 }
+
+test "an interface's private method is grouped with the methods that satisfy it" {
+  sealed = `type I interface{ m(); N() }; type T int; func (T) N() {}; `
+  expect private_names(sealed + `func (*T) m() {}`) == ["I.m T.m: I T.m"]
+  expect private_names(sealed + `func (T) m(int) {}`) == []
+  expect private_names(sealed + `type U int; func (U) m() {}`) == []
+  expect private_names(sealed + `type U int; func (U) m() {}; var V struct{ T; U }`)
+    == ["I.m U.m: I U.m"]
+  expect private_names(`type I interface{ m() }; type J interface{ m(); N() }`) == ["I.m J.m: I J"]
+  expect private_names(`type T int; func (T) m() {}; func F(x any) { _ = x.(interface{ m() }) }`)
+    == ["T.m F.m: T.m F"]
+}
+
+test "generic interfaces and types are matched too" {
+  expect private_names(
+    `type I[E any] interface{ m() E }; type T int; func (T) m() int { return 0 }`
+  ) == ["I.m T.m: I T.m"]
+  expect private_names(`type I interface{ m(int) }; type T[E any] int; func (T[E]) m(E) {}`)
+    == ["I.m T.m: I T.m"]
+  expect private_names(`type T struct{ x int }; func F[E any](struct{ x E }) {}`)
+    == ["T.x F.x: T F"]
+}
+
+test "the fields of structs that are converted or assignable are grouped" {
+  alike = `type A struct{ x int }; type B struct{ x int "tag" }; `
+  expect private_names(alike) == []
+  expect private_names(alike + `var V = B(A{})`) == ["A.x B.x: A B"]
+  expect private_names(alike + `var V = (*B)(&A{})`) == ["A.x B.x: A B"]
+  expect private_names(`type A struct{ x int }; var V struct{ x int } = A{}`) == ["A.x V.x: A V"]
+  expect private_names(`type A struct{ x int }; var V struct{ x bool }`) == []
+  expect private_names(`type P *P; var V = P(nil)`) == []
+}

@@ -26,12 +26,15 @@ type nameTable struct {
 	names    []PrivateName
 	mentions [][]int
 	numberOf map[types.Object]int
+	// For each name, an earlier one in its group, or else itself.
+	twinOf []int
 }
 
 func (p *Package) findPrivateNames() {
 	table := nameTable{Package: p, numberOf: map[types.Object]int{}}
 	table.addNames()
 	p.inspect(table.addMentions)
+	table.joinTwins()
 	p.NameGroups = table.groups()
 }
 
@@ -55,6 +58,7 @@ func (t *nameTable) addNames() {
 			name += "." + ident.Name
 		}
 		t.numberOf[object] = len(t.names)
+		t.twinOf = append(t.twinOf, len(t.names))
 		t.names = append(t.names, PrivateName{name, t.place(ident.Pos()), declaration})
 		t.mentions = append(t.mentions, []int{declaration})
 	})
@@ -143,12 +147,16 @@ func structsBehind(typ types.Type) (structs []*types.Struct) {
 }
 
 // groups leaves out the names that only one declaration mentions, as no division can expose them.
-func (t *nameTable) groups() (groups []NameGroup) {
+func (t *nameTable) groups() []NameGroup {
+	groups := make([]NameGroup, len(t.names))
 	for number, name := range t.names {
-		mentions := slices.Compact(slices.Sorted(slices.Values(t.mentions[number])))
-		if len(mentions) > 1 {
-			groups = append(groups, NameGroup{[]PrivateName{name}, mentions})
-		}
+		group := &groups[t.leader(number)]
+		group.Names = append(group.Names, name)
+		group.Mentions = append(group.Mentions, t.mentions[number]...)
 	}
-	return groups
+	for i := range groups {
+		slices.Sort(groups[i].Mentions)
+		groups[i].Mentions = slices.Compact(groups[i].Mentions)
+	}
+	return slices.DeleteFunc(groups, func(group NameGroup) bool { return len(group.Mentions) < 2 })
 }

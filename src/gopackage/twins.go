@@ -1,0 +1,161 @@
+package gopackage
+
+// Go treats unexported members of different packages as different, even if they're spelled alike.
+// So where the code relies on two of them matching, they're twins: either they stay in one package,
+// or both are exported. A match can also happen at run time, in a type assertion, so any types that
+// could match are taken to.
+
+import (
+	"go/ast"
+	"go/types"
+	"strings"
+)
+
+// A shape is a type that the source writes out.
+type shape struct {
+	types.Type
+	// Whether it's in a generic declaration. What it matches then depends on the type arguments, so
+	// it's compared by its members' names alone.
+	generic bool
+}
+
+func (t *nameTable) joinTwins() {
+	var interfaces, implementers, structs, unnamedStructs []shape
+	isNamed := map[ast.Expr]bool{}
+	t.inspect(func(declaration int, node ast.Node) {
+		generic := isGeneric(t.Declarations[declaration].object)
+		switch node := node.(type) {
+		case *ast.TypeSpec:
+			if !node.Assign.IsValid() {
+				isNamed[ast.Unparen(node.Type)] = true
+				implementers = append(implementers, shape{t.info.Defs[node.Name].Type(), generic})
+			}
+		case *ast.InterfaceType:
+			written := shape{t.info.TypeOf(node), generic}
+			interfaces = append(interfaces, written)
+			implementers = append(implementers, written)
+		case *ast.StructType:
+			written := shape{t.info.TypeOf(node), generic}
+			structs = append(structs, written)
+			if !isNamed[node] {
+				unnamedStructs = append(unnamedStructs, written)
+				implementers = append(implementers, written)
+			}
+		case *ast.CallExpr:
+			if t.info.Types[node.Fun].IsType() {
+				t.joinConverted(t.info.TypeOf(node.Args[0]), t.info.TypeOf(node.Fun))
+			}
+		}
+	})
+	t.joinImplementations(interfaces, implementers)
+	t.joinAssignable(unnamedStructs, structs)
+}
+
+func isGeneric(object types.Object) bool {
+	if function, ok := object.(*types.Func); ok {
+		return function.Signature().TypeParams().Len()+function.Signature().RecvTypeParams().Len() > 0
+	}
+	_, isType := object.(*types.TypeName)
+	typ, ok := object.Type().(interface{ TypeParams() *types.TypeParamList })
+	return isType && ok && typ.TypeParams().Len() > 0
+}
+
+// joinImplementations joins each private method of an interface to the methods that satisfy it.
+func (t *nameTable) joinImplementations(interfaces, implementers []shape) {
+	withMethod := map[string][]shape{}
+	for _, implementer := range implementers {
+		if !types.IsInterface(implementer.Type) {
+			implementer.Type = types.NewPointer(implementer.Type)
+		}
+		methods := types.NewMethodSet(implementer.Type)
+		for i := range methods.Len() {
+			name := methods.At(i).Obj().Name()
+			withMethod[name] = append(withMethod[name], implementer)
+		}
+	}
+	for _, wanted := range interfaces {
+		methods := wanted.Underlying().(*types.Interface)
+		for i := range methods.NumMethods() {
+			if !methods.Method(i).Exported() {
+				for _, implementer := range withMethod[methods.Method(i).Name()] {
+					t.joinIfImplements(implementer, methods, wanted.generic || implementer.generic)
+				}
+				break
+			}
+		}
+	}
+}
+
+func (t *nameTable) joinIfImplements(implementer shape, wanted *types.Interface, generic bool) {
+	found := make([]types.Object, wanted.NumMethods())
+	for i := range found {
+		method := wanted.Method(i)
+		found[i], _, _ = types.LookupFieldOrMethod(implementer.Type, false, method.Pkg(), method.Name())
+		_, isMethod := found[i].(*types.Func)
+		if !isMethod || !generic && !types.Identical(found[i].Type(), method.Type()) {
+			return
+		}
+	}
+	for i, method := range found {
+		t.join(method, wanted.Method(i))
+	}
+}
+
+// joinAssignable joins each struct that has no name to every struct that's written the same way.
+// Two named ones only meet in a conversion.
+func (t *nameTable) joinAssignable(unnamedStructs, structs []shape) {
+	withFields := map[string][]shape{}
+	for _, structure := range structs {
+		key := fieldNames(structure.Type.(*types.Struct))
+		withFields[key] = append(withFields[key], structure)
+	}
+	for _, unnamed := range unnamedStructs {
+		for _, other := range withFields[fieldNames(unnamed.Type.(*types.Struct))] {
+			if unnamed.generic || other.generic || types.IdenticalIgnoreTags(unnamed.Type, other.Type) {
+				t.joinFields(unnamed.Type.(*types.Struct), other.Type.(*types.Struct))
+			}
+		}
+	}
+}
+
+func (t *nameTable) joinConverted(from, to types.Type) {
+	for _, source := range structsBehind(from) {
+		for _, target := range structsBehind(to) {
+			if fieldNames(source) == fieldNames(target) {
+				t.joinFields(source, target)
+			}
+		}
+	}
+}
+
+func (t *nameTable) joinFields(a, b *types.Struct) {
+	for i := range a.NumFields() {
+		t.join(a.Field(i), b.Field(i))
+	}
+}
+
+func fieldNames(structure *types.Struct) string {
+	names := make([]string, structure.NumFields())
+	for i := range names {
+		names[i] = structure.Field(i).Name()
+	}
+	return strings.Join(names, " ")
+}
+
+func (t *nameTable) join(a, b types.Object) {
+	first, isFirstPrivate := t.number(a)
+	second, isSecondPrivate := t.number(b)
+	if isFirstPrivate && isSecondPrivate {
+		first, second = t.leader(first), t.leader(second)
+		t.twinOf[max(first, second)] = min(first, second)
+	}
+}
+
+// leader returns the earliest name of a group.
+func (t *nameTable) leader(number int) int {
+	for t.twinOf[number] != number {
+		t.twinOf[number] = t.twinOf[t.twinOf[number]]
+		number = t.twinOf[number]
+	}
+	return number
+}
