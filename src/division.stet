@@ -1,7 +1,7 @@
 // A division as the search sees it: the packages are stacked in layers, and a unit needs only those
 // in its own layer or below. So there can't be a circle of imports.
 import ./plan { Layout }
-import ./units { Units }
+import ./units { Secret, Units }
 
 // `stack` lists the packages from the bottom up, and `layer_of` has each unit's position in it.
 pub data Division { stack: List<Size>, layer_of: List<Size> }
@@ -39,6 +39,15 @@ pub fn layers_of(stack: [Size]) -> List<Size> {
   var layers = List.filled(stack.size, Size(0))
   for layer, package in stack { layers[package] = layer }
   layers
+}
+
+pub fn Division.exposes(self, secret: Secret) -> Bool {
+  secret.sharers.any(unit => @layer_of[unit] != @layer_of[secret.sharers[0]])
+}
+
+// How many private names would have to become public.
+pub fn Division.exposure(self, units: Units) -> Int {
+  units.secrets.sum(secret => if @exposes(secret) { Int(secret.names) } else { 0 })
 }
 
 pub fn Division.layout(self, units: Units) -> Layout {

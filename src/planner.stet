@@ -1,6 +1,7 @@
 // From the pins to a plan, or to the reason that there's none.
 import ./conflict { Conflict }
 import ./division { Division }
+import ./moves
 import ./needs { Needs }
 import ./pins { Problem }
 import ./plan { Plan }
@@ -18,7 +19,7 @@ pub fn solve(problem: Problem) -> Outcome {
   if Conflict.find(problem, needs) is some(conflict) { return :refused(conflict) }
 
   units = Units.bind(problem, needs)
-  division = first_division(problem, needs, units)
+  division = moves.improve(units, first_division(problem, needs, units))
   :divided(Plan.checked(problem, division.layout(units)) else panic("the division breaks a rule"))
 }
 

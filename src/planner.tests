@@ -51,3 +51,25 @@ test "parting a type from an interface exposes the private method of both" {
   expect exposed(code, "top=T,V low=I") == ["I.m", "T.m"]
   expect exposed(code, "top=V low=I,T") == []
 }
+
+test "a declaration moves down if that keeps a name private" {
+  code = "var Top = Use + Low; var Use = rate; var Low = rate; var rate int; var Other = Low"
+  expect divided(code, "top=Top low=Low") == "top: Top Other; low: Use Low rate"
+}
+
+test "several move at once when none would help alone, and drag what they need" {
+  code =
+    "var Top = A + B + Low; var A = rate + C; var B = rate; var C int; var Low = rate; var rate int"
+  expect divided(code, "top=Top low=Low") == "top: Top; low: A B C Low rate"
+}
+
+test "a move isn't made if it exposes as much as it hides, or would drag a pin" {
+  expect divided(
+    "var Top = use + Low; var use = rate; var Low = rate; var rate int",
+    "top=Top low=Low",
+  ) == "top: Top use; low: Low rate"
+  expect divided(
+    "var Top = Low; var Use = rate + Top; var Low = rate; var rate int",
+    "top=Top low=Low",
+  ) == "top: Top Use; low: Low rate"
+}

@@ -9,7 +9,10 @@ pub data Unit {
   pinned_to: Size? = none,
 }
 
-pub data Units { list: List<Unit>, of_declaration: List<Size> }
+// A number of private names that stay private only if these units are all in one package.
+pub data Secret { sharers: List<Size>, names: u32 }
+
+pub data Units { list: List<Unit>, of_declaration: List<Size>, secrets: List<Secret> }
 
 // The pins mustn't have a Conflict, so that no unit is pinned to two packages.
 pub fn Units.bind(problem: Problem, needs: Needs) -> Units {
@@ -31,5 +34,13 @@ pub fn Units.bind(problem: Problem, needs: Needs) -> Units {
     list[of_declaration[pin.declaration]].pinned_to = pin.package
   }
 
-  Units { list, of_declaration }
+  var secrets = List<Secret>()
+  for group in problem.code.name_groups {
+    sharers = Set.of(group.mentions.map(mention => of_declaration[mention])).keys()
+    if sharers.size > 1 {
+      secrets.push(Secret { sharers, names: u32(group.names.size) })
+    }
+  }
+
+  Units { list, of_declaration, secrets }
 }

@@ -1,0 +1,101 @@
+// Improves a division by local moves. Moving one unit seldom helps, since a name stays exposed
+// until all who mention it are together, and a unit drags others along. So a move takes the best
+// set of units to one package, and a minimum cut finds that set.
+import graph { Network }
+import ./division { Division }
+import ./units { Secret, Units }
+
+// Makes moves until none exposes fewer names.
+pub fn improve(units: Units, start: Division) -> Division {
+  var best = start
+  loop {
+    before = best.exposure(units)
+    for layer in 0..best.stack.size { gather(units, edit best, layer) }
+    if best.exposure(units) >= before { return best }
+  }
+}
+
+// Moves to the target layer the set of units that leaves the fewest names exposed. Of the sets that
+// do equally well it takes the smallest, so nothing moves for nothing.
+fn gather(units: Units, edit division: Division, target: Size) {
+  layer_of = division.layer_of
+  var choice = Choice.among(units.list.size)
+  for index, unit in units.list {
+    if layer_of[index] == target { continue }
+    if unit.pinned_to is not none { choice.forbid(index) }
+
+    // A unit can't sink below what it needs, or rise above what needs it.
+    for needed in unit.needs {
+      if layer_of[needed] > target { choice.drag(index, needed) }
+      if layer_of[index] < target { choice.drag(needed, index) }
+    }
+  }
+
+  for secret in units.secrets {
+    outside = secret.sharers.filter(unit => layer_of[unit] != target)
+    if division.exposes(secret) {
+      choice.reward_all(outside, secret.names)
+    } else if not outside.is_empty() {
+      choice.penalize_parting(outside, secret.names)
+    }
+  }
+
+  is_chosen = choice.best()
+  for unit, edit layer in division.layer_of {
+    if is_chosen[unit] { layer = target }
+  }
+}
+
+// A flow network whose first nodes are the units. Those on the source's side of a cut are chosen,
+// and the cut's capacity is the rewards that are missed plus the penalties that are paid.
+type Choice {
+  source: Size,
+  sink: Size,
+  node_count: Size,
+  edges: List<(Int, Int)> = [],
+  capacities: List<u32> = [],
+}
+
+const uncuttable = u32.max_value()
+
+fn Choice.among(units: Size) -> Choice {
+  Choice { source: units, sink: units + 1, node_count: units + 2 }
+}
+
+fn Choice.forbid(edit self, unit: Size) { @connect(unit, @sink, uncuttable) }
+
+// If `leader` is chosen, `follower` has to be.
+fn Choice.drag(edit self, leader: Size, follower: Size) { @connect(leader, follower, uncuttable) }
+
+fn Choice.reward_all(edit self, units: [Size], reward: u32) {
+  all = @add_node()
+  @connect(@source, all, reward)
+  for unit in units { @drag(all, unit) }
+}
+
+// The penalty is paid if some of the units are chosen, but not all.
+fn Choice.penalize_parting(edit self, units: [Size], penalty: u32) {
+  any = @add_node()
+  all = @add_node()
+  @connect(any, all, penalty)
+  for unit in units {
+    @drag(unit, any)
+    @drag(all, unit)
+  }
+}
+
+fn Choice.add_node(edit self) -> Size {
+  @node_count += 1
+  @node_count - 1
+}
+
+fn Choice.connect(edit self, from: Size, to: Size, capacity: u32) {
+  @edges.push((from, to))
+  @capacities.push(capacity)
+}
+
+// Whether each node is chosen.
+fn Choice.best(self) -> List<Bool> {
+  network = Network.from_edges(@node_count, @edges) else panic("the network is too large")
+  network.max_flow(@source, @sink, @capacities).is_source_side
+}
