@@ -1,4 +1,5 @@
 import ./helpers { pinned_go }
+import ./model
 
 fn plan_for(code: Str, pins: Str) -> Plan {
   :divided(plan) = solve(pinned_go(code, pins)) else panic("the pins were refused")
@@ -72,4 +73,22 @@ test "a move isn't made if it exposes as much as it hides, or would drag a pin" 
     "var Top = Low; var Use = rate + Top; var Low = rate; var rate int",
     "top=Top low=Low",
   ) == "top: Top Use; low: Low rate"
+}
+
+// Returns how many more names the plan exposes than the best division does.
+fn compare_with_model(problem: Problem) -> Int {
+  least = model.least_exposure(problem)
+  :divided(plan) = solve(problem) else {
+    expect least is none
+    return 0
+  }
+
+  expect model.is_allowed(problem, plan.layout.homes)
+  count = model.exposed_count(problem, plan.layout.homes)
+  expect plan.exposed().sum(group => group.names.size) == count
+  count - (least else panic("the model allows this plan"))
+}
+
+test "there's a valid plan whenever some division honors the pins" (seed: u32) {
+  expect compare_with_model(model.random_problem(seed, each(2, 3, 4), 6)) >= 0
 }
