@@ -41,6 +41,8 @@ pub fn layers_of(stack: [Size]) -> List<Size> {
   layers
 }
 
+pub fn Division.package_of(self, unit: Size) -> Size { @stack[@layer_of[unit]] }
+
 pub fn Division.exposes(self, secret: Secret) -> Bool {
   secret.sharers.any(unit => @layer_of[unit] != @layer_of[secret.sharers[0]])
 }
@@ -51,6 +53,6 @@ pub fn Division.exposure(self, units: Units) -> Int {
 }
 
 pub fn Division.layout(self, units: Units) -> Layout {
-  homes = units.of_declaration.map(unit => @stack[@layer_of[unit]])
+  homes = units.of_declaration.map(unit => @package_of(unit))
   Layout { homes, layers: layers_of(@stack) }
 }

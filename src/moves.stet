@@ -2,7 +2,7 @@
 // until all who mention it are together, and a unit drags others along. So a move takes the best
 // set of units to one package, and a minimum cut finds that set.
 import graph { Network }
-import ./division { Division }
+import ./division { Division, layers_of }
 import ./units { Secret, Units }
 
 // Makes moves until none exposes fewer names.
@@ -11,8 +11,31 @@ pub fn improve(units: Units, start: Division) -> Division {
   loop {
     before = best.exposure(units)
     for layer in 0..best.stack.size { gather(units, edit best, layer) }
+    if best.exposure(units) < before { continue }
+
+    // Restacking costs more, so it waits until gathering is stuck.
+    for from in 0..best.stack.size {
+      for to in 0..best.stack.size {
+        if to == from or to == from - 1 { continue }  // That swap has been tried from below.
+        restacked = restack(units, best, from, to) else continue
+        if restacked.exposure(units) < best.exposure(units) { best = restacked }
+      }
+    }
+
     if best.exposure(units) >= before { return best }
   }
+}
+
+// Shifts a package to another layer, which turns some imports around, and lets it trade units with
+// the package whose layer it took. Returns none if the pins don't allow that.
+fn restack(units: Units, division: Division, from: Size, to: Size) -> Division? {
+  var stack = division.stack
+  stack.insert(to, stack.remove(from))
+  layers = layers_of(stack)
+  var restacked = try Division.fit(units, stack, unit => layers[division.package_of(unit)])
+  gather(units, edit restacked, to)
+  gather(units, edit restacked, layers[division.stack[to]])
+  restacked
 }
 
 // Moves to the target layer the set of units that leaves the fewest names exposed. Of the sets that

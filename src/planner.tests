@@ -92,3 +92,23 @@ fn compare_with_model(problem: Problem) -> Int {
 test "there's a valid plan whenever some division honors the pins" (seed: u32) {
   expect compare_with_model(model.random_problem(seed, each(2, 3, 4), 6)) >= 0
 }
+
+test "imports are turned around if that exposes fewer names" {
+  code = "var A = Use; var Use = rate; var B = rate; var rate int"
+  expect divided(code, "x=A y=B") == "x: A; y: Use B rate"
+  expect exposed(code, "x=A y=B") == []
+}
+
+test "between two packages, no division exposes fewer names" (seed: u32) {
+  expect compare_with_model(model.random_problem(seed, 2, 9)) == 0
+}
+
+test "among more packages, the search nearly always finds the best division" {
+  package_count = each(3, 4)
+  var misses = 0
+  for seed in 0..200 {
+    if compare_with_model(model.random_problem(u32(seed), package_count, 7)) > 0 { misses += 1 }
+  }
+
+  expect misses <= 2
+}
