@@ -1,7 +1,8 @@
-// untangle FOLDER PACKAGE=NAME,NAME...
+// untangle [--goroot DIR] FOLDER PACKAGE=NAME,NAME...
 //
 // Proposes how to divide the Go package in a folder among the packages that the pins name.
 import cli
+import grants
 import io
 import printf
 import system
@@ -12,11 +13,12 @@ import ./source { File, GoReader, Source }
 
 // Proposes how to divide a Go package into smaller ones that don't import each other in a circle.
 data Options {
-  folder: cli.File,  // the folder that holds the package's Go files
-  pins: List<Text>,  // a new package and what has to be in it, as in billing=Invoice,Charge
+  folder: cli.File,   // the folder that holds the package's Go files
+  pins: List<Text>,   // a new package and what has to be in it, as in billing=Invoice,Charge
+  goroot: cli.File?,  // where Go is installed, if the package imports its standard library
 }
 
-Options is cli.Cli { folder as "FOLDER", pins as "PIN" }
+Options is cli.Cli { folder as "FOLDER", pins as "PIN", goroot as "--goroot DIR" }
 
 // The ways that a run can fail. Each one holds the lines to show to the user.
 type Failure = bad_input(List<Text>) | output_lost(Text)
@@ -32,9 +34,16 @@ fn read_go_files(folder: Path) -> List<File> {
   files
 }
 
-fn read_source(folder: Path) -> Source {
-  files = read_go_files(folder) catch e { fail Failure.bad_input(["{e}"]) }
-  GoReader.read(files) catch e { fail Failure.bad_input(e.messages) }
+fn read_source(options: Options) -> Source {
+  files = read_go_files(options.folder.path()) catch e { fail Failure.bad_input(["{e}"]) }
+  {
+    match options.goroot {
+      some(goroot) => GoReader.read_with_library(files, grants.readable(goroot.path()))
+      none => GoReader.read(files)
+    }
+  } catch e {
+    fail Failure.bad_input(e.messages)
+  }
 }
 
 // A file's name is the package's author's to choose, so it may hold control characters.
@@ -45,7 +54,7 @@ fn print_lines(lines: [Text]) {
 
 // Returns the exit code.
 fn run(options: Options) -> u8 {
-  code = read_source(options.folder.path())
+  code = read_source(options)
   problem = Problem.from_arguments(code, options.pins) catch e {
     fail Failure.bad_input([e.message()])
   }

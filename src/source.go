@@ -8,9 +8,13 @@ import (
 )
 
 func Read(files []File) (Source, error) {
+	return ReadWithLibrary(files, "")
+}
+
+func ReadWithLibrary(files []File, goroot string) (Source, error) {
 	p, problems := gopackage.Load(mapped(files, func(file File) gopackage.File {
 		return gopackage.File(file)
-	}))
+	}), goroot)
 	if p == nil {
 		// A message may quote bytes from the source, and only UTF-8 can be passed back.
 		return Source{}, Invalid{Messages: mapped(problems, func(problem string) string {

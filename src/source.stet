@@ -1,5 +1,6 @@
 // What a Go package declares, as Go's own parser and type checker see it. source.go answers the
 // port.
+import grants
 
 pub data File { name: Text, contents: List<u8> }
 
@@ -53,4 +54,7 @@ pub data Invalid { messages: List<Text> }
 
 pub port GoReader {
   read(files: [File]) readonly -> Source fails Invalid
+
+  // The same, for files that import the standard library of the Go installation in `goroot`.
+  read_with_library(files: [File], goroot: grants.Readable) readonly -> Source fails Invalid
 }

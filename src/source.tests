@@ -172,3 +172,31 @@ test "the fields of structs that are converted or assignable are grouped" {
   expect private_names(`type A struct{ x int }; var V struct{ x bool }`) == []
   expect private_names(`type P *P; var V = P(nil)`) == []
 }
+
+fn read_importing(code: Str) -> Source {
+  files = [file("a.go", "package shop; {code}")]
+  GoReader.read_with_library(files, grants.readable("testdata/goroot"))
+}
+
+test "a field is traced through a call to the standard library" {
+  code = read_importing(`import "slices"; type T struct{ x int }; var V = slices.Clone([]T{})[0].x`)
+  expect code.references == [Reference { from: 1, to: 0, place: "a.go:1" }]
+  expect code.name_groups.map(group => group.names[0].name) == ["T.x"]
+}
+
+test "any other import is refused" {
+  path = each("example.com/money", "../src/slices", "C")
+  why = "it isn't in the standard library, and the package has to be self-contained"
+  expect read_importing("import \"{path}\"") fails Invalid {
+    messages: ["a.go:1:22: could not import {path} ({why})"],
+  }
+}
+
+test "an import with no installation to read says what to pass" {
+  why = `to use the standard library, pass --goroot "$(go env GOROOT)"`
+  expect go(`import "fmt"; var V = fmt.Sprint()`) fails Invalid {
+    messages: ["a.go:1:22: could not import fmt ({why})"],
+  }
+
+  expect go(`import "unsafe"; var V unsafe.Pointer`).declarations.size == 1
+}

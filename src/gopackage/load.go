@@ -35,12 +35,13 @@ type Package struct {
 	declarationOf map[types.Object]int
 }
 
-// Load returns the package that these files make up, or else Go's error messages.
-func Load(files []File) (*Package, []string) {
+// Load returns the package that these files make up, or else Go's error messages. It may import
+// the standard library if goroot is the folder of a Go installation, and not empty.
+func Load(files []File, goroot string) (*Package, []string) {
 	p := &Package{fileSet: token.NewFileSet(), declarationOf: map[types.Object]int{}}
 	syntax, problems := p.parse(files)
 	if len(problems) == 0 {
-		problems = p.check(syntax)
+		problems = p.check(syntax, newStandardLibrary(goroot, p.fileSet))
 	}
 	if len(problems) > 0 {
 		return nil, problems
@@ -94,7 +95,7 @@ func isBuilt(file File) (bool, error) {
 	return context.MatchFile("", file.Name)
 }
 
-func (p *Package) check(syntax []*ast.File) (problems []string) {
+func (p *Package) check(syntax []*ast.File, importer types.Importer) (problems []string) {
 	p.Name = syntax[0].Name.Name
 	p.info = &types.Info{
 		Types: map[ast.Expr]types.TypeAndValue{},
@@ -102,18 +103,12 @@ func (p *Package) check(syntax []*ast.File) (problems []string) {
 		Uses:  map[*ast.Ident]types.Object{},
 	}
 	config := types.Config{
-		Importer: noImports{},
+		Importer: importer,
 		Error:    func(err error) { problems = append(problems, err.Error()) },
 	}
 	// The error that Check returns is the first of those that were collected.
 	p.checked, _ = config.Check(p.Name, p.fileSet, syntax, p.info)
 	return problems
-}
-
-type noImports struct{}
-
-func (noImports) Import(string) (*types.Package, error) {
-	return nil, errors.New("the package has to be self-contained")
 }
 
 // place ignores //line comments, so that it always names a file in the package.
