@@ -7,9 +7,26 @@ import ./source { Source }
 // How one pinned declaration needs another that's pinned to a different package.
 pub data Chain { start: Pin, steps: List<Need>, end: Pin }
 
-// Each chain ends in the package where the next begins, and the last ends where the first begins.
-pub type Conflict { pub readonly problem: Problem, pub readonly circle: List<Chain> }
-  claim is_circle(@problem, @circle)
+// In a circle, each chain ends in the package where the next begins, and the last ends where the
+// first begins.
+pub type Obstacle = circle(List<Chain>) | imports_main(Chain)
+
+pub fn Obstacle.chains(self) -> List<Chain> {
+  match self {
+    :circle(circle) => circle
+    :imports_main(chain) => [chain]
+  }
+}
+
+pub type Conflict { pub readonly problem: Problem, pub readonly obstacle: Obstacle }
+  claim is_real(@problem, @obstacle)
+
+fn is_real(problem: Problem, obstacle: Obstacle) -> Bool {
+  match obstacle {
+    :circle(circle) => is_circle(problem, circle)
+    :imports_main(chain) => is_chain(problem, chain) and problem.main_package() == chain.end.package
+  }
+}
 
 fn is_in_source(code: Source, need: Need) -> Bool {
   match need.cause {
@@ -45,13 +62,19 @@ pub proof fn refusal_is_justified(conflict: Conflict, layout: Layout) {
   claim not obeys_rules(conflict.problem, layout)
 
   if obeys_rules(conflict.problem, layout) {
-    circle = conflict.circle
-    prove every chain in circle { descends(layout, chain.start.package, chain.end.package) } by {
-      chain_descends(conflict.problem, layout, chain)
-    }
+    match conflict.obstacle {
+      :imports_main(chain) => chain_descends(conflict.problem, layout, chain)
+      :circle(circle) => {
+        prove every chain in circle {
+          descends(layout, chain.start.package, chain.end.package)
+        } by {
+          chain_descends(conflict.problem, layout, chain)
+        }
 
-    prove every i in 0..circle.size {
-      descends(layout, circle[0].start.package, circle[i].end.package)
+        prove every i in 0..circle.size {
+          descends(layout, circle[0].start.package, circle[i].end.package)
+        }
+      }
     }
   }
 }
@@ -80,15 +103,23 @@ proof fn chain_descends(problem: Problem, layout: Layout, chain: Chain) {
 pub fn Conflict.find(problem: Problem, needs: Needs) -> Conflict? {
   claim if result is some(conflict) { conflict.problem == problem }
 
+  obstacle = try find_obstacle(problem, needs)
+  if not is_real(problem, obstacle) { panic("the conflict that was found isn't one") }
+  Conflict { problem, obstacle }
+}
+
+fn find_obstacle(problem: Problem, needs: Needs) -> Obstacle? {
   forced = needs.between_packages(problem)
   for package in 0..problem.packages.size {
-    route = forced.shortest_path(package, other => other == package) else continue
-    circle = List.filled_by(route.size - 1, i => {
-      shortest_chain(problem, needs, route[i], route[i + 1])
-    })
+    if problem.main_package() is some(main) and forced.successors(package).has(u32(main)) {
+      return :imports_main(shortest_chain(problem, needs, package, main))
+    }
 
-    if not is_circle(problem, circle) { panic("the conflict that was found isn't one") }
-    return Conflict { problem, circle }
+    if forced.shortest_path(package, other => other == package) is some(route) {
+      return :circle(List.filled_by(route.size - 1, i => {
+        shortest_chain(problem, needs, route[i], route[i + 1])
+      }))
+    }
   }
 
   none

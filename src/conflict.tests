@@ -3,7 +3,7 @@ import ./helpers { pinned_go }
 fn chains(code: Str, pins: Str) -> List<Text> {
   problem = pinned_go(code, pins)
   conflict = Conflict.find(problem, Needs.of(problem.code)) else return []
-  conflict.circle.map(chain => {
+  conflict.obstacle.chains().map(chain => {
     visited = [chain.start.declaration] + chain.steps.map(step => step.to)
     visited.map(index => problem.code.declarations[index].name).join(" ")
   })
@@ -40,8 +40,14 @@ test "the shortest chains are the ones reported" {
 test "a circle that's open, or has a step that isn't in the source, is rejected" {
   problem = pinned_go("var a = b; var b = c; var c int", "x=a,c y=b")
   conflict = Conflict.find(problem, Needs.of(problem.code)) else panic("there's a conflict")
-  expect not is_circle(problem, conflict.circle[..1]) and not is_circle(problem, [])
-  var forged = conflict.circle
+  :circle(circle) = conflict.obstacle else panic("it's a circle")
+  expect not is_circle(problem, circle[..1]) and not is_circle(problem, [])
+  var forged = copy circle
   forged[0].steps[0].cause = :reference(1)
   expect not is_circle(problem, forged)
+}
+
+test "nothing may need what's pinned to main" {
+  expect chains("var a = b; var b = c; var c int", "x=a main=c") == ["a b c"]
+  expect chains("var a = b; var b = c; var c int", "x=c main=a") == []
 }

@@ -9,6 +9,7 @@ pub data Division { stack: List<Size>, layer_of: List<Size> }
 // Puts each unit as near to the layer that it wishes for as the pins allow. Returns none if they
 // don't allow this stack.
 pub fn Division.fit(units: Units, stack: [Size], wish: fn(Size) -> Size) -> Division? {
+  if units.top_package is some(top) and stack.last() != top { return none }
   layers = layers_of(stack)
 
   // A unit can't be below any pinned unit that it needs, directly or not.

@@ -12,6 +12,7 @@ fn with_tool(scene: fn()) {
     ("shop/folder.go/b.go", "not in the package"),
     ("knot/a.go", "package knot\ntype Invoice int\nfunc (Invoice) Send() \{ render() }\n"),
     ("knot/b.go", "package knot\nfunc Serve(Invoice) \{}\nfunc render() \{}\n"),
+    ("tool/a.go", "package main\nfunc main() \{ pay() }\nfunc pay() \{}\nvar again = main\n"),
     ("broken/a.go", "package broken\nvar a = b\n"),
   ]
   scenarios.run(main, autostart: false, files: files.map(x => (x.0, x.1.bytes)), scene)
@@ -80,5 +81,19 @@ test "pins that can't be honored are explained by the references that stop them"
   with_tool(() => {
     expect run_command("knot billing=Invoice web=Serve,render")
       == CommandResult { exit_code: 1, stdout: explanation }
+  })
+}
+
+test "a command's main function is pinned to package main, which nothing may import"
+    with scenarios {
+  with_tool(() => {
+    expect run_command("tool billing=pay").stdout
+      .contains("package main\n  imports billing\n  func main (a.go:2, pinned)\n")
+    expect run_command("tool billing=pay app=main").stdout.contains("into 2 packages")
+
+    refused = run_command("tool billing=again")
+    expect refused.exit_code == 1
+    expect refused.stdout.starts_with("The pins can't be honored, as no package can import main\n")
+    expect refused.stdout.contains("  again refers to main (a.go:4)\n  main is pinned to main\n")
   })
 }

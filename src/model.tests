@@ -58,6 +58,9 @@ pub fn random_problem(seed: u32, package_count: Size, size: Size) -> Problem {
 pub fn is_allowed(problem: Problem, homes: [Size]) -> Bool {
   problem.pins.all(pin => homes[pin.declaration] == pin.package)
     and problem.code.bonds.all(bond => homes[bond.first] == homes[bond.second])
+    and problem.code.references.all(r => {
+      homes[r.from] == homes[r.to] or problem.packages[homes[r.to]] != "main"
+    })
     and not has_circle(problem, homes)
 }
 

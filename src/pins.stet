@@ -13,6 +13,9 @@ pub fn Problem.pinned_to(self, package: Int) -> List<Int> {
   @pins.filter(pin => pin.package == package).map(pin => Int(pin.declaration))
 }
 
+// The package named main, which Go doesn't let any other import.
+pub fn Problem.main_package(self) -> Size? { @packages.find_where(name => name == "main") }
+
 pub type BadPin =
   | malformed(argument: Text)
   | unknown(name: Text)
@@ -45,9 +48,19 @@ pub fn Problem.from_arguments(take code: Source, arguments: [Text]) -> Problem {
     }
   }
 
+  if entry_point(code) is some(declaration) and pins.all(pin => pin.declaration != declaration) {
+    pins.push(Pin { declaration, package: package_named(edit packages, "main") })
+  }
+
   refuse_double_pins(code, packages, pins)
   if packages.size < 2 { fail BadPin.too_few_packages }
   Problem { code, packages, pins }
+}
+
+// A command's main function, which would no longer run if it left package main.
+fn entry_point(code: Source) -> Size? {
+  if code.package_name != "main" { return none }
+  code.declarations.find_where(declaration => declaration.name == "main")
 }
 
 // Adds the package if it's new.

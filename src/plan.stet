@@ -21,9 +21,16 @@ pub spec fn may_use(layout: Layout, user: Size, used: Size) -> Bool {
     and (user == used or layout.layers[user] > layout.layers[used])
 }
 
+pub spec fn has_main_on_top(problem: Problem, layout: Layout) -> Bool {
+  if problem.main_package() is some(main) {
+    main < layout.layers.size and every layer in layout.layers { layer <= layout.layers[main] }
+  }
+}
+
 pub spec fn obeys_rules(problem: Problem, layout: Layout) -> Bool {
   homes = layout.homes
   places_everything(problem, layout)
+    and has_main_on_top(problem, layout)
     and (every pin in problem.pins { homes[pin.declaration] == pin.package })
     and (every bond in problem.code.bonds { homes[bond.first] == homes[bond.second] })
     and every r in problem.code.references { may_use(layout, homes[r.from], homes[r.to]) }
@@ -43,6 +50,10 @@ pub fn Plan.checked(problem: Problem, layout: Layout) -> Plan? {
   }
 
   if homes.any(home => home >= layers.size) { return none }
+  if problem.main_package() is some(main) and layers.any(layer => layer > layers[main]) {
+    return none
+  }
+
   if problem.pins.any(pin => homes[pin.declaration] != pin.package) { return none }
   if problem.code.bonds.any(bond => homes[bond.first] != homes[bond.second]) { return none }
   imports_upward = problem.code.references.any(r => {
@@ -74,6 +85,10 @@ pub proof fn imports_never_circle(plan: Plan, route: [Size]) {
   prove every i in 1..route.size {
     route[0] < layers.size and route[i] < layers.size and layers[route[i]] < layers[route[0]]
   }
+}
+
+pub proof fn main_is_never_imported(plan: Plan, user: Size, used: Size) {
+  claim if plan.needs_import(user, used) { plan.problem.main_package() != used }
 }
 
 // The declarations in a package, in the order of the source.

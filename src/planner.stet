@@ -30,6 +30,6 @@ fn first_division(problem: Problem, needs: Needs, units: Units) -> Division {
     panic("pins with no conflict form no circle")
   }
 
-  stack = order.map(package => Size(package))
+  stack = order.map(package => Size(package)).sorted_by(package => units.top_package == package)
   Division.fit(units, stack, _ => stack.size - 1) else panic("the stack follows the pins")
 }

@@ -90,7 +90,9 @@ fn compare_with_model(problem: Problem) -> Int {
 }
 
 test "there's a valid plan whenever some division honors the pins" (seed: u32) {
-  expect compare_with_model(model.random_problem(seed, each(2, 3, 4), 6)) >= 0
+  var problem = model.random_problem(seed, each(2, 3, 4), 6)
+  problem.packages[0] = each("p0", "main")
+  expect compare_with_model(problem) >= 0
 }
 
 test "imports are turned around if that exposes fewer names" {
@@ -100,7 +102,9 @@ test "imports are turned around if that exposes fewer names" {
 }
 
 test "between two packages, no division exposes fewer names" (seed: u32) {
-  expect compare_with_model(model.random_problem(seed, 2, 9)) == 0
+  var problem = model.random_problem(seed, 2, 9)
+  problem.packages[0] = each("p0", "main")
+  expect compare_with_model(problem) == 0
 }
 
 test "among more packages, the search nearly always finds the best division" {
@@ -111,4 +115,11 @@ test "among more packages, the search nearly always finds the best division" {
   }
 
   expect misses <= 2
+}
+
+test "package main stays on top, even if that exposes a name" {
+  code = "var A = rate; var B = Use; var Use = rate; var rate int"
+  expect exposed(code, "x=A y=B") == []
+  expect divided(code, "main=A y=B") == "main: A; y: B Use rate"
+  expect exposed(code, "main=A y=B") == ["rate"]
 }

@@ -63,12 +63,15 @@ fn describe_exposed(plan: Plan, package: Size, exposed: [NameGroup]) -> List<Tex
 pub fn explain_conflict(conflict: Conflict) -> List<Text> {
   packages = conflict.problem.packages
   code = conflict.problem.code
-  circle = conflict.circle.map(chain => packages[chain.start.package])
-  var lines: List<Text> = [
-    "The pins can't be honored, as they force a circle: {circle.join(" -> ")} -> {circle[0]}",
-  ]
+  chains = conflict.obstacle.chains()
+  route = chains.map(chain => packages[chain.start.package])
+  reason: Text = match conflict.obstacle {
+    :circle(_) => "they force a circle: {route.join(" -> ")} -> {route[0]}"
+    :imports_main(_) => "no package can import main"
+  }
 
-  for chain in conflict.circle {
+  var lines: List<Text> = ["The pins can't be honored, as {reason}"]
+  for chain in chains {
     user = packages[chain.start.package]
     used = packages[chain.end.package]
     lines.push("")

@@ -12,7 +12,13 @@ pub data Unit {
 // A number of private names that stay private only if these units are all in one package.
 pub data Secret { sharers: List<Size>, names: u32 }
 
-pub data Units { list: List<Unit>, of_declaration: List<Size>, secrets: List<Secret> }
+pub data Units {
+  list: List<Unit>,
+  of_declaration: List<Size>,
+  secrets: List<Secret>,
+  // The package that nothing may import, if there is one.
+  top_package: Size?,
+}
 
 // The pins mustn't have a Conflict, so that no unit is pinned to two packages.
 pub fn Units.bind(problem: Problem, needs: Needs) -> Units {
@@ -42,5 +48,5 @@ pub fn Units.bind(problem: Problem, needs: Needs) -> Units {
     }
   }
 
-  Units { list, of_declaration, secrets }
+  Units { list, of_declaration, secrets, top_package: problem.main_package() }
 }
