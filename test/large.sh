@@ -1,0 +1,22 @@
+#!/bin/sh
+# Divides an enormous package, in which each variable uses the one before it and two others, so that
+# the chains are as long as they can be. To try another size, pass VARIABLES and PACKAGES.
+set -eu
+variables=${1:-50000}
+packages=${2:-8}
+
+mkdir large
+awk -v n="$variables" 'BEGIN {
+  srand(1)
+  print "package large\nvar v0 int"
+  for (i = 1; i < n; i++) {
+    printf "var v%d = v%d + v%d + v%d\n", i, i - 1, i - 1 - int(rand() * (i < 50 ? i : 50)), rand() * i
+  }
+}' > large/a.go
+pins=$(awk -v n="$variables" -v k="$packages" 'BEGIN {
+  for (p = 0; p < k; p++) printf "p%d=v%d\n", p, (p + 0.5) * n / k
+}')
+
+"$PROGRAM" large $pins > plan
+test "$(grep -c '^  var ' plan)" = "$variables"
+test "$(grep -c '^package ' plan)" = "$packages"
