@@ -19,6 +19,7 @@ the folder tmp/main.foreign, which has to stay beside it.
 $ tmp/main example billing=Invoice customers=Customer web=Checkout
 package customers
   type Customer (customers.go:3, pinned)
+  func Block (customers.go:8)
   make public: Customer.blocked (customers.go:5), for web
 
 package billing
@@ -32,7 +33,6 @@ package billing
 
 package web
   imports billing, customers
-  func Block (customers.go:8)
   func Checkout (web.go:3, pinned)
   func Cancel (web.go:12)
   func page (web.go:17)

@@ -50,7 +50,7 @@ pub fn Division.exposes(self, secret: Secret) -> Bool {
 
 // How many private names would have to become public.
 pub fn Division.exposure(self, units: Units) -> Int {
-  units.secrets.sum(secret => if @exposes(secret) { Int(secret.names) } else { 0 })
+  units.secrets.sum(secret => if @exposes(secret) { Int(secret.weight) } else { 0 })
 }
 
 pub fn Division.layout(self, units: Units) -> Layout {

@@ -5,25 +5,57 @@ import graph { Network }
 import ./division { Division, layers_of }
 import ./units { Secret, Units }
 
-// Makes moves until none exposes fewer names.
-pub fn improve(units: Units, start: Division) -> Division {
-  var best = start
+pub fn improve(units: Units, take start: Division) -> Division {
+  var division = start
   loop {
-    before = best.exposure(units)
-    for layer in 0..best.stack.size { gather(units, edit best, layer) }
-    if best.exposure(units) < before { continue }
+    settle(units, edit division)
+    if restack_each(units, edit division) { continue }
 
-    // Restacking costs more, so it waits until gathering is stuck.
-    for from in 0..best.stack.size {
-      for to in 0..best.stack.size {
-        if to == from or to == from - 1 { continue }  // That swap has been tried from below.
-        restacked = restack(units, best, from, to) else continue
-        if restacked.exposure(units) < best.exposure(units) { best = restacked }
-      }
-    }
-
-    if best.exposure(units) >= before { return best }
+    // Tidying never exposes a name, but it may open the way to hiding one.
+    settled = division.exposure(units)
+    settle(tidying_goal(units, division), edit division)
+    if division.exposure(units) >= settled { return division }
   }
+}
+
+// Gathers units into each layer in turn, until that hides no more names.
+fn settle(units: Units, edit division: Division) {
+  loop {
+    before = division.exposure(units)
+    for layer in 0..division.stack.size { gather(units, edit division, layer) }
+    if division.exposure(units) >= before { return }
+  }
+}
+
+// Once a name is exposed, more uses from outside cost nothing, which would leave code far from the
+// private parts that it works on. These secrets count each such use, and let no other name out.
+fn tidying_goal(units: Units, division: Division) -> Units {
+  var secrets = List<Secret>()
+  for secret in units.secrets {
+    if division.exposes(secret) {
+      for user in secret.sharers.filter(unit => unit != secret.owner) {
+        secrets.push(Secret { owner: secret.owner, sharers: [secret.owner, user], weight: 1 })
+      }
+    } else {
+      secrets.push(Secret { ..secret, weight: uncuttable })
+    }
+  }
+
+  Units { ..units, secrets }
+}
+
+// Tries each package in each other layer, and returns whether that hid any names.
+fn restack_each(units: Units, edit division: Division) -> Bool {
+  before = division.exposure(units)
+  for from in 0..division.stack.size {
+    for to in 0..division.stack.size {
+      if to == from or to == from - 1 { continue }  // That swap has been tried from below.
+      restacked = restack(units, division, from, to) else continue
+      if restacked.exposure(units) < division.exposure(units) { division = restacked }
+    }
+  }
+
+  division.exposure(units) < before
 }
 
 // Shifts a package to another layer, which turns some imports around, and lets it trade units with
@@ -57,9 +89,9 @@ fn gather(units: Units, edit division: Division, target: Size) {
   for secret in units.secrets {
     outside = secret.sharers.filter(unit => layer_of[unit] != target)
     if division.exposes(secret) {
-      choice.reward_all(outside, secret.names)
+      choice.reward_all(outside, secret.weight)
     } else if not outside.is_empty() {
-      choice.penalize_parting(outside, secret.names)
+      choice.penalize_parting(outside, secret.weight)
     }
   }
 

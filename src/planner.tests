@@ -123,3 +123,10 @@ test "package main stays on top, even if that exposes a name" {
   expect divided(code, "main=A y=B") == "main: A; y: B Use rate"
   expect exposed(code, "main=A y=B") == ["rate"]
 }
+
+test "code that uses an exposed name joins it, if that exposes no other" {
+  code = "var Low = rate; var rate int; var Top = Low + rate + page; var page int; "
+  expect divided(code + "var Use = rate", "top=Top low=Low") == "top: Top page; low: Low rate Use"
+  expect divided(code + "var Use = rate + page", "top=Top low=Low")
+    == "top: Top page Use; low: Low rate"
+}

@@ -9,8 +9,9 @@ pub data Unit {
   pinned_to: Size? = none,
 }
 
-// A number of private names that stay private only if these units are all in one package.
-pub data Secret { sharers: List<Size>, names: u32 }
+// Private names that stay private only if these units are all in one package. `owner` declares the
+// first of them, and `weight` is what exposing them costs.
+pub data Secret { owner: Size, sharers: List<Size>, weight: u32 }
 
 pub data Units {
   list: List<Unit>,
@@ -43,8 +44,9 @@ pub fn Units.bind(problem: Problem, needs: Needs) -> Units {
   var secrets = List<Secret>()
   for group in problem.code.name_groups {
     sharers = Set.of(group.mentions.map(mention => of_declaration[mention])).keys()
+    owner = of_declaration[group.names[0].declaration]
     if sharers.size > 1 {
-      secrets.push(Secret { sharers, names: u32(group.names.size) })
+      secrets.push(Secret { owner, sharers, weight: u32(group.names.size) })
     }
   }
 
