@@ -41,6 +41,10 @@ fn tidying_goal(units: Units, division: Division) -> Units {
     }
   }
 
+  for (init, variable) in units.setups {
+    secrets.push(Secret { owner: variable, sharers: [variable, init], weight: 1 })
+  }
+
   Units { ..units, secrets }
 }
 

@@ -130,3 +130,11 @@ test "code that uses an exposed name joins it, if that exposes no other" {
   expect divided(code + "var Use = rate + page", "top=Top low=Low")
     == "top: Top page Use; low: Low rate"
 }
+
+test "an init function joins the variable that it sets, unless the pins keep it away" {
+  code = "var Rate int; var Top = Rate; "
+  expect divided(code + `func init() { Rate = 1 }`, "top=Top low=Rate")
+    == "top: Top; low: Rate init"
+  expect divided(code + `func init() { Rate = Top }`, "top=Top low=Rate")
+    == "top: Top init; low: Rate"
+}

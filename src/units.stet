@@ -17,6 +17,9 @@ pub data Units {
   list: List<Unit>,
   of_declaration: List<Size>,
   secrets: List<Secret>,
+  // Each init function with each variable that it mentions. They needn't be together, but a package
+  // that's shared alone would miss an init that was left above it.
+  setups: List<(Size, Size)>,
   // The package that nothing may import, if there is one.
   top_package: Size?,
 }
@@ -50,5 +53,10 @@ pub fn Units.bind(problem: Problem, needs: Needs) -> Units {
     }
   }
 
-  Units { list, of_declaration, secrets, top_package: problem.main_package() }
+  declarations = problem.code.declarations
+  setups = problem.code.references
+    .filter(r => declarations[r.from].name == "init" and declarations[r.to].kind == :variable)
+    .map(r => (of_declaration[r.from], of_declaration[r.to]))
+
+  Units { list, of_declaration, secrets, setups, top_package: problem.main_package() }
 }
