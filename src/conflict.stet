@@ -126,6 +126,7 @@ fn find_obstacle(problem: Problem, needs: Needs) -> Obstacle? {
 }
 
 fn shortest_chain(problem: Problem, needs: Needs, user: Size, used: Size) -> Chain {
+  // allow(slow-guard): it only looks at the pins, which are few.
   paths =
     needs.network.shortest_paths(problem.pinned_to(user), List.filled(needs.list.size, u32(1)))
   candidates = problem.pinned_to(used).filter_map(end => paths.path(end))

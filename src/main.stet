@@ -26,7 +26,8 @@ type Failure = bad_input(List<Text>) | output_lost(Text)
 fn read_go_files(folder: Path) -> List<File> {
   var files = List<File>()
   for name in io.list_names(folder) {
-    if not name.ends_with(".go") { continue }
+    // Go ignores names such as .#a.go, which is an editor's lock and can't be read.
+    if not name.ends_with(".go") or name.starts_with(".") or name.starts_with("_") { continue }
     path: Path = "{folder}/{name}"
     if io.stat(path)?.kind != :folder { files.push(File { name, contents: io.read(path) }) }
   }
@@ -42,7 +43,9 @@ fn read_source(options: Options) -> Source {
       none => GoReader.read(files)
     }
   } catch e {
-    fail Failure.bad_input(e.messages)
+    fail Failure.bad_input(
+      e.messages.flat_map(message => message.lines().map(line => copy line.trim()))
+    )
   }
 }
 

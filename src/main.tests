@@ -8,11 +8,13 @@ fn with_tool(scene: fn()) {
       "package shop\ntype Invoice struct\{ due int }\nvar Latest = Invoice\{limit}\nconst limit = 9\n",
     ),
     ("shop/a_test.go", "package shop\n"),
+    ("shop/.#a.go", "not Go"),
     ("shop/notes.txt", "not Go"),
     ("shop/folder.go/b.go", "not in the package"),
     ("knot/a.go", "package knot\ntype Invoice int\nfunc (Invoice) Send() \{ render() }\n"),
     ("knot/b.go", "package knot\nfunc Serve(Invoice) \{}\nfunc render() \{}\n"),
     ("tool/a.go", "package main\nfunc main() \{ pay() }\nfunc pay() \{}\nvar again = main\n"),
+    ("miscalled/a.go", "package p\nfunc f(int) \{ f() }\n"),
     ("broken/a.go", "package broken\nvar a = b\n"),
   ]
   scenarios.run(main, autostart: false, files: files.map(x => (x.0, x.1.bytes)), scene)
@@ -95,5 +97,15 @@ test "a command's main function is pinned to package main, which nothing may imp
     expect refused.exit_code == 1
     expect refused.stdout.starts_with("The pins can't be honored, as no package can import main\n")
     expect refused.stdout.contains("  again refers to main (a.go:4)\n  main is pinned to main\n")
+  })
+}
+
+test "a Go error of several lines is shown as several lines" with scenarios {
+  with_tool(() => {
+    expect run_command("miscalled").stderr.lines() == [
+      "untangle: a.go:2:17: not enough arguments in call to f",
+      "untangle: have ()",
+      "untangle: want (int)",
+    ]
   })
 }

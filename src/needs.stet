@@ -32,6 +32,7 @@ pub fn Needs.of(code: Source) -> Needs {
 // division has to respect these, and if they don't form a circle, some division does.
 pub fn Needs.between_packages(self, problem: Problem) -> Graph {
   Graph.filled_by(problem.packages.size, (edges, package) => {
+    // allow(slow-guard): it only looks at the pins, which are few.
     is_needed = @network.graph.reached(problem.pinned_to(package))
     for used in 0..problem.packages.size {
       if used != package and problem.pinned_to(used).any(pinned => is_needed[pinned]) {
