@@ -5,6 +5,11 @@
   plays no part. A package with one pin may get little else. More pins are the way to steer it.
 - **Does the old package live on?** Only if something is pinned to its name. The remainder is shared
   among the pinned packages, so the pins have to name at least two.
+- **May "self-contained" source import anything?** Here it may import the standard library, given
+  `--goroot`. Any other import, including cgo's, is refused, since uses could hide behind its types.
+- **Is an `init` function inseparable from the variables that it sets?** Here it isn't, or one that
+  registers a handler would block good pins. It joins them if that exposes no more names. Before
+  sharing a package alone, see where each `init` went, and pin it by its place if need be.
 
 ## Rules that must always hold
 1. Every declaration lands in exactly one package.
@@ -12,4 +17,24 @@
 3. The proposed packages never import each other in a circle.
 4. Every pin is honored, or there's no plan.
 5. Pins are refused only if no division could honor them, and I'm shown the references that stop it.
-6. The names to make public are just those that the division needs: none is missing, and none is extra.
+6. No name that must become public is missing from the list, and none is listed unless the division
+   parts it from something that uses it or has to match it.
+
+## Other rules
+- Names that are declared in one list (`var a, b = …`) stay together. So does a whole `const` group if
+  it uses `iota` or repeats a line, and so do declarations that refer to each other in a circle.
+- Private fields and methods count as names, even where a literal without keys uses them unnamed.
+- An interface's private method is exposed together with those that satisfy it, and a field with those
+  of a struct that it's converted to, or of an unnamed struct of the same shape. Types that could match
+  are taken to, and generic ones are matched by their members' names alone.
+- The list doesn't suggest new spellings, or say whether the capitalized name is already taken.
+- Where exposure is equal, code stays near the private names that it uses, and otherwise goes to the
+  highest package that it can. Where the pins leave the order open, packages named earlier start lower.
+- A package named `main` is never imported. A command's `func main` is pinned there, unless a pin puts
+  it elsewhere.
+- A pin applies to every declaration with that name or place, so `init` means all of them. Pinning one
+  declaration to two packages is a bad argument.
+- A refusal shows one conflict. There may be others behind it.
+- Tests, and files that aren't built on this system, are left out and named. Subfolders and files that
+  begin with `.` or `_` are ignored.
+- Source that Go's type checker rejects is refused, with Go's messages.

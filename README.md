@@ -60,3 +60,29 @@ web depends on billing, because
 
 It exits with 0 for a plan, 1 for pins that can't be honored, 2 for bad arguments or source, and 3 if
 its output was lost.
+
+## How it works
+Go's go/parser and go/types find what refers to what (src/gopackage). The rest is Stet. It binds
+inseparable declarations into units, stacks the packages in an order that the pins allow, and puts
+each unit as high as it can go. Then it makes local moves while they hide more names: gathering the
+best set of units into one package, or shifting a package to another place in the stack.
+
+It plans net/http in under 2 seconds, and 50,000 declarations in 8 packages in about 20. The time
+grows with the square of the number of packages.
+
+## What's proved, checked and tested
+The proofs and checks start from the declarations, references, bonds and private names that the Go
+code reports. Finding those is only tested.
+
+- **Checked on every run,** by a check that's proved to match these rules: each declaration has exactly
+  one package, methods stay with their types, every pin is honored, and imports only go down the stack.
+  The search isn't proved. If it broke a rule, the program would crash and print no plan.
+- **Proved** of any plan that passes: its imports never form a circle, and nothing imports `main`. The
+  lists of each package's contents and imports are exact, and a private name is listed just if the
+  declarations that mention it are in different packages.
+- **A refusal's references are checked on every run** too, and it's proved that with such references
+  no division passes the check above.
+- **Only tested:** reading the pins, printing, and how few names are exposed. On small random
+  packages, a search of every division finds none better for two packages, and a better one in at
+  most 1% of cases for three or four. Plans for net/http and three other packages are also carried
+  out, and Go's type checker accepts the results.
