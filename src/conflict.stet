@@ -65,6 +65,7 @@ pub proof fn refusal_is_justified(conflict: Conflict, layout: Layout) {
     match conflict.obstacle {
       :imports_main(chain) => chain_descends(conflict.problem, layout, chain)
       :circle(circle) => {
+        // Each chain ends lower than it starts, so the circle would end below where it began.
         prove every chain in circle {
           descends(layout, chain.start.package, chain.end.package)
         } by {
@@ -88,12 +89,6 @@ proof fn chain_descends(problem: Problem, layout: Layout, chain: Chain) {
   claim descends(layout, chain.start.package, chain.end.package)
 
   homes = layout.homes
-  prove every step in chain.steps {
-    step.from < homes.size
-      and step.to < homes.size
-      and may_use(layout, homes[step.from], homes[step.to])
-  }
-
   prove every i in 0..chain.steps.size {
     may_use(layout, chain.start.package, homes[chain.steps[i].to])
   }
