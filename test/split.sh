@@ -1,5 +1,6 @@
 #!/bin/sh
-# Carries out plans for real packages, and has Go's type checker judge the results.
+# Carries out plans for real packages, and has Go's type checker judge the results. It also forges
+# some bad plans, to show that the splitter would notice.
 set -eu
 project=$(cd "$(dirname "$0")/.." && pwd)
 export GOCACHE="$PWD/cache"
@@ -22,8 +23,41 @@ expect_each_name_is_needed() {
   done < names
 }
 
+# The splitter has to reject the last plan, for this reason, once a sed script has damaged it.
+expect_rejected() {
+  folder=$1 damage=$2 reason=$3
+  if sed "$damage" plan | ./splitter "$folder" 2> complaint || ! grep -qF "$reason" complaint; then
+    echo "after $damage, expected \"$reason\" but got \"$(cat complaint)\""
+    exit 1
+  fi
+}
+
+# Prints a sed script that moves the lines that match into package high, which has to come later.
+raise() {
+  printf '/%s/{H;d;}\n/^package high$/G\n' "$1"
+}
+
 carry_out "$project/example" billing=Invoice customers=Customer web=Checkout
 expect_each_name_is_needed "$project/example"
+expect_rejected "$project/example" 's/for web/for billing/' "web uses blocked"
+expect_rejected "$project/example" '/func tax/d' "tax billing.go:15 is in no package"
+expect_rejected "$project/example" '/func tax/h; /func page/G' "is in both billing and web"
+
+# Most of these would still compile if they were parted, but would mean something else.
+mkdir ordered
+cat > ordered/a.go <<'GO'
+package ordered
+const (A = iota; B = iota)
+const (C = 1; D = 2; E)
+const (F int8 = 1; G uint8 = 1; H)
+var I, J int
+var Top = []any{B, D, G, J}
+GO
+carry_out ordered low=A,C,E,F,H,I high=Top
+expect_rejected ordered "$(raise 'const B')" "B was untyped int 1, and is now untyped int 0"
+expect_rejected ordered "$(raise 'const D')" "E was untyped int 2, and is now untyped int 1"
+expect_rejected ordered "$(raise 'const G')" "H was uint8 1, and is now int8 1"
+expect_rejected ordered "$(raise 'var J')" "J is parted from the list"
 
 # Each line of this package hides a use of a private name.
 mkdir hidden

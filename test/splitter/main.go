@@ -1,8 +1,9 @@
 // splitter FOLDER < PLAN
 //
 // Carries out a printed plan in memory, and has Go's type checker judge the new packages. It exports
-// only the names that the plan lists, and allows only the imports that it lists. It shares no code
-// with the planner.
+// only the names that the plan lists, for the packages that it lists, and allows only the imports
+// that it lists. Then it checks that the code still means the same. It shares no code with the
+// planner.
 package main
 
 import (
@@ -33,7 +34,8 @@ var (
 	packages []string
 	imports  = map[string][]string{}
 	homes    = map[string]string{}
-	public   = map[string]bool{}
+	// The packages that may use each name that's made public, starting with its own.
+	users = map[string][]string{}
 
 	checked = map[string]*types.Package{}
 )
@@ -51,7 +53,7 @@ func key(name string, pos token.Pos) string {
 }
 
 func readPlan() {
-	entry := regexp.MustCompile(`^  (make public:|\w+) (?:\S+\.)?(\S+) \(([^,)]+)`)
+	entry := regexp.MustCompile(`^  (make public:|\w+) (?:\S+\.)?(\S+) \(([^,)]+).*?(?:, for (.*))?$`)
 	var current string
 	for lines := bufio.NewScanner(os.Stdin); lines.Scan(); {
 		if name, ok := strings.CutPrefix(lines.Text(), "package "); ok {
@@ -59,10 +61,13 @@ func readPlan() {
 		} else if names, ok := strings.CutPrefix(lines.Text(), "  imports "); ok {
 			imports[current] = strings.Split(names, ", ")
 		} else if parts := entry.FindStringSubmatch(lines.Text()); parts != nil {
+			name := parts[2] + " " + parts[3]
 			if parts[1] == "make public:" {
-				public[parts[2]+" "+parts[3]] = true
+				users[name] = append([]string{current}, strings.Split(parts[4], ", ")...)
+			} else if home := homes[name]; home != "" && home != current {
+				log.Fatalf("%s is in both %s and %s", name, home, current)
 			} else {
-				homes[parts[2]+" "+parts[3]] = current
+				homes[name] = current
 			}
 		}
 	}
@@ -96,6 +101,11 @@ func cut(declaration ast.Decl) (pieces []piece) {
 			home = homeOf(spec.Name.Name, spec.Pos())
 		case *ast.ValueSpec:
 			home = homeOf(spec.Names[0].Name, spec.Pos())
+			for _, name := range spec.Names {
+				if homeOf(name.Name, name.Pos()) != home {
+					log.Fatalf("%s is parted from the list that declares it", name.Name)
+				}
+			}
 		default:
 			continue
 		}
@@ -107,15 +117,21 @@ func cut(declaration ast.Decl) (pieces []piece) {
 	return pieces
 }
 
-// isRenamed follows an embedded field to the type that it's named after.
-func isRenamed(object types.Object) bool {
+// usersOf returns nil if the name isn't made public. It follows an embedded field to the type that
+// it's named after.
+func usersOf(object types.Object) []string {
 	if field, ok := object.(*types.Var); ok && field.Embedded() {
 		if typ := field.Pkg().Scope().Lookup(field.Name()); typ != nil {
-			return isRenamed(typ)
+			return usersOf(typ)
 		}
 	}
-	return object.Pkg() != nil && public[key(object.Name(), object.Pos())]
+	if object.Pkg() == nil {
+		return nil
+	}
+	return users[key(object.Name(), object.Pos())]
 }
+
+const publicPrefix = "Public_"
 
 // rewrite returns a file that holds just this piece, with its names exported and qualified.
 func rewrite(p piece, original *types.Package, needed map[string]bool) string {
@@ -126,8 +142,11 @@ func rewrite(p piece, original *types.Package, needed map[string]bool) string {
 			continue
 		}
 		used := info.Uses[ident]
-		if isRenamed(info.ObjectOf(ident)) {
-			ident.Name = "Public_" + ident.Name
+		if allowed := usersOf(info.ObjectOf(ident)); allowed != nil {
+			if !slices.Contains(allowed, p.home) {
+				log.Fatalf("%s uses %s, which the plan doesn't make public for it", p.home, ident.Name)
+			}
+			ident.Name = publicPrefix + ident.Name
 			if used != nil && used.Pkg() == nil { // It's an embedded type such as error.
 				header[fmt.Sprintf("import . %q\n", "builtin/"+used.Name())] = true
 			}
@@ -153,7 +172,7 @@ type newImporter struct{}
 // Import finds only the new packages that have been checked, so a circle is an error.
 func (newImporter) Import(path string) (*types.Package, error) {
 	if name, ok := strings.CutPrefix(path, "builtin/"); ok {
-		return check(path, []string{"package p; type Public_" + name + " = " + name}), nil
+		return check(path, []string{"package p; type " + publicPrefix + name + " = " + name}), nil
 	}
 	if known := checked[path]; known != nil {
 		return known, nil
@@ -198,4 +217,5 @@ func main() {
 		}
 		checked["new/"+name] = check("new/"+name, texts)
 	}
+	compareConstants(original)
 }
