@@ -84,5 +84,18 @@ GO
 carry_out hidden low=Sealed,Point,Meters,Box,Derived,Size high=Use,Stamp,Feet
 expect_each_name_is_needed hidden
 
+mkdir dotted
+cat > dotted/a.go <<'GO'
+package dotted
+import . "strings"
+type Page struct{ Builder; title string }
+var reader = NewReader(ToUpper("a"))
+func Show(p *Page) { p.WriteString(Repeat(p.title, reader.Len())) }
+GO
+carry_out dotted low=Page,reader high=Show
+expect_each_name_is_needed dotted
+
+# Like the last one, go/types has a dot import.
+carry_out "$goroot/src/go/types" checker=Checker version=goVersion printing=ExprString
 carry_out "$goroot/src/net/http" client=Client,Transport server=Server,ServeMux header=Header,Cookie
 carry_out "$goroot/src/text/template/parse" lexer=lexer tree=Tree

@@ -136,7 +136,11 @@ const publicPrefix = "Public_"
 // rewrite returns a file that holds just this piece, with its names exported and qualified.
 func rewrite(p piece, original *types.Package, needed map[string]bool) string {
 	header := map[string]bool{}
+	isSelected := map[*ast.Ident]bool{}
 	for node := range ast.Preorder(p.code) {
+		if selector, ok := node.(*ast.SelectorExpr); ok {
+			isSelected[selector.Sel] = true
+		}
 		ident, ok := node.(*ast.Ident)
 		if !ok || info.ObjectOf(ident) == nil {
 			continue
@@ -159,6 +163,9 @@ func rewrite(p piece, original *types.Package, needed map[string]bool) string {
 				header[fmt.Sprintf("import new_%s %q\n", home, "new/"+home)] = true
 				ident.Name = "new_" + home + "." + ident.Name
 			}
+		} else if used != nil && used.Pkg() != nil && used.Parent() == used.Pkg().Scope() && !isSelected[ident] {
+			// Only a dot import lets another package's name stand alone.
+			header[fmt.Sprintf("import . %q\n", used.Pkg().Path())] = true
 		}
 	}
 	var text strings.Builder
