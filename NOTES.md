@@ -25,8 +25,9 @@
   it uses `iota` or repeats a line, and so do declarations that refer to each other in a circle.
 - Private fields and methods count as names, even where a literal without keys uses them unnamed.
 - An interface's private method is exposed together with those that satisfy it, and a field with those
-  of a struct that it's converted to, or of an unnamed struct of the same shape. Types that could match
-  are taken to, and generic ones are matched by their members' names alone.
+  of a struct that it's converted to, or of one of the same shape that has no name or is in the same
+  constraint (`A | B`). Types that could match are taken to, and generic ones are matched by their
+  members' names alone.
 - The list doesn't suggest new spellings, or say whether the capitalized name is already taken.
 - Where exposure is equal, code stays near the private names that it uses, and otherwise goes to the
   highest package that it can. Where the pins leave the order open, packages named earlier start lower.

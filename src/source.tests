@@ -173,6 +173,19 @@ test "the fields of structs that are converted or assignable are grouped" {
   expect private_names(`type P *P; var V = P(nil)`) == []
 }
 
+test "the fields of like structs in one constraint are grouped" {
+  alike = `type A struct{ x int }; type B struct{ x int }; `
+  expect private_names(alike + `func F[T A | B]() T { return T{x: 1} }`) == ["A.x B.x: A B F"]
+  expect private_names(alike + `type C interface{ A }; type D interface{ int | C | B }`)
+    == ["A.x B.x: A B"]
+  expect private_names(alike + `func F[T *A | *B]() {}`) == []
+  expect private_names(`type A struct{ x int }; type B struct{ x bool }; type C interface{ A | B }`)
+    == []
+  expect private_names(
+    `type A[E any] struct{ x E }; type B struct{ x int }; type C[E any] interface{ A[E] | B }`
+  ) == ["A.x B.x: A B"]
+}
+
 fn read_importing(code: Str) -> Source {
   files = [file("a.go", "package shop; {code}")]
   GoReader.read_with_library(files, grants.readable("testdata/goroot"))

@@ -119,8 +119,19 @@ func (t *nameTable) number(object types.Object) (number int, isPrivate bool) {
 }
 
 // structsBehind returns the structs that a value of this type may be, or may point to.
-func structsBehind(typ types.Type) (structs []*types.Struct) {
-	seen := map[types.Type]bool{} // A pointer type may point to itself.
+func structsBehind(typ types.Type) []*types.Struct {
+	terms := termsOf(typ)
+	for _, term := range terms {
+		if pointer, ok := term.(*types.Pointer); ok {
+			terms = append(terms, termsOf(pointer.Elem())...)
+		}
+	}
+	return structsAmong(terms)
+}
+
+// termsOf returns the underlying type, or each one that a type parameter or a constraint allows.
+func termsOf(typ types.Type) (terms []types.Type) {
+	seen := map[types.Type]bool{} // Constraints may embed the same one by many routes.
 	var visit func(types.Type)
 	visit = func(typ types.Type) {
 		if seen[typ] {
@@ -128,11 +139,7 @@ func structsBehind(typ types.Type) (structs []*types.Struct) {
 		}
 		seen[typ] = true
 		switch typ := typ.Underlying().(type) {
-		case *types.Struct:
-			structs = append(structs, typ)
-		case *types.Pointer:
-			visit(typ.Elem())
-		case *types.Interface: // This is the constraint of a type parameter.
+		case *types.Interface:
 			for i := range typ.NumEmbeddeds() {
 				visit(typ.EmbeddedType(i))
 			}
@@ -140,9 +147,20 @@ func structsBehind(typ types.Type) (structs []*types.Struct) {
 			for i := range typ.Len() {
 				visit(typ.Term(i).Type())
 			}
+		default:
+			terms = append(terms, typ)
 		}
 	}
 	visit(typ)
+	return terms
+}
+
+func structsAmong(terms []types.Type) (structs []*types.Struct) {
+	for _, term := range terms {
+		if structure, ok := term.(*types.Struct); ok {
+			structs = append(structs, structure)
+		}
+	}
 	return structs
 }
 

@@ -45,6 +45,10 @@ func (t *nameTable) joinTwins() {
 			if t.info.Types[node.Fun].IsType() {
 				t.joinConverted(t.info.TypeOf(node.Args[0]), t.info.TypeOf(node.Fun))
 			}
+		case *ast.BinaryExpr:
+			if union, ok := t.info.TypeOf(node).(*types.Union); ok {
+				t.joinAlternatives(union, generic)
+			}
 		}
 	})
 	t.joinImplementations(interfaces, implementers)
@@ -102,7 +106,7 @@ func (t *nameTable) joinIfImplements(implementer shape, wanted *types.Interface,
 }
 
 // joinAssignable joins each struct that has no name to every struct that's written the same way.
-// Two named ones only meet in a conversion.
+// Two named ones only meet in a conversion or a union.
 func (t *nameTable) joinAssignable(unnamedStructs, structs []shape) {
 	withFields := map[string][]shape{}
 	for _, structure := range structs {
@@ -123,6 +127,19 @@ func (t *nameTable) joinConverted(from, to types.Type) {
 		for _, target := range structsBehind(to) {
 			if fieldNames(source) == fieldNames(target) {
 				t.joinFields(source, target)
+			}
+		}
+	}
+}
+
+// joinAlternatives joins the structs of a constraint such as A | B that are written the same way. A
+// literal of the type parameter needs them to match, and so may the inference of another.
+func (t *nameTable) joinAlternatives(union *types.Union, generic bool) {
+	structs := structsAmong(termsOf(union))
+	for i, a := range structs {
+		for _, b := range structs[:i] {
+			if types.Identical(a, b) || generic && fieldNames(a) == fieldNames(b) {
+				t.joinFields(a, b)
 			}
 		}
 	}
