@@ -28,6 +28,8 @@
   of a struct that it's converted to, or of one of the same shape that has no name or is in the same
   constraint (`A | B`). Types that could match are taken to, and generic ones are matched by their
   members' names alone.
+- A private member that hides an embedded method is exposed together with it, if their type would
+  otherwise start to satisfy an interface.
 - The list doesn't suggest new spellings, or say whether the capitalized name is already taken.
 - Where exposure is equal, code stays near the private names that it uses, and otherwise goes to the
   highest package that it can. Where the pins leave the order open, packages named earlier start lower.

@@ -153,6 +153,21 @@ test "an interface's private method is grouped with the methods that satisfy it"
     == ["T.m F.m: T.m F"]
 }
 
+test "a member is grouped with a method that it hides, if that keeps its type out of an interface" {
+  base = `type B int; func (B) m() {}; `
+  sealed = base + `type I interface{ m(); N() }; func (T) N() {}; `
+  expect private_names(sealed + `type T struct{ B; m int }`) == ["B.m T.m: B.m T"]
+  expect private_names(sealed + `type T struct{ *B; *T }; func (T) m(int) {}`)
+    == ["B.m T.m: B.m T.m"]
+  expect private_names(sealed + `type T struct{ B; C }; type C int; func (C) m() {}`)
+    == ["B.m C.m: B.m C.m"]
+
+  // Here T overrides the method, lacks another, or has no interface to satisfy.
+  expect private_names(sealed + `type T struct{ B }; func (T) m() {}`) == ["I.m T.m: I T.m"]
+  expect private_names(base + `type I interface{ m(); N() }; type T struct{ B; m int }`) == []
+  expect private_names(base + `type T struct{ B; m int }`) == []
+}
+
 test "generic interfaces and types are matched too" {
   expect private_names(
     `type I[E any] interface{ m() E }; type T int; func (T) m() int { return 0 }`

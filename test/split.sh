@@ -84,6 +84,22 @@ GO
 carry_out hidden low=Sealed,Point,Meters,Box,Derived,Size high=Use,Stamp,Feet
 expect_each_name_is_needed hidden
 
+# This compiles whichever names are public, but its type assertions would change their answers.
+mkdir asserted
+cat > asserted/a.go <<'GO'
+package asserted
+type Sealed interface{ seal() }
+type Stamp int
+func (Stamp) seal() {}
+type Opener interface{ open() }
+type Door int
+func (Door) open() {}
+type Wall struct{ Door; open bool }
+GO
+carry_out asserted low=Sealed,Opener,Door high=Stamp,Wall
+expect_rejected asserted '/public: .*seal/d' "Stamp satisfied Sealed by value, and now does in no way"
+expect_rejected asserted '/public: .*open/d' "Wall satisfied Opener in no way, and now does by value"
+
 mkdir dotted
 cat > dotted/a.go <<'GO'
 package dotted

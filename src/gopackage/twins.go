@@ -8,6 +8,7 @@ package gopackage
 import (
 	"go/ast"
 	"go/types"
+	"slices"
 	"strings"
 )
 
@@ -64,25 +65,30 @@ func isGeneric(object types.Object) bool {
 	return isType && ok && typ.TypeParams().Len() > 0
 }
 
+// An implementer is a type that may satisfy an interface.
+type implementer struct {
+	shape
+	members map[string][]types.Object
+}
+
 // joinImplementations joins each private method of an interface to the methods that satisfy it.
 func (t *nameTable) joinImplementations(interfaces, implementers []shape) {
-	withMethod := map[string][]shape{}
-	for _, implementer := range implementers {
-		if !types.IsInterface(implementer.Type) {
-			implementer.Type = types.NewPointer(implementer.Type)
+	withMember := map[string][]implementer{}
+	for _, candidate := range implementers {
+		members := membersOf(candidate.Type)
+		if !types.IsInterface(candidate.Type) {
+			candidate.Type = types.NewPointer(candidate.Type)
 		}
-		methods := types.NewMethodSet(implementer.Type)
-		for i := range methods.Len() {
-			name := methods.At(i).Obj().Name()
-			withMethod[name] = append(withMethod[name], implementer)
+		for id := range members {
+			withMember[id] = append(withMember[id], implementer{candidate, members})
 		}
 	}
 	for _, wanted := range interfaces {
 		methods := wanted.Underlying().(*types.Interface)
 		for i := range methods.NumMethods() {
 			if !methods.Method(i).Exported() {
-				for _, implementer := range withMethod[methods.Method(i).Name()] {
-					t.joinIfImplements(implementer, methods, wanted.generic || implementer.generic)
+				for _, candidate := range withMember[methods.Method(i).Id()] {
+					t.joinIfImplements(candidate, methods, wanted.generic || candidate.generic)
 				}
 				break
 			}
@@ -90,18 +96,35 @@ func (t *nameTable) joinImplementations(interfaces, implementers []shape) {
 	}
 }
 
-func (t *nameTable) joinIfImplements(implementer shape, wanted *types.Interface, generic bool) {
-	found := make([]types.Object, wanted.NumMethods())
-	for i := range found {
+// A type may fall short only because an embedded method is hidden by a private member of the same
+// name. Then those two are joined instead. Parting them would uncover the method, and a type
+// assertion that used to fail would succeed.
+func (t *nameTable) joinIfImplements(candidate implementer, wanted *types.Interface, generic bool) {
+	var matching, hiding [][]types.Object
+	for i := range wanted.NumMethods() {
 		method := wanted.Method(i)
-		found[i], _, _ = types.LookupFieldOrMethod(implementer.Type, false, method.Pkg(), method.Name())
-		_, isMethod := found[i].(*types.Func)
-		if !isMethod || !generic && !types.Identical(found[i].Type(), method.Type()) {
+		fits := func(member types.Object) bool {
+			_, isMethod := member.(*types.Func)
+			return isMethod && (generic || types.Identical(member.Type(), method.Type()))
+		}
+		namesakes := candidate.members[method.Id()]
+		found, _, _ := types.LookupFieldOrMethod(candidate.Type, false, method.Pkg(), method.Name())
+		if fits(found) {
+			matching = append(matching, []types.Object{found, method})
+		} else if !method.Exported() && slices.ContainsFunc(namesakes, fits) {
+			hiding = append(hiding, namesakes)
+		} else {
 			return
 		}
 	}
-	for i, method := range found {
-		t.join(method, wanted.Method(i))
+	groups := matching
+	if len(hiding) > 0 {
+		groups = hiding
+	}
+	for _, group := range groups {
+		for _, member := range group[1:] {
+			t.join(group[0], member)
+		}
 	}
 }
 

@@ -225,4 +225,5 @@ func main() {
 		checked["new/"+name] = check("new/"+name, texts)
 	}
 	compareConstants(original)
+	compareAssertions(original)
 }

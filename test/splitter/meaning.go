@@ -32,3 +32,41 @@ func describe(constant *types.Const) string {
 	typ := types.TypeString(constant.Type(), func(*types.Package) string { return "" })
 	return strings.ReplaceAll(typ, publicPrefix, "") + " " + constant.Val().ExactString()
 }
+
+// A type assertion asks whether a type satisfies an interface only when the program runs.
+func compareAssertions(original *types.Package) {
+	var all, interfaces []types.Object
+	for _, name := range original.Scope().Names() {
+		object, ok := original.Scope().Lookup(name).(*types.TypeName)
+		if !ok || isGeneric(object.Type()) {
+			continue
+		}
+		if methods, ok := object.Type().Underlying().(*types.Interface); !ok {
+			all = append(all, object)
+		} else if methods.IsMethodSet() {
+			all, interfaces = append(all, object), append(interfaces, object)
+		}
+	}
+	for _, wanted := range interfaces {
+		for _, object := range all {
+			if was, is := fit(object, wanted), fit(moved(object), moved(wanted)); was != is {
+				log.Fatalf("%s satisfied %s %s, and now does %s", object.Name(), wanted.Name(), was, is)
+			}
+		}
+	}
+}
+
+func isGeneric(typ types.Type) bool {
+	named, ok := typ.(*types.Named)
+	return ok && named.TypeParams() != nil
+}
+
+func fit(object, wanted types.Object) string {
+	switch {
+	case types.AssignableTo(object.Type(), wanted.Type()):
+		return "by value"
+	case types.AssignableTo(types.NewPointer(object.Type()), wanted.Type()):
+		return "by pointer"
+	}
+	return "in no way"
+}
