@@ -1,4 +1,5 @@
 // These tests call the real Go code.
+import ./drawing
 import ./helpers { go }
 
 fn declared(code: Source) -> List<Text> {
@@ -199,6 +200,15 @@ test "the fields of like structs in one constraint are grouped" {
   expect private_names(
     `type A[E any] struct{ x E }; type B struct{ x int }; type C[E any] interface{ A[E] | B }`
   ) == ["A.x B.x: A B"]
+}
+
+test "a drawn package is read as it was written" (seed: u32) {
+  drawn = drawing.draw(seed, each(8, 40))
+  code = GoReader.read(drawn.files)
+  expect code.declarations == drawn.truth.declarations
+  expect Set.of(code.references) == Set.of(drawn.truth.references)
+  expect Set.of(code.bonds) == Set.of(drawn.truth.bonds)
+  expect code.name_groups == drawn.truth.name_groups
 }
 
 fn read_importing(code: Str) -> Source {

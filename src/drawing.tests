@@ -1,0 +1,281 @@
+// Draws a Go package at random. As it writes each line, it notes what the line declares and uses,
+// so it knows the truth about the package without reading it.
+import random
+import ./source {
+  Bond, BondKind, Declaration, File, Kind, NameGroup, PrivateName, Reference, Source,
+}
+
+pub data Drawing { files: List<File>, truth: Source }
+
+// A struct has a field x, and may embed another. The other numbers are those of structs too.
+type Form =
+  | structure(embedded: Size?)
+  | interface
+  | method(owner: Size)
+  | function
+  | variable(of: Size)
+  | constant
+  | pair(Pair)
+  | second_of_pair
+
+type Pair = list | sequence | group
+
+data Item { name: Text, form: Form }
+
+type Draft {
+  rng: random.Rng,
+  items: List<Item> = [],
+  files: List<File> = [],
+  declarations: List<Declaration> = [],
+  references: List<Reference> = [],
+  bonds: List<Bond> = [],
+  private_names: List<PrivateName> = [],
+  // Each name, public or not, with a declaration that mentions it.
+  mentions: List<(Text, Size)> = [],
+  twins: List<(Text, Text)> = [],
+}
+
+pub fn draw(seed: u32, size: Size) -> Drawing {
+  var draft = Draft { rng: random.new(seed) }
+  draft.items.push(Item { name: draft.new_name(), form: :structure(none) })
+  while draft.items.size < size { draft.choose_item(size) }
+
+  for index in 0..size {
+    if draft.items[index].form is :second_of_pair { continue }
+    if index == 0 or draft.rng.below(4) == 0 { draft.start_file() }
+    draft.write_item(index)
+  }
+
+  truth = Source {
+    package_name: "drawn",
+    declarations: draft.declarations,
+    references: draft.references,
+    bonds: draft.bonds,
+    name_groups: draft.name_groups(),
+    skipped_files: [],
+  }
+
+  Drawing { files: draft.files, truth }
+}
+
+fn Draft.new_name(edit self) -> Text {
+  if @rng.below(3) == 0 { "D{@items.size}" } else { "d{@items.size}" }
+}
+
+// One of the first `limit` items that passes the test.
+fn Draft.pick(edit self, limit: Size, is_wanted: fn(Item) -> Bool) -> Size? {
+  candidates = List.filled_by(limit, index => Size(index)).filter(index => is_wanted(@items[index]))
+  if candidates.is_empty() { none } else { candidates[@rng.below(candidates.size)] }
+}
+
+fn Draft.choose_item(edit self, size: Size) {
+  name = @new_name()
+  structure = @pick(@items.size, item => item.form is :structure(_)) else panic("the first is one")
+  match @rng.below(12) {
+    0 => @items.push(Item { name, form: :structure(none) })
+    1 => @items.push(Item { name, form: :structure(structure) })
+    2 => @items.push(Item { name, form: :interface })
+    3 | 4 => {
+      method = "{@items[structure].name}.{["m", "m", "n", "M"][@rng.below(4)]}"
+      @items.push_unique(Item { name: method, form: :method(structure) })
+    }
+    5 => @items.push(Item { name, form: :variable(structure) })
+    6 => @items.push(Item { name, form: :constant })
+    7 => if @items.size + 2 <= size {
+      @items.push(Item { name, form: :pair(Pair.all[@rng.below(3)]) })
+      @items.push(Item { name: @new_name(), form: :second_of_pair })
+    }
+    8 => @items.push(Item { name: "init", form: :function })
+    else => @items.push(Item { name, form: :function })
+  }
+}
+
+fn Draft.start_file(edit self) {
+  @files.push(File { name: "f{@files.size.zero_pad(3)}.go", contents: [] })
+  @write("package drawn")
+}
+
+fn Draft.write(edit self, line: Str) { @files[@files.size - 1].contents.extend("{line}\n") }
+
+// The place of the line that was written last.
+fn Draft.place(self) -> Text {
+  file = @files[@files.size - 1]
+  "{file.name}:{file.contents.count(byte => byte == '\n')}"
+}
+
+fn Draft.write_item(edit self, index: Size) {
+  name = copy @items[index].name
+  match copy @items[index].form {
+    :structure(embedded) => {
+      embedding = embedded.map(other => "; *{@items[other].name}") else ""
+      @declare(:named_type, "type {name} struct\{ x int{embedding} }")
+      @add_name("{name}.x")
+      if embedded is some(other) { @refer_to(other) }
+    }
+    :interface => {
+      @declare(:named_type, "type {name} interface\{ m() }")
+      @add_name("{name}.m")
+      for item in copy @items {
+        if item.form is :interface { @twins.push(("{name}.m", "{item.name}.m")) }
+        if item.name.ends_with(".m") { @twins.push(("{name}.m", item.name)) }
+      }
+    }
+    :method(owner) => {
+      @declare(:method, "func ({name.replace(".", ") ")}() \{")
+      @refer_to(owner)
+      @bonds.push(Bond { first: owner, second: index, kind: :method_of_type })
+      @write_body()
+    }
+    :function => {
+      @declare(:function, "func {name}() \{")
+      @write_body()
+    }
+    :variable(of) => {
+      @declare(:variable, "var {name} {@items[of].name}")
+      @refer_to(of)
+    }
+    :constant => {
+      earlier = @pick(index, item => item.form is :constant)
+      @declare(:constant, "const {name} = {earlier.map(other => @items[other].name) else "1"}")
+      if earlier is some(other) { @refer_to(other) }
+    }
+    :pair(pair) => @write_pair(pair, index)
+    :second_of_pair => panic("it's written with the first")
+  }
+}
+
+fn Draft.write_pair(edit self, pair: Pair, first: Size) {
+  (one, other) = (copy @items[first].name, copy @items[first + 1].name)
+  match pair {
+    :list => {
+      @declare(:variable, "var {one}, {other} int")
+      @add_declaration(:variable)
+      @bonds.push(Bond { first, second: first + 1, kind: :same_list })
+    }
+    :sequence => {
+      (start, end) = [("iota", ""), ("iota", " = iota"), ("7", " = iota"), ("7", "")][@rng.below(4)]
+      @declare(:constant, "const ({one} = {start}")
+      @declare(:constant, "{other}{end})")
+      @bonds.push(Bond { first, second: first + 1, kind: :same_sequence })
+    }
+    :group => {
+      @declare(:constant, "const ({one} = 1")
+      @declare(:constant, "{other} = 2)")
+    }
+  }
+}
+
+// Most uses point backward, so that most pins can be honored.
+fn Draft.write_body(edit self) {
+  for _ in 0..@rng.below(4) {
+    limit = if @rng.below(8) == 0 { @items.size } else { @declarations.size }
+    if @pick(limit, item => item.name != "init") is some(used) { @write_use(used) }
+  }
+
+  @write("}")
+}
+
+fn Draft.write_use(edit self, used: Size) {
+  name = copy @items[used].name
+  form = copy @items[used].form
+  if form is not :method(_) and @rng.below(8) == 0 {
+    return @write("\{ {name} := 0; _ = {name} }")  // It's only spelled like the declaration.
+  }
+
+  match form {
+    :structure(embedded) => @write_struct_use(used, embedded)
+    :interface => {
+      @write("_ = {name}.m")
+      @mention("{name}.m")
+    }
+    :method(owner) => {
+      @write("_ = {name}")
+      @mention(name)
+      return @refer_to(owner)
+    }
+    :variable(of) => match @items[of].form {
+      :structure(some(embedded)) if @rng.below(2) == 0 => {
+        @write("_ = {name}.{@items[embedded].name}")
+        @mention(@items[embedded].name)
+      }
+      else => {
+        @write("{name}.x++")
+        @mention("{@items[of].name}.x")
+      }
+    }
+    :function | :constant | :pair(_) | :second_of_pair => @write("_ = {name}")
+  }
+
+  @refer_to(used)
+}
+
+fn Draft.write_struct_use(edit self, used: Size, embedded: Size?) {
+  name = copy @items[used].name
+  match @rng.below(4) {
+    0 => @write("var _ {name}")
+    1 => {
+      @write("_ = {name}\{x: 1}")
+      @mention("{name}.x")
+    }
+    2 => {
+      @write(if embedded is none { "_ = {name}\{1}" } else { "_ = {name}\{1, nil}" })
+      @mention("{name}.x")
+      if embedded is some(other) { @mention(@items[other].name) }
+    }
+    else => {
+      alike = @pick(@items.size, item => item.form == :structure(embedded)) else panic("it's one")
+      @write("_ = {name}({@items[alike].name}\{})")
+      @refer_to(alike)
+      @twins.push(("{name}.x", "{@items[alike].name}.x"))
+    }
+  }
+}
+
+// The declaration that's being written.
+fn Draft.current(self) -> Size { @declarations.size - 1 }
+
+fn Draft.declare(edit self, kind: Kind, line: Str) {
+  @write(line)
+  @add_declaration(kind)
+}
+
+fn Draft.add_declaration(edit self, kind: Kind) {
+  name = copy @items[@declarations.size].name
+  @declarations.push(Declaration { name, kind, place: @place() })
+  if name != "init" { @add_name(name) }
+}
+
+fn Draft.add_name(edit self, name: Str) {
+  @mention(name)
+  (whole, member) = name.cut('.')
+  if (member else whole)[0] is 'a'..='z' {
+    @private_names.push(PrivateName { name, place: @place(), declaration: @current() })
+  }
+}
+
+fn Draft.mention(edit self, name: Str) { @mentions.push((name, @current())) }
+
+fn Draft.refer_to(edit self, to: Size) {
+  from = @current()
+  @mention(@items[to].name)
+  if from != to and @references.all(r => r.from != from or r.to != to) {
+    @references.push(Reference { from, to, place: @place() })
+  }
+}
+
+// A group that only one declaration mentions is left out.
+fn Draft.name_groups(self) -> List<NameGroup> {
+  var label_of = Map.of(@private_names, it => (it.name, it.name))
+  for (one, other) in @twins {
+    (kept, dropped) = (copy label_of[one], copy label_of[other])
+    for _, edit label in label_of {
+      if label == dropped { label = kept }
+    }
+  }
+
+  @private_names.group_by(it => label_of[it.name]).values().filter_map(names => {
+    uses = @mentions.filter(((name, _)) => names.any(it => it.name == name))
+    mentions = Set.of(uses.map(use => use.1)).keys().sorted()
+    if mentions.size > 1 { NameGroup { names, mentions } } else { none }
+  })
+}
