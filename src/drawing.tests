@@ -1,6 +1,7 @@
 // Draws a Go package at random. As it writes each line, it notes what the line declares and uses,
 // so it knows the truth about the package without reading it.
 import random
+import ./pins { Pin, Problem }
 import ./source {
   Bond, BondKind, Declaration, File, Kind, NameGroup, PrivateName, Reference, Source,
 }
@@ -56,6 +57,30 @@ pub fn draw(seed: u32, size: Size) -> Drawing {
   }
 
   Drawing { files: draft.files, truth }
+}
+
+// Pins a declaration or two to each package, and returns the arguments that say so.
+pub fn Drawing.pin(self, seed: u32, package_count: Size) -> (Problem, Text) {
+  var rng = random.new(seed)
+  var packages: List<Text> = ["web", "auth", "main", "core", "billing", "mail"]
+  rng.shuffle(edit packages)
+  packages.truncate(package_count)
+  var chosen = List.filled_by(@truth.declarations.size, index => Size(index))
+  rng.shuffle(edit chosen)
+  pins = List.filled_by(package_count + rng.below(3), index => {
+    Pin { declaration: chosen[index], package: index % package_count }
+  })
+
+  arguments = List.filled_by(package_count, package => {
+    names = pins.filter(pin => pin.package == package).map(pin => {
+      declaration = @truth.declarations[pin.declaration]
+      if declaration.name == "init" { declaration.place } else { declaration.name }
+    })
+
+    "{packages[package]}={names.join(",")}"
+  })
+
+  (Problem { code: @truth, packages, pins }, arguments.join(" "))
 }
 
 fn Draft.new_name(edit self) -> Text {

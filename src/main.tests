@@ -1,5 +1,8 @@
 // These tests run the real main, with the real Go code, on a simulated machine.
 import server/scenarios { CommandResult, run_command }
+import ./drawing
+import ./model
+import ./printout
 
 fn with_tool(scene: fn()) {
   files = [
@@ -14,6 +17,11 @@ fn with_tool(scene: fn()) {
     ("knot/a.go", "package knot\ntype Invoice int\nfunc (Invoice) Send() \{ render() }\n"),
     ("knot/b.go", "package knot\nfunc Serve(Invoice) \{}\nfunc render() \{}\n"),
     ("tool/a.go", "package main\nfunc main() \{ pay() }\nfunc pay() \{}\nvar again = main\n"),
+    (
+      "rates/a.go",
+      "package rates\nvar rate int\nvar Page = rate\nvar Feed = rate\n"
+        + "var Bill = Page + rate\nvar Mail = Feed\n",
+    ),
     ("miscalled/a.go", "package p\nfunc f(int) \{ f() }\n"),
     ("broken/a.go", "package broken\nvar a = b\n"),
   ]
@@ -43,6 +51,35 @@ test "each package is listed with its imports, its contents and the names to mak
     """
   with_tool(() => {
     expect run_command("shop web=Latest billing=Invoice") == CommandResult { stdout: listing }
+  })
+}
+
+test "a name that several packages need lists each of them once" with scenarios {
+  listing = """
+    package core
+      var rate (a.go:2, pinned)
+      make public: rate (a.go:2), for billing, web
+
+    package web
+      imports core
+      var Page (a.go:3, pinned)
+      var Feed (a.go:4, pinned)
+
+    package billing
+      imports core, web
+      var Bill (a.go:5, pinned)
+
+    package mail
+      imports web
+      var Mail (a.go:6, pinned)
+
+    Divided the 5 declarations of rates into 4 packages.
+    1 private name must become public.
+
+    """
+  with_tool(() => {
+    expect run_command("rates web=Page,Feed billing=Bill core=rate mail=Mail")
+      == CommandResult { stdout: listing }
   })
 }
 
@@ -107,5 +144,53 @@ test "a Go error of several lines is shown as several lines" with scenarios {
       "untangle: have ()",
       "untangle: want (int)",
     ]
+  })
+}
+
+// `exposed` is none for a refusal.
+data DrawnRun { problem: Problem, printed: Text, exposed: Int? }
+
+// Runs the command on a drawn package, and checks every line that it prints.
+fn run_drawn(seed: u32, size: Size, package_count: Size) -> DrawnRun {
+  drawn = drawing.draw(seed, size)
+  (problem, arguments) = drawn.pin(seed, package_count)
+  for file in drawn.files {
+    scenarios.write_file("drawn{seed}/{file.name}", file.contents)
+  }
+
+  ran = run_command("drawn{seed} {arguments}")
+  expect ran.stderr == ""
+  if ran.exit_code == 0 {
+    exposed = printout.check_plan(problem, ran.stdout)
+    return DrawnRun { problem, printed: ran.stdout, exposed }
+  }
+
+  expect ran.exit_code == 1
+  printout.check_refusal(problem, ran.stdout)
+  DrawnRun { problem, printed: ran.stdout, exposed: none }
+}
+
+test "a drawn package is divided in two as well as it can be, or truly refused" (seed: u32)
+    with scenarios {
+  with_tool(() => {
+    ran = run_drawn(seed, 12, 2)
+    expect ran.exposed == model.least_exposure(ran.problem)
+  })
+}
+
+test "a drawn package is truly divided in more, or truly refused" (seed: u32) with scenarios {
+  with_tool(() => { _ = run_drawn(seed, each(12, 60), each(3, 5)) })
+}
+
+test "drawn packages reach every kind of line" with scenarios {
+  with_tool(() => {
+    runs = List.filled_by(200, seed => run_drawn(u32(seed), 24, 4))
+    expect runs.count(ran => ran.exposed is not none) >= 100
+
+    lines = runs.flat_map(ran => ran.printed.lines().map(line => copy line))
+    expect lines.count(line => line.cut_text(", for ").1?.contains(", ") else false) >= 20
+    for phrase in ["force a circle", "can import main", "its type", "one list", "const group"] {
+      expect lines.any(line => line.contains(phrase))
+    }
   })
 }
