@@ -1,7 +1,7 @@
 // What makes a division acceptable. The search may propose anything, but the only way to a Plan is
 // through the check in this file.
 import ./pins { Problem }
-import ./source { NameGroup }
+import ./source { NameGroup, PrivateName }
 
 // `homes` has the package of each declaration. `layers` has the height of each package, and a
 // package may import only those below it.
@@ -91,6 +91,21 @@ pub proof fn main_is_never_imported(plan: Plan, user: Size, used: Size) {
   claim if plan.needs_import(user, used) { plan.problem.main_package() != used }
 }
 
+// Each package once, after all those that it imports.
+pub fn Plan.bottom_up(self) -> List<Size> {
+  claim result.size == @problem.packages.size
+  claim every package in 0..@problem.packages.size { result.has(package) }
+  claim every package in result { package < @problem.packages.size }
+  claim every i, user in result {
+    every j, used in result {
+      if @needs_import(user, used) { j < i }
+    }
+  }
+
+  packages = List.filled_by(@problem.packages.size, package => Size(package))
+  packages.sorted_by(package => @layout.layers[package])
+}
+
 // The declarations in a package, in the order of the source.
 pub fn Plan.contents(self, package: Size) -> List<Size> {
   claim every declaration in result { declaration < @layout.homes.size }
@@ -105,9 +120,16 @@ pub fn Plan.contents(self, package: Size) -> List<Size> {
   contents
 }
 
+spec fn has_no_repeats(packages: [Size]) -> Bool {
+  every j in 0..packages.size {
+    every i in 0..j { packages[i] != packages[j] }
+  }
+}
+
 // The packages that a package imports, in the order that it first uses them.
 pub fn Plan.imports(self, package: Size) -> List<Size> {
   claim every used: Size { result.has(used) == @needs_import(package, used) }
+  claim has_no_repeats(result)
 
   var imports = List<Size>()
   for reference in @problem.code.references {
@@ -135,4 +157,51 @@ pub fn Plan.exposed(self) -> List<NameGroup> {
   @problem.code.name_groups.filter(group => {
     group.mentions.any(mention => homes[mention] != homes[group.mentions[0]])
   })
+}
+
+// Package `user` mentions these names, and isn't their home.
+pub spec fn Plan.needs_names(self, user: Size, group: NameGroup, home: Size) -> Bool {
+  user != home and any mention in group.mentions { @layout.homes.get(mention) == user }
+}
+
+// The other packages that need a group's names from one package.
+pub fn Plan.users(self, group: NameGroup, home: Size) -> List<Size> {
+  claim every user: Size { result.has(user) == @needs_names(user, group, home) }
+  claim has_no_repeats(result)
+
+  var users = List<Size>()
+  for mention in group.mentions {
+    user = @layout.homes[mention]
+    if user != home { users.push_unique(user) }
+  }
+
+  users
+}
+
+// A name to make public, and the other packages that need it.
+pub data Export { name: PrivateName, users: List<Size> }
+
+// The names of one group that a package declares and has to make public.
+pub fn Plan.exports(self, group: NameGroup, package: Size) -> List<Export> {
+  claim result.map(export => export.name) == group.names.filter(name => {
+    @parts(group) and @layout.homes.get(name.declaration) == package
+  })
+
+  claim every export in result {
+    export.users.size > 0
+      and has_no_repeats(export.users)
+      and every user: Size { export.users.has(user) == @needs_names(user, group, package) }
+  }
+
+  names = group.names.filter(name => @layout.homes[name.declaration] == package)
+  if names.is_empty() { return [] }
+  users = @users(group, package)
+  prove @layout.homes.get(names[0].declaration) == package
+    and group.mentions.has(names[0].declaration)
+  prove every mention in group.mentions {
+    @layout.homes[mention] == package or users.has(@layout.homes[mention])
+  }
+
+  prove @parts(group) == not users.is_empty()
+  if users.is_empty() { [] } else { names.map(name => Export { name, users }) }
 }

@@ -1,60 +1,57 @@
 // What the user reads. Each function returns lines of text.
 import ./conflict { Conflict }
 import ./needs { Need }
-import ./plan { Plan }
-import ./source { NameGroup, Source }
+import ./pins { Problem }
+import ./plan { Export, Plan }
+import ./source { Declaration, Source }
 
-// Lists the packages from the bottom up, so that each comes after those that it imports.
 pub fn describe_plan(plan: Plan) -> List<Text> {
-  packages = List.filled_by(plan.problem.packages.size, package => Size(package))
-  exposed = plan.exposed()
-  var lines = List<Text>()
-  for package in packages.sorted_by(package => plan.layout.layers[package]) {
-    lines.append(describe_package(plan, package))
-    lines.append(describe_exposed(plan, package, exposed))
-    lines.push("")
-  }
-
-  code = plan.problem.code
-  declarations = code.declarations.size.with_noun("declaration", "declarations")
-  lines.push("Divided the {declarations} of {code.package_name} into {packages.size} packages.")
-  names = exposed.sum(group => group.names.size).with_noun("private name", "private names")
-  lines.push("{names} must become public.")
-  if not code.skipped_files.is_empty() {
-    lines.push("Left out, as tests or not built on this system: {code.skipped_files.join(", ")}")
-  }
-
-  lines
+  plan.bottom_up().flat_map(package => describe_package(plan, package)) + summarize(plan)
 }
 
 fn describe_package(plan: Plan, package: Size) -> List<Text> {
   problem = plan.problem
   var lines: List<Text> = ["package {problem.packages[package]}"]
-  imports = plan.imports(package).map(used => problem.packages[used]).sorted()
-  if not imports.is_empty() { lines.push("  imports {imports.join(", ")}") }
+  imports = plan.imports(package)
+  if not imports.is_empty() { lines.push("  imports {name_packages(problem, imports)}") }
 
   pinned = Set.of(problem.pinned_to(package))
   for index in plan.contents(package) {
-    declaration = problem.code.declarations[index]
-    mark = if pinned.has(index) { ", pinned" } else { "" }
-    lines.push("  {declaration.kind.keyword} {declaration.name} ({declaration.place}{mark})")
+    lines.push(describe_declaration(problem.code.declarations[index], pinned.has(index)))
   }
 
+  for group in problem.code.name_groups {
+    for export in plan.exports(group, package) { lines.push(describe_export(problem, export)) }
+  }
+
+  lines.push("")
   lines
 }
 
-// Lists the exposed names that a package declares, each with the other packages that need it.
-fn describe_exposed(plan: Plan, package: Size, exposed: [NameGroup]) -> List<Text> {
-  homes = plan.layout.homes
-  var lines = List<Text>()
-  for group in exposed {
-    names = group.names.filter(name => homes[name.declaration] == package)
-    if names.is_empty() { continue }
-    others = Set.of(group.mentions.map(mention => homes[mention])).filter(home => home != package)
-    users = others.map(other => plan.problem.packages[other]).sorted().join(", ")
-    for name in names {
-      lines.push("  make public: {name.name} ({name.place}), for {users}")
-    }
+fn describe_declaration(declaration: Declaration, is_pinned: Bool) -> Text {
+  mark = if is_pinned { ", pinned" } else { "" }
+  "  {declaration.kind.keyword} {declaration.name} ({declaration.place}{mark})"
+}
+
+fn describe_export(problem: Problem, export: Export) -> Text {
+  name = export.name
+  "  make public: {name.name} ({name.place}), for {name_packages(problem, export.users)}"
+}
+
+fn name_packages(problem: Problem, packages: [Size]) -> Text {
+  packages.map(package => problem.packages[package]).sorted().join(", ")
+}
+
+fn summarize(plan: Plan) -> List<Text> {
+  code = plan.problem.code
+  declarations = code.declarations.size.with_noun("declaration", "declarations")
+  names = plan.exposed().sum(group => group.names.size).with_noun("private name", "private names")
+  var lines: List<Text> = [
+    "Divided the {declarations} of {code.package_name} into {plan.problem.packages.size} packages.",
+    "{names} must become public.",
+  ]
+  if not code.skipped_files.is_empty() {
+    lines.push("Left out, as tests or not built on this system: {code.skipped_files.join(", ")}")
   }
 
   lines
