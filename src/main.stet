@@ -50,13 +50,30 @@ fn read_source(options: Options) -> Source {
 }
 
 // A file's name is the package's author's to choose, so it may hold control characters.
+fn to_text(lines: [Text]) -> Text {
+  lines.map(line => printf.replace_control_chars(line) + "\n").join("")
+}
+
 fn print_lines(lines: [Text]) {
-  text = lines.map(line => printf.replace_control_chars(line) + "\n").join("")
-  io.write_stdout(text) catch e { fail Failure.output_lost("{e}") }
+  io.write_stdout(to_text(lines)) catch e { fail Failure.output_lost("{e}") }
 }
 
 // Returns the exit code.
 fn run(options: Options) -> u8 {
+  // It prints the whole plan or refusal for the source and the pins that it read, and nothing else.
+  claim if succeeds {
+    any read_source(_) returned code {
+      any planner.solve(problem) returned outcome {
+        problem == Problem.from_arguments(code, options.pins) and match outcome {
+          :divided(plan) =>
+            result == 0 and io.printed() == to_text(report.describe_plan(plan)).bytes
+          :refused(conflict) =>
+            result == 1 and io.printed() == to_text(report.explain_conflict(conflict)).bytes
+        }
+      }
+    }
+  }
+
   code = read_source(options)
   problem = Problem.from_arguments(code, options.pins) catch e {
     fail Failure.bad_input([e.message()])

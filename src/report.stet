@@ -1,30 +1,61 @@
 // What the user reads. Each function returns lines of text.
 import ./conflict { Conflict }
 import ./needs { Need }
-import ./pins { Problem }
+import ./pins { Pin, Problem }
 import ./plan { Export, Plan }
-import ./source { Declaration, Source }
+import ./source { Declaration, NameGroup, Source }
 
+// The claims here say which lines there are. The wording of each is left to the tests.
 pub fn describe_plan(plan: Plan) -> List<Text> {
-  plan.bottom_up().flat_map(package => describe_package(plan, package)) + summarize(plan)
+  claim result
+    == plan.bottom_up().flat_map(package => describe_package(plan, package)) + summarize(plan)
+
+  var lines = List<Text>()
+  for package in plan.bottom_up() { lines.append(describe_package(plan, package)) }
+  lines + summarize(plan)
 }
 
 fn describe_package(plan: Plan, package: Size) -> List<Text> {
-  problem = plan.problem
+  claim result
+    == describe_heading(plan.problem, package, plan.imports(package))
+      + describe_contents(plan, package)
+      + plan.problem.code.name_groups.flat_map(group => describe_exports(plan, group, package))
+      + [""]
+
+  var lines = describe_heading(plan.problem, package, plan.imports(package))
+  lines.append(describe_contents(plan, package))
+  for group in plan.problem.code.name_groups {
+    lines.append(describe_exports(plan, group, package))
+  }
+
+  lines + [""]
+}
+
+fn describe_contents(plan: Plan, package: Size) -> List<Text> {
+  claim result.size == plan.contents(package).size
+  claim every i, index in plan.contents(package) {
+    is_pinned = plan.problem.pins.has(Pin { declaration: index, package })
+    result[i] == describe_declaration(plan.problem.code.declarations[index], is_pinned)
+  }
+
+  pinned = Set.of(plan.problem.pinned_to(package))
+  plan.contents(package).map(index => {
+    describe_declaration(plan.problem.code.declarations[index], pinned.has(index))
+  })
+}
+
+fn describe_exports(plan: Plan, group: NameGroup, package: Size) -> List<Text> {
+  claim result.size == plan.exports(group, package).size
+  claim every i, export in plan.exports(group, package) {
+    result[i] == describe_export(plan.problem, export)
+  }
+
+  plan.exports(group, package).map(export => describe_export(plan.problem, export))
+}
+
+fn describe_heading(problem: Problem, package: Size, imports: [Size]) -> List<Text> {
   var lines: List<Text> = ["package {problem.packages[package]}"]
-  imports = plan.imports(package)
   if not imports.is_empty() { lines.push("  imports {name_packages(problem, imports)}") }
-
-  pinned = Set.of(problem.pinned_to(package))
-  for index in plan.contents(package) {
-    lines.push(describe_declaration(problem.code.declarations[index], pinned.has(index)))
-  }
-
-  for group in problem.code.name_groups {
-    for export in plan.exports(group, package) { lines.push(describe_export(problem, export)) }
-  }
-
-  lines.push("")
   lines
 }
 
