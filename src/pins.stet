@@ -1,12 +1,16 @@
 // The engineers' wishes, checked against the source. Each argument, such as
 // `billing=Invoice,Charge`, names a new package and some declarations that have to be in it.
-import ./source { Source }
+import ./source { Declaration, Source }
 
 pub data Pin { declaration: Size, package: Size }
 
 // A package is known everywhere by its index in `packages`.
 pub data Problem { code: Source, packages: List<Text>, pins: List<Pin> }
-  where pins.all(pin => pin.declaration < code.declarations.size and pin.package < packages.size)
+  where pins.all(pin => pin.declaration < code.declarations.size and pin.package < packages.size),
+    packages.size >= 2,
+    every j in 0..packages.size {
+      every i in 0..j { packages[i] != packages[j] }
+    }
 
 // The declarations that are pinned to a package.
 pub fn Problem.pinned_to(self, package: Int) -> List<Int> {
@@ -32,19 +36,78 @@ pub fn BadPin.message(self) -> Text {
   }
 }
 
+spec fn is_called(declaration: Declaration, name: [u8]) -> Bool {
+  declaration.name.bytes == name or declaration.place.bytes == name
+}
+
+// A list with commas has the declaration's name or place.
+spec fn is_among(declaration: Declaration, names: [u8]) -> Bool {
+  any name in names.parts(',') { is_called(declaration, name.trim()) }
+}
+
+// The argument asks for the declaration to go to some package.
+spec fn asks_for(argument: Str, declaration: Declaration) -> Bool {
+  argument.cut('=').1 is some(names) and is_among(declaration, names)
+}
+
+// The pin is to the package that the argument names.
+spec fn goes_to(pin: Pin, argument: Str, packages: [Text]) -> Bool {
+  pin.package < packages.size and packages[pin.package].bytes == argument.cut('=').0.trim()
+}
+
+// No pin is dropped, or given to another package.
+spec fn has_every_pin(code: Source, arguments: [Text], packages: [Text], pins: [Pin]) -> Bool {
+  every argument in arguments {
+    every index, declaration in code.declarations {
+      if asks_for(argument, declaration) {
+        any pin in pins {
+          pin.declaration == index and goes_to(pin, argument, packages)
+        }
+      }
+    }
+  }
+}
+
+spec fn was_asked_for(pin: Pin, code: Source, arguments: [Text], packages: [Text]) -> Bool {
+  pin.declaration < code.declarations.size and any argument in arguments {
+    asks_for(argument, code.declarations[pin.declaration]) and goes_to(pin, argument, packages)
+  }
+}
+
 pub fn Problem.from_arguments(take code: Source, arguments: [Text]) -> Problem {
+  claim if succeeds {
+    result.code == code and has_every_pin(code, arguments, result.packages, result.pins)
+  }
+
+  // No pin is made up, except for a command's main function.
+  claim if succeeds {
+    every pin in result.pins {
+      was_asked_for(pin, code, arguments, result.packages)
+        or (code.package_name == "main"
+          and code.declarations[pin.declaration].name == "main"
+          and result.packages[pin.package] == "main")
+    }
+  }
+
   var packages = List<Text>(), pins = List<Pin>()
-  for argument in arguments {
+  for done, argument in arguments {
+    invariant has_every_pin(code, arguments[..done], packages, pins)
+    invariant every pin in pins { was_asked_for(pin, code, arguments, packages) }
+
     (package_name, some(names)) = argument.cut('=') else fail BadPin.malformed(argument)
     if package_name.is_blank() or names.split(',').any(name => name.is_blank()) {
       fail BadPin.malformed(argument)
     }
 
     package = package_named(edit packages, package_name.trim())
-    for name in names.split(',') {
-      for declaration in declarations_called(code, name.trim()) {
-        pins.push_unique(Pin { declaration, package })
-      }
+    prove has_every_pin(code, arguments[..done], packages, pins)
+    spec earlier = pins
+    add_pins(edit pins, declarations_among(code, names), package)
+    prove every pin in earlier { pins.has(pin) }
+    prove has_every_pin(code, arguments[..done], packages, pins)
+    prove every index, declaration in code.declarations {
+      pin = Pin { declaration: index, package }
+      if asks_for(argument, declaration) { pins.has(pin) and goes_to(pin, argument, packages) }
     }
   }
 
@@ -65,13 +128,51 @@ fn entry_point(code: Source) -> Size? {
 
 // Adds the package if it's new.
 fn package_named(edit packages: List<Text>, name: Str) -> Size {
+  claim result < packages.size and packages[result] == name
+  claim (old packages).is_prefix_of(packages)
+
   if packages.find_where(other => other == name) is some(package) { return package }
   packages.push(name)
   packages.size - 1
 }
 
+fn add_pins(edit pins: List<Pin>, declarations: [Size], package: Size) {
+  claim every pin: Pin {
+    pins.has(pin)
+      == ((old pins).has(pin) or (pin.package == package and declarations.has(pin.declaration)))
+  }
+
+  for declaration in declarations { pins.push_unique(Pin { declaration, package }) }
+}
+
+fn declarations_among(code: Source, names: Str) -> List<Size> {
+  claim if succeeds {
+    every index in result { index < code.declarations.size }
+  }
+
+  claim if succeeds {
+    every index, declaration in code.declarations {
+      result.has(index) == is_among(declaration, names.bytes)
+    }
+  }
+
+  var found = List<Size>()
+  for name in names.split(',').list() { found.append(declarations_called(code, name.trim())) }
+  found
+}
+
 // A place, such as `rates.go:12`, is the way to pick one of several `init` functions.
 fn declarations_called(code: Source, name: Str) -> List<Size> {
+  claim if succeeds {
+    every index in result { index < code.declarations.size }
+  }
+
+  claim if succeeds {
+    every index, declaration in code.declarations {
+      result.has(index) == is_called(declaration, name.bytes)
+    }
+  }
+
   var found = List<Size>()
   for index, declaration in code.declarations {
     if declaration.name == name or declaration.place == name { found.push(index) }

@@ -88,7 +88,7 @@ pub proof fn imports_never_circle(plan: Plan, route: [Size]) {
 }
 
 pub proof fn main_is_never_imported(plan: Plan, user: Size, used: Size) {
-  claim if plan.needs_import(user, used) { plan.problem.main_package() != used }
+  claim if plan.needs_import(user, used) { plan.problem.packages[used] != "main" }
 }
 
 // Each package once, after all those that it imports.
