@@ -20,12 +20,66 @@ pub fn random_problem(seed: u32, package_count: Size, size: Size) -> Problem {
     Bond { first: rng.below(size), second: rng.below(size), kind: :method_of_type }
   })
 
+  name_groups = random_names(edit rng, references, size)
+  var pinned = List.filled_by(size, index => Size(index))
+  rng.shuffle(edit pinned)
+  pins = List.filled_by(package_count + rng.below(2), index => {
+    Pin { declaration: pinned[index], package: index % package_count }
+  })
+
+  Problem {
+    code: nameless_source(size, references, bonds, name_groups),
+    packages: List.filled_by(package_count, index => "p{index}"),
+    pins,
+  }
+}
+
+// For sizes where not every division can be tried, this chooses one first, and returns it with a
+// problem that it solves. Half of the problems call their top package main.
+pub fn solved_problem(seed: u32, package_count: Size, size: Size) -> (Problem, List<Size>) {
+  var rng = random.new(seed)
+  var layers = List.filled_by(package_count, layer => Size(layer))
+  rng.shuffle(edit layers)
+  homes = List.filled_by(size, index => {
+    Size(if index < package_count { index } else { rng.below(package_count) })
+  })
+
+  // Dense references make large circles within a package, and sparse ones leave the order open.
+  var references = List<Reference>(), bonds = List<Bond>()
+  for _ in 0..size * (1 + rng.below(10)) {
+    (from, to) = (rng.below(size), rng.below(size))
+    if homes[from] == homes[to] and rng.below(10) == 0 {
+      bonds.push(Bond { first: from, second: to, kind: :method_of_type })
+    } else if from != to and layers[homes[from]] >= layers[homes[to]] {
+      references.push(Reference { from, to, place: "" })
+    }
+  }
+
+  var pins = List<Pin>()
+  pinned_percent = [0, 3, 30][rng.below(3)]
+  for declaration, package in homes {
+    if declaration < package_count or rng.below(100) < pinned_percent {
+      pins.push(Pin { declaration, package })
+    }
+  }
+
+  main_layer = package_count - rng.below(2)
+  problem = Problem {
+    code: nameless_source(size, references, bonds, random_names(edit rng, references, size)),
+    packages: layers.map(layer => if layer == main_layer { "main" } else { "p{layer}" }),
+    pins,
+  }
+
+  (problem, homes)
+}
+
+fn random_names(edit rng: random.Rng, references: [Reference], size: Size) -> List<NameGroup> {
   var name_groups = List<NameGroup>()
   for declaration in 0..size {
     if rng.below(4) == 0 { continue }
     var mentions: List<Size> = [declaration]
     for reference in references {
-      if reference.to == declaration { mentions.push(reference.from) }
+      if reference.to == declaration { mentions.push_unique(reference.from) }
     }
 
     // A field or a twin is mentioned without a reference.
@@ -34,25 +88,17 @@ pub fn random_problem(seed: u32, package_count: Size, size: Size) -> Problem {
     name_groups.push(NameGroup { names, mentions })
   }
 
-  var pinned = List.filled_by(size, index => Size(index))
-  rng.shuffle(edit pinned)
-  pins = List.filled_by(package_count + rng.below(2), index => {
-    Pin { declaration: pinned[index], package: index % package_count }
-  })
+  name_groups
+}
 
+fn nameless_source(
+  size: Size,
+  references: [Reference],
+  bonds: [Bond],
+  name_groups: [NameGroup],
+) -> Source {
   declarations = List.filled(size, Declaration { name: "", kind: :variable, place: "" })
-  Problem {
-    code: Source {
-      package_name: "",
-      declarations,
-      references,
-      bonds,
-      name_groups,
-      skipped_files: [],
-    },
-    packages: List.filled_by(package_count, index => "p{index}"),
-    pins,
-  }
+  Source { package_name: "", declarations, references, bonds, name_groups, skipped_files: [] }
 }
 
 pub fn is_allowed(problem: Problem, homes: [Size]) -> Bool {

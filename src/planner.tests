@@ -1,5 +1,7 @@
+import random
 import ./helpers { pinned_go }
 import ./model
+import ./source { Reference }
 
 fn plan_for(code: Str, pins: Str) -> Plan {
   :divided(plan) = solve(pinned_go(code, pins)) else panic("the pins were refused")
@@ -115,6 +117,43 @@ test "among more packages, the search nearly always finds the best division" {
   }
 
   expect misses <= 2
+}
+
+test "a large package that can be divided always gets a plan" (seed: u32) {
+  (size, package_count) = each((30, 8), (60, 12), (300, 3), (300, 6))
+  (problem, solution) = model.solved_problem(seed, package_count, size)
+  expect model.is_allowed(problem, solution)
+
+  :divided(plan) = solve(problem) else panic("the pins were refused")
+  expect model.is_allowed(problem, plan.layout.homes)
+}
+
+test "in a large package between two, neither a known division nor one move does better" (
+  seed: u32,
+) {
+  (problem, solution) = model.solved_problem(seed, 2, 120)
+  :divided(plan) = solve(problem) else panic("the pins were refused")
+  count = model.exposed_count(problem, plan.layout.homes)
+  expect count <= model.exposed_count(problem, solution)
+
+  for declaration, home in plan.layout.homes {
+    var moved = copy plan.layout.homes
+    moved[declaration] = 1 - home
+    if model.is_allowed(problem, moved) { expect count <= model.exposed_count(problem, moved) }
+  }
+}
+
+test "as references are added to a large package, it gets plans until it's refused" (seed: u32) {
+  (start, _) = model.solved_problem(seed, each(3, 6), 60)
+  var problem = start, rng = random.new(seed)
+
+  // This ends, since two pins will refer to each other sooner or later.
+  while solve(problem) is :divided(plan) {
+    expect model.is_allowed(problem, plan.layout.homes)
+    for _ in 0..4 {
+      problem.code.references.push(Reference { from: rng.below(60), to: rng.below(60), place: "" })
+    }
+  }
 }
 
 test "package main stays on top, even if that exposes a name" {
