@@ -12,6 +12,7 @@ fn with_tool(scene: fn()) {
     ),
     ("shop/a_test.go", "package shop\n"),
     ("shop/.#a.go", "not Go"),
+    ("shop/_draft.go", "not Go"),
     ("shop/notes.txt", "not Go"),
     ("shop/folder.go/b.go", "not in the package"),
     ("knot/a.go", "package knot\ntype Invoice int\nfunc (Invoice) Send() \{ render() }\n"),
@@ -22,6 +23,7 @@ fn with_tool(scene: fn()) {
       "package rates\nvar rate int\nvar Page = rate\nvar Feed = rate\n"
         + "var Bill = Page + rate\nvar Mail = Feed\n",
     ),
+    ("forged/a\npackage b.go", "package p\n//line other.go:70\nvar A int\nvar B int\n"),
     ("miscalled/a.go", "package p\nfunc f(int) \{ f() }\n"),
     ("broken/a.go", "package broken\nvar a = b\n"),
   ]
@@ -80,6 +82,13 @@ test "a name that several packages need lists each of them once" with scenarios 
   with_tool(() => {
     expect run_command("rates web=Page,Feed billing=Bill core=rate mail=Mail")
       == CommandResult { stdout: listing }
+  })
+}
+
+test "neither a file's name nor a line comment can forge part of the plan" with scenarios {
+  with_tool(() => {
+    expect run_command("forged x=A y=B").stdout.lines()[..3]
+      == ["package x", "  var A (a\u{FFFD}package b.go:3, pinned)", ""]
   })
 }
 

@@ -20,3 +20,9 @@ pins=$(awk -v n="$variables" -v k="$packages" 'BEGIN {
 "$PROGRAM" large $pins > plan
 test "$(grep -c '^  var ' plan)" = "$variables"
 test "$(grep -c '^package ' plan)" = "$packages"
+
+# With the last variable in the lowest package, no division is left, and the refusal has to say why.
+code=0
+"$PROGRAM" large $pins "p0=v$((variables - 1))" > refusal || code=$?
+test "$code" = 1
+grep -q 'they force a circle' refusal
