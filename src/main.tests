@@ -24,6 +24,7 @@ fn with_tool(scene: fn()) {
         + "var Bill = Page + rate\nvar Mail = Feed\n",
     ),
     ("forged/a\npackage b.go", "package p\n//line other.go:70\nvar A int\nvar B int\n"),
+    ("ring/a.go", "package ring\nvar a = b\nvar c = d\nvar e = f\nvar (b int; d int; f int)\n"),
     ("miscalled/a.go", "package p\nfunc f(int) \{ f() }\n"),
     ("broken/a.go", "package broken\nvar a = b\n"),
   ]
@@ -129,6 +130,21 @@ test "pins that can't be honored are explained by the references that stop them"
   with_tool(() => {
     expect run_command("knot billing=Invoice web=Serve,render")
       == CommandResult { exit_code: 1, stdout: explanation }
+  })
+}
+
+test "a circle of three packages is shown whole" with scenarios {
+  with_tool(() => {
+    lines = run_command("ring x=a,f y=b,c z=d,e").stdout.lines().map(line => copy line)
+    expect lines.filter(line => not line.is_empty() and not line.contains("is pinned")) == [
+      "The pins can't be honored, as they force a circle: x -> y -> z -> x",
+      "x depends on y, because",
+      "  a refers to b (a.go:2)",
+      "y depends on z, because",
+      "  c refers to d (a.go:3)",
+      "z depends on x, because",
+      "  e refers to f (a.go:4)",
+    ]
   })
 }
 

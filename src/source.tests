@@ -99,6 +99,11 @@ test "methods, lists of names and sequences of constants are bound" {
   expect bonds(`const (a = 1; b = 2); var (c int; d int); type (e int; f int)`) == []
 }
 
+test "a long list or sequence is bound to its end" {
+  expect bonds(`var a, b, c, d, e int`).size == 4
+  expect bonds(`const (a = 1; b = 2; c = 3; d = 4; e = iota)`).size == 4
+}
+
 // Gives each group's names and then who mentions them, as in "t.x: t f".
 fn private_names(text: Str) -> List<Text> {
   code = go(text)
@@ -187,6 +192,13 @@ test "the fields of structs that are converted or assignable are grouped" {
   expect private_names(`type A struct{ x int }; var V struct{ x int } = A{}`) == ["A.x V.x: A V"]
   expect private_names(`type A struct{ x int }; var V struct{ x bool }`) == []
   expect private_names(`type P *P; var V = P(nil)`) == []
+}
+
+test "every private member of matching types is grouped, and not just the first" {
+  expect private_names(`type A struct{ x, Y, z int }; type B struct{ x, Y, z int }; var V = B(A{})`)
+    == ["A.x B.x: A B", "A.z B.z: A B"]
+  expect private_names(`type I interface{ m(); n() }; type T int; func (T) m() {}; func (T) n() {}`)
+    == ["I.m T.m: I T.m", "I.n T.n: I T.n"]
 }
 
 test "the fields of like structs in one constraint are grouped" {

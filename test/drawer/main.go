@@ -27,6 +27,8 @@ var typeTemplates = []string{
 	"type NEW struct{ FIELD int }",
 	"type NEW struct{ FIELD int }",
 	"type NEW struct{ FIELD int `tag` }",
+	"type NEW struct{ FIELD, z int }",
+	"type NEW struct{ FIELD, z int }",
 	"type NEW struct{ FIELD TYPE }",
 	"type NEW struct{ FIELD int; Z TYPE }",
 	"type NEW struct{ TYPE }",
@@ -35,6 +37,7 @@ var typeTemplates = []string{
 	"type NEW struct{ error }",
 	"type NEW interface{ METHOD() }",
 	"type NEW interface{ METHOD(); Z() }",
+	"type NEW interface{ METHOD(); METHOD() }",
 	"type NEW interface{ METHOD() TYPE }",
 	"type NEW interface{ TYPE; TYPE }",
 	"type NEW interface{ TYPE; METHOD() }",
@@ -64,6 +67,7 @@ var useTemplates = []string{
 	"var NEW = VALUE.NAME",
 	"var NEW = (*TYPE).METHOD",
 	"var NEW = TYPE{1}",
+	"var NEW = TYPE{1, 2}",
 	"var NEW = TYPE{VALUE}",
 	"var NEW = TYPE{{1}}",
 	"var NEW = TYPE{FIELD: 1}",
@@ -73,8 +77,9 @@ var useTemplates = []string{
 	"var NEW = NAME(VALUE)",
 	"var NEW = NAME[TYPE]",
 	"var NEW struct{ FIELD int } = VALUE",
+	"var NEW struct{ FIELD, z int } = VALUE",
 	"var NEW interface{ METHOD() } = VALUE",
-	"const (NEW TYPE = iota; NEW)",
+	"const (NEW TYPE = iota; NEW; NEW; NEW)",
 	"const (NEW = NAME; NEW = iota)",
 	"const (NEW = 1; NEW = 2; NEW)",
 	"func NEW(TYPE) (r TYPE) { return }",
