@@ -69,6 +69,7 @@ pub proof fn refusal_is_justified(conflict: Conflict, layout: Layout) {
         prove every chain in circle {
           descends(layout, chain.start.package, chain.end.package)
         } by {
+          // No step of a chain goes up, and its two ends are in different packages.
           chain_descends(conflict.problem, layout, chain)
         }
 

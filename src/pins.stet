@@ -101,10 +101,7 @@ pub fn Problem.from_arguments(take code: Source, arguments: [Text]) -> Problem {
 
     package = package_named(edit packages, package_name.trim())
     prove has_every_pin(code, arguments[..done], packages, pins)
-    spec earlier = pins
     add_pins(edit pins, declarations_among(code, names), package)
-    prove every pin in earlier { pins.has(pin) }
-    prove has_every_pin(code, arguments[..done], packages, pins)
     prove every index, declaration in code.declarations {
       pin = Pin { declaration: index, package }
       if asks_for(argument, declaration) { pins.has(pin) and goes_to(pin, argument, packages) }

@@ -165,7 +165,7 @@ pub spec fn Plan.needs_names(self, user: Size, group: NameGroup, home: Size) -> 
 }
 
 // The other packages that need a group's names from one package.
-pub fn Plan.users(self, group: NameGroup, home: Size) -> List<Size> {
+fn Plan.users(self, group: NameGroup, home: Size) -> List<Size> {
   claim every user: Size { result.has(user) == @needs_names(user, group, home) }
   claim has_no_repeats(result)
 
@@ -196,8 +196,8 @@ pub fn Plan.exports(self, group: NameGroup, package: Size) -> List<Export> {
   names = group.names.filter(name => @layout.homes[name.declaration] == package)
   if names.is_empty() { return [] }
   users = @users(group, package)
-  prove @layout.homes.get(names[0].declaration) == package
-    and group.mentions.has(names[0].declaration)
+
+  // This package mentions the group, so the group is parted just if another package does too.
   prove every mention in group.mentions {
     @layout.homes[mention] == package or users.has(@layout.homes[mention])
   }
