@@ -72,17 +72,36 @@ grows with the square of the number of packages.
 
 ## What's proved, checked and tested
 The proofs and checks start from the declarations, references, bonds and private names that the Go
-code reports. Finding those is only tested.
+code reports. Finding those is only tested, and that includes binding each method to its type.
 
-- **Checked on every run,** by a check that's proved to match these rules: each declaration has exactly
-  one package, methods stay with their types, every pin is honored, and imports only go down the stack.
-  The search isn't proved. If it broke a rule, the program would crash and print no plan.
-- **Proved** of any plan that passes: its imports never form a circle, and nothing imports `main`. The
-  lists of each package's contents and imports are exact, and a private name is listed just if the
-  declarations that mention it are in different packages.
-- **A refusal's references are checked on every run** too, and it's proved that with such references
-  no division passes the check above.
-- **Only tested:** reading the pins, printing, and how few names are exposed. On small random
-  packages, a search of every division finds none better for two packages, and a better one in at
-  most 1% of cases for three or four. Plans for net/http and three other packages are also carried
-  out, and Go's type checker accepts the results.
+**Checked on every run,** by checks that are proved to be enough. The search isn't proved. If it broke
+one of these rules, the program would crash and print nothing.
+- In a plan, each declaration has exactly one package, bound declarations stay together, every pin is
+  honored, and imports only go down the stack.
+- A refusal's references and bonds are real, and with them no division could pass that check.
+
+**Proved**
+- If the arguments are accepted, each declaration that they name is pinned to the package that they
+  give it. Nothing else is pinned, except a command's `func main`.
+- A plan's imports never form a circle, and nothing imports `main`.
+- Each package is listed once, after those that it imports, with exactly its declarations and imports.
+- A private name is listed just if the declarations that mention it, or a name that it has to match,
+  are in different packages. The packages after "for" are exactly the others that mention them.
+- On exit 0 or 1, the output is that plan's or that refusal's lines, and nothing else.
+
+The proofs stop where a list or a name is turned into the words of a line.
+
+**Only tested**
+- **Reading Go.** Random packages whose references and names are known are read exactly. Plans for 500
+  other random packages, and for net/http, go/types and a few more, are carried out. The results have
+  to pass Go's type checker, with every top-level constant unchanged, and with the same top-level types
+  satisfying the same interfaces (generic ones aside). The new code isn't run, so nothing checks the
+  order in which variables and `init` functions start up, or what reflection sees.
+- **The wording,** including the totals and all of a refusal's text. Random packages of up to 60
+  declarations go from Go source through the command, and every line that it prints is checked.
+- **That pins with no conflict get a plan,** and not a crash. This is tried on random packages of up
+  to 300 declarations, with up to 12 new packages, and on one of 50,000.
+- **How few names are exposed.** On random packages of up to 12 declarations, a search of every
+  division finds none better for two packages. With 7 declarations, it finds a better one in at most
+  1% of cases for three or four.
+- Which arguments are refused, that `func main` does get its pin, and which files are read.
