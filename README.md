@@ -75,7 +75,7 @@ The proofs and checks start from the declarations, references, bonds and private
 code reports. Finding those is only tested, and that includes binding each method to its type.
 
 **Checked on every run,** by checks that are proved to be enough. The search isn't proved. If it broke
-one of these rules, the program would crash and print nothing.
+one of these rules, the program would crash and print no plan.
 - In a plan, each declaration has exactly one package, bound declarations stay together, every pin is
   honored, and imports only go down the stack.
 - A refusal's references and bonds are real, and with them no division could pass that check.
@@ -87,7 +87,7 @@ one of these rules, the program would crash and print nothing.
 - Each package is listed once, after those that it imports, with exactly its declarations and imports.
 - A private name is listed just if the declarations that mention it, or a name that it has to match,
   are in different packages. The packages after "for" are exactly the others that mention them.
-- On exit 0 or 1, the output is that plan's or that refusal's lines, and nothing else.
+- A plan or a refusal is printed with all of its lines and no others, unless the output is lost.
 
 The proofs stop where a list or a name is turned into the words of a line.
 
@@ -104,4 +104,5 @@ The proofs stop where a list or a name is turned into the words of a line.
 - **How few names are exposed.** On random packages of up to 12 declarations, a search of every
   division finds none better for two packages. With 7 declarations, it finds a better one in at most
   1% of cases for three or four.
-- Which arguments are refused, that `func main` does get its pin, and which files are read.
+- **The rest of the command:** which files are read, which arguments are refused, that `func main`
+  does get its pin, and the exit codes.
