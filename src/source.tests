@@ -127,6 +127,13 @@ test "private fields and methods count, even where their type isn't named" {
   expect private_names(`type T struct{ x int }; type U T; var A = U{x: 1}`) == ["T.x: T A"]
 }
 
+test "a member counts for every variable in the list that its type is written for" {
+  expect private_names(`var Hits, Misses struct{ count int }; var A = Hits.count`)
+    == ["Hits.count: Hits A"]
+  expect private_names(`var In, Mid, Out interface{ flush() }; var A = In.flush; var B = Mid.flush`)
+    == ["In.flush: In A B"]
+}
+
 test "members of generic types are traced to their declarations" {
   expect private_names(
     `type T[E any] struct{ x E }; func (T[E]) m() {}; var V T[int]; var A, B = V.x, V.m`
