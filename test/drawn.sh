@@ -3,7 +3,7 @@
 # others, pass SEED and COUNT.
 set -eu
 seed=${1:-0}
-count=${2:-500}
+count=${2:-1000}
 project=$(cd "$(dirname "$0")/.." && pwd)
 export GOCACHE="$PWD/cache"
 go build -C "$project" -buildvcs=false -o "$PWD/" ./test/drawer ./test/splitter

@@ -115,6 +115,9 @@ func (t *nameTable) number(object types.Object) (number int, isPrivate bool) {
 		object = member.Origin()
 	}
 	number, isPrivate = t.numberOf[object]
+	if !isPrivate && isMember(object) && object.Pkg() == t.checked && !object.Exported() {
+		panic("every private member has a number, or its uses would go unlisted: " + object.String())
+	}
 	return number, isPrivate
 }
 

@@ -22,6 +22,7 @@ import (
 )
 
 // drawing.fill fills in the words in capitals. NEW is a fresh name, and NAME one that's declared.
+// UNNAMED is a type that's written out with its members.
 var typeTemplates = []string{
 	"type NEW int",
 	"type NEW struct{ FIELD int }",
@@ -54,6 +55,12 @@ var typeTemplates = []string{
 	"func (NAME) METHOD() (r TYPE) { return }",
 	"func (NAME) Z() {}",
 	"func (NAME[E]) METHOD() (e E) { return }",
+	"type NEW struct{ Y, Z UNNAMED }",
+	"var NEW, NEW UNNAMED",
+	"var NEW, NEW, NEW UNNAMED",
+	"var NEW, NEW []UNNAMED",
+	"var NEW, NEW func() UNNAMED",
+	"func NEW() UNNAMED { panic(0) }",
 }
 
 var useTemplates = []string{
@@ -65,6 +72,10 @@ var useTemplates = []string{
 	"var NEW = (*TYPE)(new(TYPE))",
 	"var NEW = VALUE.MEMBER",
 	"var NEW = VALUE.NAME",
+	"var NEW = VALUE.Y.MEMBER",
+	"var NEW = NAME.MEMBER",
+	"var NEW = NAME[0].MEMBER",
+	"var NEW = NAME().MEMBER",
 	"var NEW = (*TYPE).METHOD",
 	"var NEW = TYPE{1}",
 	"var NEW = TYPE{1, 2}",
@@ -97,7 +108,7 @@ var useTemplates = []string{
 	"func init() { NAME = VALUE }",
 }
 
-var hole = regexp.MustCompile(`NEW|NAME|TYPE|VALUE|FIELD|METHOD|MEMBER`)
+var hole = regexp.MustCompile(`NEW|UNNAMED|NAME|TYPE|VALUE|FIELD|METHOD|MEMBER`)
 
 // The templates that have ever been accepted.
 var used = map[string]bool{}
@@ -125,6 +136,8 @@ func (d *drawing) fill(word string) string {
 			return name + "[int]"
 		}
 		return name
+	case "UNNAMED":
+		return d.oneOf("struct{ "+d.fill("FIELD")+" int }", "interface{ "+d.fill("METHOD")+"() }")
 	case "VALUE":
 		return d.oneOf(d.fill("NAME"), "(*new("+d.fill("TYPE")+"))")
 	case "FIELD":
@@ -154,6 +167,10 @@ func (d *drawing) add(template string) {
 	}
 }
 
+func (d *drawing) lineOf(name string) int {
+	return strings.Count(source(d.lines)[:d.scope.Lookup(name).Pos()], "\n")
+}
+
 // pins cuts the source into runs of lines, and pins many of the names in each run to one package.
 // A line seldom depends on a later one, so most of these can be honored.
 func (d *drawing) pins() (pins []string) {
@@ -161,7 +178,11 @@ func (d *drawing) pins() (pins []string) {
 	slices.SortFunc(names, func(a, b string) int { return int(d.scope.Lookup(a).Pos() - d.scope.Lookup(b).Pos()) })
 	layer := 0
 	for i, name := range names {
-		if i == len(names)-1 || i > 0 && d.Intn(3) == 0 {
+		odds := 3
+		if i > 0 && d.lineOf(name) == d.lineOf(names[i-1]) {
+			odds = 7 // The names on one line are mostly bound, so a cut there is refused.
+		}
+		if i == len(names)-1 || i > 0 && d.Intn(odds) == 0 {
 			layer++
 		}
 		if i == 0 || i == len(names)-1 || d.Intn(4) > 0 {
