@@ -22,6 +22,6 @@ for folder in drawn*; do
   fi
 done
 
-# A planner that refused everything must fail. About a fifth of these pins do conflict.
+# A planner that refused everything must fail. Nearly a quarter of these pins do conflict.
 echo "$planned of $count packages got a plan"
 test $((planned * 4)) -ge $((count * 3))

@@ -2,6 +2,7 @@ package gopackage
 
 import (
 	"go/ast"
+	"go/token"
 	"go/types"
 	"slices"
 )
@@ -25,13 +26,15 @@ type nameTable struct {
 	*Package
 	names    []PrivateName
 	mentions [][]int
-	numberOf map[types.Object]int
+	// A name is known by where it's declared. The checker makes a member anew for each instance of a
+	// generic type, and for each variable in a list such as `var a, b struct{ x int }`.
+	numberOf map[token.Pos]int
 	// For each name, an earlier one in its group, or else itself.
 	twinOf []int
 }
 
 func (p *Package) findPrivateNames() {
-	table := nameTable{Package: p, numberOf: map[types.Object]int{}}
+	table := nameTable{Package: p, numberOf: map[token.Pos]int{}}
 	table.addNames()
 	p.inspect(table.addMentions)
 	table.joinTwins()
@@ -57,7 +60,7 @@ func (t *nameTable) addNames() {
 			}
 			name += "." + ident.Name
 		}
-		t.numberOf[object] = len(t.names)
+		t.numberOf[object.Pos()] = len(t.names)
 		t.twinOf = append(t.twinOf, len(t.names))
 		t.names = append(t.names, PrivateName{name, t.place(ident.Pos()), declaration})
 		t.mentions = append(t.mentions, []int{declaration})
@@ -65,7 +68,7 @@ func (t *nameTable) addNames() {
 
 	// An embedded field is named after its type, so exporting the field means exporting the type.
 	for field, embedded := range embeddedTypes {
-		t.numberOf[field] = t.numberOf[embedded]
+		t.numberOf[field.Pos()] = t.numberOf[embedded.Pos()]
 	}
 }
 
@@ -83,7 +86,9 @@ func isMember(object types.Object) bool {
 func (t *nameTable) addMentions(declaration int, node ast.Node) {
 	switch node := node.(type) {
 	case *ast.Ident:
-		t.mention(t.info.Uses[node], declaration)
+		if used := t.info.Uses[node]; used != nil {
+			t.mention(used, declaration)
+		}
 	case *ast.CompositeLit:
 		// A literal such as point{1, 2} sets every field without naming any.
 		if len(node.Elts) == 0 {
@@ -106,15 +111,8 @@ func (t *nameTable) mention(object types.Object, declaration int) {
 	}
 }
 
-// number treats a member of an instantiated type as the member that the source declares.
 func (t *nameTable) number(object types.Object) (number int, isPrivate bool) {
-	switch member := object.(type) {
-	case *types.Var:
-		object = member.Origin()
-	case *types.Func:
-		object = member.Origin()
-	}
-	number, isPrivate = t.numberOf[object]
+	number, isPrivate = t.numberOf[object.Pos()]
 	if !isPrivate && isMember(object) && object.Pkg() == t.checked && !object.Exported() {
 		panic("every private member has a number, or its uses would go unlisted: " + object.String())
 	}
