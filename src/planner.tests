@@ -177,3 +177,25 @@ test "an init function joins the variable that it sets, unless the pins keep it 
   expect divided(code + `func init() { Rate = Top }`, "top=Top low=Rate")
     == "top: Top init; low: Rate"
 }
+
+test "an init function joins a variable that it sets through other code" {
+  code = "var Rate int; var Top = Rate; "
+  expect divided(code + `func init() { load() }; func load() { Rate = 1 }`, "top=Top low=Rate")
+    == "top: Top; low: Rate init load"
+  expect divided(
+    code + `func init() { loader(1).run() }; type loader int; func (loader) run() { Rate = 1 }`,
+    "top=Top low=Rate",
+  ) == "top: Top; low: Rate init loader loader.run"
+  expect divided(
+    code + `func init() { steps[0]() }; var steps = []func(){func() { Rate = 1 }}`,
+    "top=Top low=Rate",
+  ) == "top: Top; low: Rate init steps"
+}
+
+test "an init function joins its variable, even if that takes an exposed name from its users" {
+  code = "var Rate int; var base int; var A = Rate + base; var B = base; var C = base; "
+  expect divided(
+    code + `var Top = A + base; func init() { Rate = base }`,
+    "top=Top mid=A,B,C low=Rate",
+  ) == "top: Top; mid: A B C; low: Rate base init"
+}
