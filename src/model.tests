@@ -34,6 +34,21 @@ pub fn random_problem(seed: u32, package_count: Size, size: Size) -> Problem {
   }
 }
 
+// The same, but what nothing needs is an init function, and about half of the rest are variables.
+pub fn problem_with_inits(seed: u32, package_count: Size, size: Size) -> Problem {
+  var problem = random_problem(seed, package_count, size), rng = random.new(seed)
+  var declarations = copy problem.code.declarations
+  for index, edit declaration in declarations {
+    is_needed = problem.code.references.any(r => r.to == index)
+      or problem.code.bonds.any(bond => bond.first == index or bond.second == index)
+    if not is_needed { declaration.name = "init" }
+    if not is_needed or rng.below(2) == 0 { declaration.kind = :function }
+  }
+
+  problem.code.declarations = declarations
+  problem
+}
+
 // For sizes where not every division can be tried, this chooses one first, and returns it with a
 // problem that it solves. Half of the problems call their top package main.
 pub fn solved_problem(seed: u32, package_count: Size, size: Size) -> (Problem, List<Size>) {
@@ -153,4 +168,29 @@ pub fn least_exposure(problem: Problem) -> Int? {
   }
 
   least
+}
+
+// Each init function with each variable that it could set, by way of any other code.
+pub fn setups(code: Source) -> List<(Size, Size)> {
+  var found = List<(Size, Size)>()
+  for init, declaration in code.declarations {
+    if declaration.name != "init" { continue }
+    var reached: List<Size> = [init]
+    for _ in 0..code.declarations.size {
+      for r in code.references {
+        if reached.has(r.from) { reached.push_unique(r.to) }
+      }
+
+      for bond in code.bonds {
+        if reached.has(bond.first) { reached.push_unique(bond.second) }
+        if reached.has(bond.second) { reached.push_unique(bond.first) }
+      }
+    }
+
+    for other in reached {
+      if code.declarations[other].kind == :variable { found.push((init, other)) }
+    }
+  }
+
+  found
 }

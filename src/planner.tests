@@ -199,3 +199,39 @@ test "an init function joins its variable, even if that takes an exposed name fr
     "top=Top mid=A,B,C low=Rate",
   ) == "top: Top; mid: A B C; low: Rate base init"
 }
+
+// Tries moving every set of declarations into every package, with the stack as it is.
+fn expect_no_init_left_behind(plan: Plan) {
+  (problem, homes, layers) = (plan.problem, plan.layout.homes, plan.layout.layers)
+  setups = model.setups(problem.code)
+  for target in 0..problem.packages.size {
+    for chosen in 0..1 << homes.size {
+      moved = List.filled_by(homes.size, i => if (chosen >> i) & 1 == 1 {
+        Size(target)
+      } else {
+        homes[i]
+      })
+
+      joins_one = setups.any(((a, b)) => homes[a] != homes[b] and moved[a] == moved[b])
+      parts_one = setups.any(((a, b)) => homes[a] == homes[b] and moved[a] != moved[b])
+      if not joins_one or parts_one or not model.is_allowed(problem, moved) { continue }
+
+      imports_upward = problem.code.references.any(r => layers[moved[r.from]] < layers[moved[r.to]])
+      exposes_another = problem.code.name_groups.any(group => {
+        group.mentions.all(it => homes[it] == homes[group.mentions[0]])
+          and group.mentions.any(it => moved[it] != moved[group.mentions[0]])
+      })
+
+      expect imports_upward or exposes_another
+    }
+  }
+}
+
+test "no init function is parted from a variable that it could join at no cost" {
+  package_count = each(2, 3)
+  for seed in 0..1000 {
+    if solve(model.problem_with_inits(u32(seed), package_count, 8)) is :divided(plan) {
+      expect_no_init_left_behind(plan)
+    }
+  }
+}
