@@ -8,8 +8,8 @@
 - **May "self-contained" source import anything?** Here it may import the standard library, given
   `--goroot`. Any other import, including cgo's, is refused, since uses could hide behind its types.
 - **Is an `init` function inseparable from the variables that it sets?** Here it isn't, or one that
-  registers a handler would block good pins. It joins them if that exposes no more names. Before
-  sharing a package alone, see where each `init` went, and pin it by its place if need be.
+  registers a handler would block good pins. Before sharing a package alone, see where each `init`
+  went, and pin it by its place if need be.
 
 ## Rules that must always hold
 1. Every declaration lands in exactly one package.
@@ -31,8 +31,12 @@
 - A private member that hides an embedded method is exposed together with it, if their type would
   otherwise start to satisfy an interface.
 - The list doesn't suggest new spellings, or say whether the capitalized name is already taken.
-- Where exposure is equal, code stays near the private names that it uses, and otherwise goes to the
-  highest package that it can. Where the pins leave the order open, packages named earlier start lower.
+- An `init` function is taken to set every variable that its references lead to. It joins each of
+  them, with the code in between, if the pins and the order of the packages allow it, and that exposes
+  no other name and takes no `init` from another variable.
+- Beyond that, where exposure is equal, code stays near the private names that it uses, and otherwise
+  goes to the highest package that it can. Where the pins leave the order open, packages named earlier
+  start lower.
 - A package named `main` is never imported. A command's `func main` is pinned there, unless a pin puts
   it elsewhere.
 - A pin applies to every declaration with that name or place, so `init` means all of them. Pinning one

@@ -53,6 +53,32 @@ pub fn Division.exposure(self, units: Units) -> Int {
   units.secrets.sum(secret => if @exposes(secret) { Int(secret.weight) } else { 0 })
 }
 
+// Each step, from a unit to one that it needs, on the way from an init function to a variable in
+// its own package. Nothing says what an init changes, so it's taken to set all that it leads to.
+pub fn Division.setup_steps(self, units: Units) -> List<(Size, Size)> {
+  var leads_to_variable = List<Bool>()
+  for index, unit in units.list {
+    leads_to_variable.push(
+      unit.has_variable or unit.needs.any(needed => {
+        @layer_of[needed] == @layer_of[index] and leads_to_variable[needed]
+      })
+    )
+  }
+
+  var steps = List<(Size, Size)>(), is_reached = units.list.map(unit => unit.is_init)
+  for index, unit in reverse units.list {
+    if not is_reached[index] { continue }
+    for needed in unit.needs {
+      if @layer_of[needed] == @layer_of[index] and leads_to_variable[needed] {
+        is_reached[needed] = true
+        steps.push((index, needed))
+      }
+    }
+  }
+
+  steps
+}
+
 pub fn Division.layout(self, units: Units) -> Layout {
   homes = units.of_declaration.map(unit => @package_of(unit))
   Layout { homes, layers: layers_of(@stack) }

@@ -13,7 +13,8 @@ pub fn improve(units: Units, take start: Division) -> Division {
 
     // Tidying never exposes a name, but it may open the way to hiding one.
     settled = division.exposure(units)
-    settle(tidying_goal(units, division), edit division)
+    settle(tidying_goal(units, division, exposed_uses(units, division)), edit division)
+    join_inits(units, edit division)
     if division.exposure(units) >= settled { return division }
   }
 }
@@ -27,25 +28,50 @@ fn settle(units: Units, edit division: Division) {
   }
 }
 
-// Once a name is exposed, more uses from outside cost nothing, which would leave code far from the
-// private parts that it works on. These secrets count each such use, and let no other name out.
-fn tidying_goal(units: Units, division: Division) -> Units {
-  var secrets = List<Secret>()
+// A goal that rewards bringing each pair of units together. It lets no other name out, and parts no
+// init function from a variable.
+fn tidying_goal(units: Units, division: Division, pairs: [(Size, Size)]) -> Units {
+  var secrets = pairs.map(pair => tie(pair, 1))
+  for step in division.setup_steps(units) { secrets.push(tie(step, uncuttable)) }
   for secret in units.secrets {
-    if division.exposes(secret) {
-      for user in secret.sharers.filter(unit => unit != secret.owner) {
-        secrets.push(Secret { owner: secret.owner, sharers: [secret.owner, user], weight: 1 })
-      }
-    } else {
-      secrets.push(Secret { ..secret, weight: uncuttable })
-    }
-  }
-
-  for (init, variable) in units.setups {
-    secrets.push(Secret { owner: variable, sharers: [variable, init], weight: 1 })
+    if not division.exposes(secret) { secrets.push(Secret { ..secret, weight: uncuttable }) }
   }
 
   Units { ..units, secrets }
+}
+
+fn tie(pair: (Size, Size), weight: u32) -> Secret {
+  Secret { owner: pair.0, sharers: [pair.0, pair.1], weight }
+}
+
+// Once a name is exposed, more uses from outside cost nothing, which would leave code far from the
+// private parts that it works on. This pairs each such name's owner with each of its users.
+fn exposed_uses(units: Units, division: Division) -> List<(Size, Size)> {
+  units.secrets.filter(secret => division.exposes(secret)).flat_map(secret => {
+    secret.sharers.filter(unit => unit != secret.owner).map(user => (secret.owner, user))
+  })
+}
+
+// A package that's shared alone would miss an init that was left above its variables. There
+// can be millions of such pairs, so this doesn't list them. It sees which would meet if a package
+// took in all that it could, and then moves only what those need.
+fn join_inits(units: Units, edit division: Division) {
+  if not units.list.any(unit => unit.is_init) { return }
+  loop {
+    before = copy division.layer_of
+    for layer, package in copy division.stack {
+      pinned = units.list.find_where(unit => unit.pinned_to == package) else {
+        panic("every package has a pin")
+      }
+
+      everything = List.filled_by(units.list.size, unit => (Size(pinned), Size(unit)))
+      var fullest = copy division
+      gather(tidying_goal(units, division, everything), edit fullest, layer)
+      gather(tidying_goal(units, division, fullest.setup_steps(units)), edit division, layer)
+    }
+
+    if division.layer_of == before { return }
+  }
 }
 
 // Tries each package in each other layer, and returns whether that hid any names.

@@ -7,6 +7,8 @@ pub data Unit {
   // The other units that it needs. They all have lower numbers.
   needs: List<Size> = [],
   pinned_to: Size? = none,
+  is_init: Bool = false,
+  has_variable: Bool = false,
 }
 
 // Private names that stay private only if these units are all in one package. `owner` declares the
@@ -17,9 +19,6 @@ pub data Units {
   list: List<Unit>,
   of_declaration: List<Size>,
   secrets: List<Secret>,
-  // Each init function with each variable that it mentions. They needn't be together, but a package
-  // that's shared alone would miss an init that was left above it.
-  setups: List<(Size, Size)>,
   // The package that nothing may import, if there is one.
   top_package: Size?,
 }
@@ -44,6 +43,12 @@ pub fn Units.bind(problem: Problem, needs: Needs) -> Units {
     list[of_declaration[pin.declaration]].pinned_to = pin.package
   }
 
+  for index, declaration in problem.code.declarations {
+    edit unit = list[of_declaration[index]]
+    if declaration.name == "init" { unit.is_init = true }
+    if declaration.kind == :variable { unit.has_variable = true }
+  }
+
   var secrets = List<Secret>()
   for group in problem.code.name_groups {
     sharers = Set.of(group.mentions.map(mention => of_declaration[mention])).keys()
@@ -53,10 +58,5 @@ pub fn Units.bind(problem: Problem, needs: Needs) -> Units {
     }
   }
 
-  declarations = problem.code.declarations
-  setups = problem.code.references
-    .filter(r => declarations[r.from].name == "init" and declarations[r.to].kind == :variable)
-    .map(r => (of_declaration[r.from], of_declaration[r.to]))
-
-  Units { list, of_declaration, secrets, setups, top_package: problem.main_package() }
+  Units { list, of_declaration, secrets, top_package: problem.main_package() }
 }

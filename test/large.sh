@@ -26,3 +26,14 @@ code=0
 "$PROGRAM" large $pins "p0=v$((variables - 1))" > refusal || code=$?
 test "$code" = 1
 grep -q 'they force a circle' refusal
+
+# Each of many init functions sets as many variables, which makes far too many pairs to list.
+mkdir inits
+awk -v n="$((variables / 5))" 'BEGIN {
+  print "package inits\nvar Top = V0\nfunc Load() {"
+  for (i = 0; i < n; i++) printf "V%d = 1\n", i
+  print "}"
+  for (i = 0; i < n; i++) printf "var V%d int\nfunc init() { Load() }\n", i
+}' > inits/a.go
+timeout 30 "$PROGRAM" inits low=V0 high=Top > plan
+test "$(sed '/^package high/q' plan | grep -c '^  func init ')" = "$((variables / 5))"
