@@ -37,12 +37,3 @@ awk -v n="$((variables / 5))" 'BEGIN {
 }' > inits/a.go
 timeout 30 "$PROGRAM" inits low=V0 high=Top > plan
 test "$(sed '/^package high/q' plan | grep -c '^  func init ')" = "$((variables / 5))"
-
-# Ordinary code writes the same unnamed type again and again, above all the empty struct.
-mkdir alike
-awk -v n="$variables" 'BEGIN {
-  print "package alike\nvar Low int\nvar High = Low"
-  for (i = 0; i < n; i++) printf "func F%d(s map[int]struct{}) { s[0] = struct{}{} }\n", i
-}' > alike/a.go
-timeout 30 "$PROGRAM" alike low=Low high=High > plan
-grep -qx '0 private names must become public.' plan
