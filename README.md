@@ -68,7 +68,8 @@ each unit as high as it can go. Then it makes local moves while they hide more n
 best set of units into one package, or shifting a package to another place in the stack.
 
 It plans net/http in under 2 seconds, and 50,000 declarations in 8 packages in about 20. The time
-grows with the square of the number of packages.
+grows with the square of the number of packages. It's also slow on many thousands of interfaces that
+differ only in the signatures of their methods.
 
 ## What's proved, checked and tested
 The proofs and checks start from the declarations, references, bonds and private names that the Go

@@ -201,6 +201,16 @@ test "the fields of structs that are converted or assignable are grouped" {
   expect private_names(`type P *P; var V = P(nil)`) == []
 }
 
+test "like structs are grouped however their fields' types are spelled, and however many" {
+  aliases = `type N int; type M = N; type P = *M; `
+  expect private_names(
+    aliases + `var A struct{ x []*N }; var B struct{ x []P }; var C struct{ x []P }`
+  ) == ["A.x B.x C.x: A B C"]
+  expect private_names(`var A struct{ x byte }; var B struct{ x uint8 "tag" }`) == ["A.x B.x: A B"]
+  expect private_names(`var A struct{ x int }; var B struct{ x bool }; type G[E any] struct{ x E }`)
+    == ["A.x B.x G.x: A B G"]
+}
+
 test "every private member of matching types is grouped, and not just the first" {
   expect private_names(`type A struct{ x, Y, z int }; type B struct{ x, Y, z int }; var V = B(A{})`)
     == ["A.x B.x: A B", "A.z B.z: A B"]

@@ -25,6 +25,7 @@ expect_quick() {
 expect_quick 'func F#(s map[int]struct{}) { s[0] = struct{}{} }'
 expect_quick 'var V# struct{ id int; name string }'
 expect_quick 'type T# int; var V# struct{ Data, More *T# }'
+expect_quick 'type T# int; var V# struct{ arg1 *T# }'
 expect_quick 'func F#[E any](struct{ item E }) {}'
 expect_quick 'type T# struct{ id int }; var V# struct{ id int } = T#{}'
 expect_quick 'type T# int; func (T#) m() {}; var V# interface{ m() } = T#(0)'

@@ -3,6 +3,7 @@ package gopackage
 import (
 	"go/types"
 	"slices"
+	"strings"
 )
 
 // membersOf returns the fields and methods of a type and of all that it embeds, by their Id. Unlike
@@ -26,20 +27,36 @@ func membersOf(root types.Type) map[string][]types.Object {
 				add(named.Method(i))
 			}
 		}
-		switch typ := typ.Underlying().(type) {
-		case *types.Interface:
-			for i := range typ.NumMethods() {
-				add(typ.Method(i))
-			}
-		case *types.Struct:
-			for i := range typ.NumFields() {
-				add(typ.Field(i))
-				if typ.Field(i).Embedded() {
-					visit(typ.Field(i).Type())
-				}
+		for _, member := range ownMembers(typ) {
+			add(member)
+			if field, ok := member.(*types.Var); ok && field.Embedded() {
+				visit(field.Type())
 			}
 		}
 	}
 	visit(root)
 	return members
+}
+
+// ownMembers returns a struct's fields or an interface's methods.
+func ownMembers(typ types.Type) (members []types.Object) {
+	switch typ := typ.Underlying().(type) {
+	case *types.Interface:
+		for i := range typ.NumMethods() {
+			members = append(members, typ.Method(i))
+		}
+	case *types.Struct:
+		for i := range typ.NumFields() {
+			members = append(members, typ.Field(i))
+		}
+	}
+	return members
+}
+
+func memberNames(typ types.Type) string {
+	var names []string
+	for _, member := range ownMembers(typ) {
+		names = append(names, member.Id())
+	}
+	return strings.Join(names, " ")
 }

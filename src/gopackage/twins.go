@@ -9,7 +9,6 @@ import (
 	"go/ast"
 	"go/types"
 	"slices"
-	"strings"
 )
 
 // A shape is a type that the source writes out.
@@ -19,6 +18,48 @@ type shape struct {
 	// it's compared by its members' names alone.
 	generic bool
 }
+
+// key is the same for shapes that are alike, and seldom for others.
+func (s shape) key() string {
+	key := memberNames(s.Type)
+	if !s.generic {
+		for _, member := range ownMembers(s.Type) {
+			key += ":" + coreName(member.Type())
+		}
+	}
+	return key
+}
+
+// coreName returns "T" for T, *T, []T and so on, however they're spelled, and otherwise nothing.
+func coreName(typ types.Type) string {
+	switch typ := types.Unalias(typ).(type) {
+	case *types.Named:
+		return typ.Obj().Name()
+	case interface{ Elem() types.Type }:
+		return coreName(typ.Elem())
+	}
+	return ""
+}
+
+// worthMatching returns the shapes that have a private member, but only one of those that are alike.
+// A large package repeats some by the thousand, and the one that's kept matches all that they would.
+func worthMatching(shapes []shape) (kept []shape) {
+	withKey := map[string][]shape{}
+	for _, next := range shapes {
+		if !slices.ContainsFunc(ownMembers(next.Type), isUnexported) {
+			continue
+		}
+		key := next.key()
+		isAlike := func(other shape) bool { return next.generic || types.Identical(other.Type, next.Type) }
+		if !slices.ContainsFunc(withKey[key], isAlike) {
+			withKey[key] = append(withKey[key], next)
+			kept = append(kept, next)
+		}
+	}
+	return kept
+}
+
+func isUnexported(object types.Object) bool { return !object.Exported() }
 
 func (t *nameTable) joinTwins() {
 	var interfaces, implementers, structs, unnamedStructs []shape
@@ -52,8 +93,8 @@ func (t *nameTable) joinTwins() {
 			}
 		}
 	})
-	t.joinImplementations(interfaces, implementers)
-	t.joinAssignable(unnamedStructs, structs)
+	t.joinImplementations(worthMatching(interfaces), implementers)
+	t.joinAssignable(worthMatching(unnamedStructs), structs)
 }
 
 func isGeneric(object types.Object) bool {
@@ -84,14 +125,12 @@ func (t *nameTable) joinImplementations(interfaces, implementers []shape) {
 		}
 	}
 	for _, wanted := range interfaces {
-		methods := wanted.Underlying().(*types.Interface)
-		for i := range methods.NumMethods() {
-			if !methods.Method(i).Exported() {
-				for _, candidate := range withMember[methods.Method(i).Id()] {
-					t.joinIfImplements(candidate, methods, wanted.generic || candidate.generic)
-				}
-				break
-			}
+		// An implementer has every method, so the rarest one leaves the fewest to try.
+		rarest := slices.MinFunc(ownMembers(wanted.Type), func(a, b types.Object) int {
+			return len(withMember[a.Id()]) - len(withMember[b.Id()])
+		})
+		for _, candidate := range withMember[rarest.Id()] {
+			t.joinIfImplements(candidate, wanted.Type.(*types.Interface), wanted.generic || candidate.generic)
 		}
 	}
 }
@@ -131,13 +170,18 @@ func (t *nameTable) joinIfImplements(candidate implementer, wanted *types.Interf
 // joinAssignable joins each struct that has no name to every struct that's written the same way.
 // Two named ones only meet in a conversion or a union.
 func (t *nameTable) joinAssignable(unnamedStructs, structs []shape) {
-	withFields := map[string][]shape{}
+	withFields, withKey := map[string][]shape{}, map[string][]shape{}
 	for _, structure := range structs {
-		key := fieldNames(structure.Type.(*types.Struct))
-		withFields[key] = append(withFields[key], structure)
+		fields, key := memberNames(structure.Type), structure.key()
+		withFields[fields] = append(withFields[fields], structure)
+		withKey[key] = append(withKey[key], structure)
 	}
 	for _, unnamed := range unnamedStructs {
-		for _, other := range withFields[fieldNames(unnamed.Type.(*types.Struct))] {
+		candidates := withFields[memberNames(unnamed.Type)]
+		if !unnamed.generic {
+			candidates = slices.Concat(withKey[unnamed.key()], withKey[shape{unnamed.Type, true}.key()])
+		}
+		for _, other := range candidates {
 			if unnamed.generic || other.generic || types.IdenticalIgnoreTags(unnamed.Type, other.Type) {
 				t.joinFields(unnamed.Type.(*types.Struct), other.Type.(*types.Struct))
 			}
@@ -148,7 +192,7 @@ func (t *nameTable) joinAssignable(unnamedStructs, structs []shape) {
 func (t *nameTable) joinConverted(from, to types.Type) {
 	for _, source := range structsBehind(from) {
 		for _, target := range structsBehind(to) {
-			if fieldNames(source) == fieldNames(target) {
+			if memberNames(source) == memberNames(target) {
 				t.joinFields(source, target)
 			}
 		}
@@ -161,7 +205,7 @@ func (t *nameTable) joinAlternatives(union *types.Union, generic bool) {
 	structs := structsAmong(termsOf(union))
 	for i, a := range structs {
 		for _, b := range structs[:i] {
-			if types.Identical(a, b) || generic && fieldNames(a) == fieldNames(b) {
+			if types.Identical(a, b) || generic && memberNames(a) == memberNames(b) {
 				t.joinFields(a, b)
 			}
 		}
@@ -172,14 +216,6 @@ func (t *nameTable) joinFields(a, b *types.Struct) {
 	for i := range a.NumFields() {
 		t.join(a.Field(i), b.Field(i))
 	}
-}
-
-func fieldNames(structure *types.Struct) string {
-	names := make([]string, structure.NumFields())
-	for i := range names {
-		names[i] = structure.Field(i).Name()
-	}
-	return strings.Join(names, " ")
 }
 
 func (t *nameTable) join(a, b types.Object) {
