@@ -1,12 +1,29 @@
 # Notes
 
 ## Open questions about the spec
+- **Should a plan warn of what it changes at start-up?** It doesn't, and all of these still compile.
+  An `init` that has to stay above its variable is missing when the lower package is used alone. One
+  that moves down runs before those that stay, so `Cached = Rate` may now come before `Rate = 20`.
+  `var _ = register()` isn't treated as an `init`, and `import _ "image/png"` is given to no package.
+  The alternative is a line of warning for each, or to keep them together and refuse more pins.
+- **Should it warn that making a name public can do more than that?** It doesn't. A public
+  `Card.Number` starts to appear in `json.Marshal(card)`, and `total` can't become `Total` if there's
+  a method of that name. The alternative is to mark such names, or to count them as costlier.
+- **Should code that it can't read stop a plan?** It doesn't. A file for another system is named as
+  left out, though it may close a circle there. Assembly files aren't even named, and a private name
+  that they use isn't listed. The alternative is to refuse such a package, as for cgo.
+- **Should types that never meet count as matching?** They do, since a type assertion could bring them
+  together. So two functions that each use their own `struct{ n int }` get `n` listed if they're
+  parted. Counting only the matches that the code shows would list fewer names, and could miss some.
+- **Does a new package's name have to be one that Go accepts?** Here it's any label, so a path such as
+  `internal/billing` works, but so do `func` and `a, b`. The alternative is to refuse those.
 - **Should the packages be of similar sizes?** The spec asks only for few exposed names, so size
   plays no part. A package with one pin may get little else. More pins are the way to steer it.
 - **Does the old package live on?** Only if something is pinned to its name. The remainder is shared
   among the pinned packages, so the pins have to name at least two.
 - **May "self-contained" source import anything?** Here it may import the standard library, given
-  `--goroot`. Any other import, including cgo's, is refused, since uses could hide behind its types.
+  `--goroot`, along with the golang.org/x packages that come inside it. Any other import, including
+  cgo's, is refused, since uses could hide behind its types.
 - **Is an `init` function inseparable from the variables that it sets?** Here it isn't, or one that
   registers a handler would block good pins. Before sharing a package alone, see where each `init`
   went, and pin it by its place if need be.
@@ -24,6 +41,7 @@
 - Names that are declared in one list (`var a, b = …`) stay together. So does a whole `const` group if
   it uses `iota` or repeats a line, and so do declarations that refer to each other in a circle.
 - Private fields and methods count as names, even where a literal without keys uses them unnamed.
+- A member of a type that's written for a list (`var a, b struct{ n int }`) is listed once, as `a.n`.
 - An interface's private method is exposed together with those that satisfy it, and a field with those
   of a struct that it's converted to, or of one of the same shape that has no name or is in the same
   constraint (`A | B`). Types that could match are taken to, and generic ones are matched by their
@@ -44,4 +62,5 @@
 - A refusal shows one conflict. There may be others behind it.
 - Tests, and files that aren't built on this system, are left out and named. Subfolders and files that
   begin with `.` or `_` are ignored.
+- A Go file that's a link to outside its folder is refused, though Go would follow it.
 - Source that Go's type checker rejects is refused, with Go's messages.

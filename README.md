@@ -58,6 +58,9 @@ web depends on billing, because
   Invoice is pinned to billing
 ```
 
+Before you carry out a plan, see where each `init` went, and whether a field that becomes public would
+start to show in JSON. The plan warns of neither.
+
 It exits with 0 for a plan, 1 for pins that can't be honored, 2 for bad arguments or source, and 3 if
 its output was lost.
 
@@ -88,7 +91,7 @@ one of these rules, the program would crash and print no plan.
 - Each package is listed once, after those that it imports, with exactly its declarations and imports.
 - A private name is listed just if the declarations that mention it, or a name that it has to match,
   are in different packages. The packages after "for" are exactly the others that mention them.
-- A plan or a refusal is printed with all of its lines and no others, unless the output is lost.
+- A plan is printed with all of its lines and no others, unless the output is lost.
 
 The proofs stop where a list or a name is turned into the words of a line.
 
@@ -105,5 +108,7 @@ The proofs stop where a list or a name is turned into the words of a line.
 - **How few names are exposed.** On random packages of up to 12 declarations, a search of every
   division finds none better for two packages. With 7 declarations, it finds a better one in at most
   1% of cases for three or four.
+- **That an `init` joins its variables where it can.** On random packages of 8 declarations, no move
+  that the rule in NOTES.md allows is left to make.
 - **The rest of the command:** which files are read, which arguments are refused, that `func main`
   does get its pin, and the exit codes.
