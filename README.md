@@ -96,7 +96,7 @@ one of these rules, the program would crash and print no plan.
 The proofs stop where a list or a name is turned into the words of a line.
 
 **Only tested**
-- **Reading Go.** Random packages whose references and names are known are read exactly. Plans for 1,000
+- **Reading Go.** Random packages whose references and names are known are read exactly. Plans for 750
   other random packages, and for net/http, go/types and a few more, are carried out. The results have
   to pass Go's type checker, with every top-level constant unchanged, and with the same top-level types
   satisfying the same interfaces (generic ones aside). The new code isn't run, so nothing checks the
