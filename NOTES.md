@@ -7,26 +7,9 @@
   `var _ = register()` isn't treated as an `init`, and `import _ "image/png"` is given to no package.
   The alternative is a line of warning for each, or to keep them together and refuse more pins.
 - **Should it warn that making a name public can do more than that?** It doesn't. A public
-  `Card.Number` starts to appear in `json.Marshal(card)`, and `total` can't become `Total` if there's
-  a method of that name. The alternative is to mark such names, or to count them as costlier.
-- **Should code that it can't read stop a plan?** It doesn't. A file for another system is named as
-  left out, though it may close a circle there. Assembly files aren't even named, and a private name
-  that they use isn't listed. The alternative is to refuse such a package, as for cgo.
-- **Should types that never meet count as matching?** They do, since a type assertion could bring them
-  together. So two functions that each use their own `struct{ n int }` get `n` listed if they're
-  parted. Counting only the matches that the code shows would list fewer names, and could miss some.
+  `Card.Number` starts to appear in `json.Marshal(card)`. The alternative is to mark such names.
 - **Does a new package's name have to be one that Go accepts?** Here it's any label, so a path such as
   `internal/billing` works, but so do `func` and `a, b`. The alternative is to refuse those.
-- **Should the packages be of similar sizes?** The spec asks only for few exposed names, so size
-  plays no part. A package with one pin may get little else. More pins are the way to steer it.
-- **Does the old package live on?** Only if something is pinned to its name. The remainder is shared
-  among the pinned packages, so the pins have to name at least two.
-- **May "self-contained" source import anything?** Here it may import the standard library, given
-  `--goroot`, along with the golang.org/x packages that come inside it. Any other import, including
-  cgo's, is refused, since uses could hide behind its types.
-- **Is an `init` function inseparable from the variables that it sets?** Here it isn't, or one that
-  registers a handler would block good pins. Before sharing a package alone, see where each `init`
-  went, and pin it by its place if need be.
 
 ## Rules that must always hold
 1. Every declaration lands in exactly one package.
@@ -38,17 +21,23 @@
    parts it from something that uses it or has to match it.
 
 ## Other rules
+- Size plays no part. A package with one pin may get little else, and more pins are the way to steer it.
+- The old package lives on only if something is pinned to its name.
+- Only the standard library may be imported, along with the golang.org/x packages that come inside it.
+  Any other import, including cgo's, is refused, since uses could hide behind its types.
 - Names that are declared in one list (`var a, b = …`) stay together. So does a whole `const` group if
   it uses `iota` or repeats a line, and so do declarations that refer to each other in a circle.
 - Private fields and methods count as names, even where a literal without keys uses them unnamed.
 - A member of a type that's written for a list (`var a, b struct{ n int }`) is listed once, as `a.n`.
 - An interface's private method is exposed together with those that satisfy it, and a field with those
   of a struct that it's converted to, or of one of the same shape that has no name or is in the same
-  constraint (`A | B`). Types that could match are taken to, and generic ones are matched by their
-  members' names alone.
+  constraint (`A | B`).
+- Types that could match are taken to, even if they never meet, since a type assertion could bring
+  them together. Generic ones are matched by their members' names alone.
 - A private member that hides an embedded method is exposed together with it, if their type would
   otherwise start to satisfy an interface.
-- The list doesn't suggest new spellings, or say whether the capitalized name is already taken.
+- The list doesn't suggest new spellings, and a capitalized name that's already taken gets no warning.
+- An `init` isn't inseparable from its variables, so pins may part them.
 - An `init` function is taken to set every variable that its references lead to. It joins each of
   them, with the code in between, if the pins and the order of the packages allow it, and that exposes
   no other name and takes no `init` from another variable.
@@ -60,7 +49,7 @@
 - A pin applies to every declaration with that name or place, so `init` means all of them. Pinning one
   declaration to two packages is a bad argument.
 - A refusal shows one conflict. There may be others behind it.
-- Tests, and files that aren't built on this system, are left out and named. Subfolders and files that
-  begin with `.` or `_` are ignored.
+- Tests, and files that aren't built on this system, are left out and named. Assembly files, subfolders
+  and files that begin with `.` or `_` are ignored. None of these stops a plan.
 - A Go file that's a link to outside its folder is refused, though Go would follow it.
 - Source that Go's type checker rejects is refused, with Go's messages.

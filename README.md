@@ -14,6 +14,8 @@ the folder tmp/main.foreign, which has to stay beside it.
 - A NAME is a declaration (`Invoice`), a method (`Invoice.Add`) or a place (`billing.go:15`).
 - The package has to be self-contained. It may import the standard library if you pass
   `--goroot "$(go env GOROOT)"`.
+- Files for other systems and assembly files aren't read, and don't stop a plan. So check for yourself
+  whether they close a circle or use a private name. The plan names the Go files that it left out.
 
 ```
 $ tmp/main example billing=Invoice customers=Customer web=Checkout
