@@ -172,6 +172,58 @@ test "a Go error of several lines is shown as several lines" with scenarios {
   })
 }
 
+// Runs the command on a package with these files, and expects this plan and no complaint.
+fn expect_plan(files: [(Str, Str)], pins: Str, listing: Str) {
+  with_tool(() => {
+    for (name, code) in files { scenarios.write_file("given/{name}", code) }
+    expect run_command("given {pins}") == CommandResult { stdout: listing }
+  })
+}
+
+test "an init that registers handlers stays with them, whatever they read" with scenarios {
+  billing = """
+    package shop
+
+    var Rates = map[string]int\{"uk": 20}
+
+    func Tax(n int) int \{ return n * Rates["uk"] / 100 }
+    """
+  web = """
+    package shop
+
+    var Routes = map[string]func() int\{}
+
+    func init() \{
+      Routes["/pay"] = pay
+      Routes["/quote"] = func() int \{ return Tax(1) }
+      Routes["/admin"] = admin
+    }
+
+    func pay() int   \{ return Tax(500) }
+    func admin() int \{ return 0 }
+
+    func Serve(path string) int \{ return Routes[path]() }
+    """
+  listing = """
+    package billing
+      var Rates (billing.go:3)
+      func Tax (billing.go:5, pinned)
+
+    package web
+      imports billing
+      var Routes (web.go:3)
+      func init (web.go:5)
+      func pay (web.go:11)
+      func admin (web.go:12)
+      func Serve (web.go:14, pinned)
+
+    Divided the 7 declarations of shop into 2 packages.
+    0 private names must become public.
+
+    """
+  expect_plan([("billing.go", billing), ("web.go", web)], "billing=Tax web=Serve", listing)
+}
+
 // `exposed` is none for a refusal.
 data DrawnRun { problem: Problem, printed: Text, exposed: Int? }
 
