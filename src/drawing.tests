@@ -3,7 +3,7 @@
 import random
 import ./pins { Pin, Problem }
 import ./source {
-  Bond, BondKind, Declaration, File, Kind, NameGroup, PrivateName, Reference, Source,
+  Bond, BondKind, Declaration, DirectUse, File, Kind, NameGroup, PrivateName, Reference, Source,
 }
 
 pub data Drawing { files: List<File>, truth: Source }
@@ -29,6 +29,7 @@ type Draft {
   files: List<File> = [],
   declarations: List<Declaration> = [],
   references: List<Reference> = [],
+  direct_uses: List<DirectUse> = [],
   bonds: List<Bond> = [],
   private_names: List<PrivateName> = [],
   // Each name, public or not, with a declaration that mentions it.
@@ -51,6 +52,7 @@ pub fn draw(seed: u32, size: Size) -> Drawing {
     package_name: "drawn",
     declarations: draft.declarations,
     references: draft.references,
+    direct_uses: draft.direct_uses,
     bonds: draft.bonds,
     name_groups: draft.name_groups(),
     skipped_files: [],
@@ -194,17 +196,40 @@ fn Draft.write_pair(edit self, pair: Pair, first: Size) {
 fn Draft.write_body(edit self) {
   for _ in 0..@rng.below(4) {
     limit = if @rng.below(8) == 0 { @items.size } else { @declarations.size }
-    if @pick(limit, item => item.name != "init") is some(used) { @write_use(used) }
+    used = @pick(limit, item => item.name != "init") else continue
+    match @rng.below(6) {
+      0 => {
+        @write(`_ = func() {`)
+        @write_use(used, does_run: false)
+        @write("}")
+      }
+      1 => {
+        @write(`func() {`)
+        @write_use(used)
+        @write("}()")
+      }
+      else => @write_use(used)
+    }
   }
 
   @write("}")
 }
 
-fn Draft.write_use(edit self, used: Size) {
+fn Draft.is_variable(self, index: Size) -> Bool {
+  first = if @items[index].form is :second_of_pair { index - 1 } else { index }
+  @items[first].form is :variable(_) | :pair(:list)
+}
+
+fn Draft.write_use(edit self, used: Size, does_run: Bool = true) {
   name = copy @items[used].name
   form = copy @items[used].form
   if form is not :method(_) and @rng.below(8) == 0 {
     return @write("\{ {name} := 0; _ = {name} }")  // It's only spelled like the declaration.
+  }
+
+  is_call = form is :function | :method(_) and @rng.below(3) > 0
+  if does_run and (is_call or @is_variable(used)) and used != @current() {
+    @direct_uses.push(DirectUse { from: @current(), to: used })
   }
 
   match form {
@@ -214,7 +239,7 @@ fn Draft.write_use(edit self, used: Size) {
       @mention("{name}.m")
     }
     :method(owner) => {
-      @write("_ = {name}")
+      @write(if is_call { "{name.replace(".", `{}.`)}()" } else { "_ = {name}" })
       @mention(name)
       return @refer_to(owner)
     }
@@ -228,6 +253,7 @@ fn Draft.write_use(edit self, used: Size) {
         @mention("{@items[of].name}.x")
       }
     }
+    :function if is_call => @write("{name}()")
     :function | :constant | :pair(_) | :second_of_pair => @write("_ = {name}")
   }
 

@@ -113,7 +113,15 @@ fn nameless_source(
   name_groups: [NameGroup],
 ) -> Source {
   declarations = List.filled(size, Declaration { name: "", kind: :variable, place: "" })
-  Source { package_name: "", declarations, references, bonds, name_groups, skipped_files: [] }
+  Source {
+    package_name: "",
+    declarations,
+    references,
+    direct_uses: [],
+    bonds,
+    name_groups,
+    skipped_files: [],
+  }
 }
 
 pub fn is_allowed(problem: Problem, homes: [Size]) -> Bool {

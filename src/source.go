@@ -29,6 +29,9 @@ func ReadWithLibrary(files []File, goroot string) (Source, error) {
 		References: mapped(p.References, func(r gopackage.Reference) Reference {
 			return Reference(r)
 		}),
+		DirectUses: mapped(p.DirectUses, func(u gopackage.DirectUse) DirectUse {
+			return DirectUse(u)
+		}),
 		Bonds: mapped(p.Bonds, func(b gopackage.Bond) Bond {
 			return Bond{First: b.First, Second: b.Second, Kind: BondKind(b.Kind)}
 		}),

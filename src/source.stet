@@ -18,6 +18,10 @@ pub data Declaration { name: Text, kind: Kind, place: Text }
 // The first place where one declaration names another. If they're parted, it needs an import.
 pub data Reference { from: Size, to: Size, place: Text }
 
+// A variable that some code names as it runs, or a function or a method that it calls by name. A
+// function that's only passed or stored doesn't count, and nor does anything inside it.
+pub data DirectUse { from: Size, to: Size }
+
 pub table BondKind | reason: Str {
   method_of_type   | "a method stays with its type"
   same_list        | "they're declared in one list"
@@ -40,12 +44,14 @@ pub data Source {
   package_name: Text,
   declarations: List<Declaration>,
   references: List<Reference>,
+  direct_uses: List<DirectUse>,
   bonds: List<Bond>,
   name_groups: List<NameGroup>,
   // The files that the Go compiler wouldn't build here, such as tests.
   skipped_files: List<Text>,
 }
   where references.all(r => r.from < declarations.size and r.to < declarations.size),
+    direct_uses.all(use => use.from < declarations.size and use.to < declarations.size),
     bonds.all(bond => bond.first < declarations.size and bond.second < declarations.size),
     name_groups.all(group => group.mentions.all(mention => mention < declarations.size))
 

@@ -89,6 +89,56 @@ test "a local, a field or a label that's spelled like a declaration isn't a refe
   expect references(`var v int; type t struct{ v int }; var w = t{v: 1}.v`) == ["w>t"]
 }
 
+fn direct_uses(text: Str) -> List<Text> {
+  code = go(text)
+  code.direct_uses.map(it => "{code.declarations[it.from].name}>{code.declarations[it.to].name}")
+}
+
+const callable = `var v int; func f() {}; func g[A, B any](...B) {}; func all(func() bool) {}; `
+  + `type t int; func (t) m() {}; type outer struct{ *t }; type i interface{ m() }; `
+  + `type box[E any] int; func (*box[E]) m() {}; var hook = func() { v++; f() }; `
+
+test "code directly uses the variables that it names, and what it calls by name" {
+  (statement, used) = each(
+    ("v++; v++", "v"),
+    ("f()", "f"),
+    ("(f)()", "f"),
+    ("defer f()", "f"),
+    ("go f()", "f"),
+    ("g[int](1)", "g"),
+    ("g[int, int]()", "g"),
+    (`for range all {}`, "all"),
+    ("t(0).m()", "t.m"),
+    ("(*t).m(nil)", "t.m"),
+    (`outer{}.m()`, "t.m"),
+    ("new(box[int]).m()", "box.m"),
+    (`func() { v++ }()`, "v"),
+    (`defer (func() { f() })()`, "f"),
+    ("hook()", "hook"),
+    (`g[int](f, func() { v++ })`, "g"),
+  )
+  expect direct_uses("{callable}func init() \{ {statement} }") == ["init>{used}"]
+}
+
+test "a function isn't followed if it's stored, or called through an interface or a variable" {
+  statement = each(
+    "_ = f",
+    "_ = g[int, int]",
+    "_ = t(0).m",
+    "_ = (func())(f)",
+    `_ = func() { v++; f() }`,
+    `_ = func() { func() { v++ }() }`,
+    `func() func() { return f }()`,
+    `local := func() { v++ }; local()`,
+    "f := f; f()",
+    `for range []func(){f} {}`,
+    "i(t(0)).m()",
+    `struct{ i }{t(0)}.m()`,
+    `struct{ f func() }{f}.f()`,
+  )
+  expect direct_uses("{callable}func init() \{ {statement} }") == []
+}
+
 test "methods, lists of names and sequences of constants are bound" {
   expect bonds(`func (*t) m() {}; type t int; type p = t; func (p) n() {}`)
     == ["t+t.m method_of_type", "t+t.n method_of_type"]
@@ -236,6 +286,7 @@ test "a drawn package is read as it was written" (seed: u32) {
   code = GoReader.read(drawn.files)
   expect code.declarations == drawn.truth.declarations
   expect Set.of(code.references) == Set.of(drawn.truth.references)
+  expect Set.of(code.direct_uses) == Set.of(drawn.truth.direct_uses)
   expect Set.of(code.bonds) == Set.of(drawn.truth.bonds)
   expect code.name_groups == drawn.truth.name_groups
 }

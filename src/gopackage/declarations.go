@@ -26,21 +26,27 @@ type Declaration struct {
 	object types.Object
 	// The code that moves with it. No code belongs to two declarations.
 	syntax []ast.Node
+	// The code that runs when it's called, if it can be.
+	runs ast.Node
 }
 
 func (p *Package) declareAll(file *ast.File) {
 	for _, declaration := range file.Decls {
 		switch declaration := declaration.(type) {
 		case *ast.FuncDecl:
-			if declaration.Recv == nil {
-				p.declare(declaration.Name, Function, declaration)
-			} else {
-				p.declare(declaration.Name, Method, declaration)
-			}
+			p.declareFunction(declaration)
 		case *ast.GenDecl:
 			p.declareGroup(declaration)
 		}
 	}
+}
+
+func (p *Package) declareFunction(function *ast.FuncDecl) {
+	kind := Function
+	if function.Recv != nil {
+		kind = Method
+	}
+	p.declare(function.Name, kind, function).runs = function
 }
 
 func (p *Package) declareGroup(group *ast.GenDecl) {
@@ -78,13 +84,16 @@ func (p *Package) declareValues(spec *ast.ValueSpec, kind Kind) {
 	p.bindFrom(first, SameList)
 }
 
-func (p *Package) declare(ident *ast.Ident, kind Kind, syntax ...ast.Node) {
+func (p *Package) declare(ident *ast.Ident, kind Kind, syntax ...ast.Node) *Declaration {
 	name, object := ident.Name, p.info.Defs[ident]
 	if kind == Method {
 		name = receiverOf(object).Name() + "." + name
 	}
 	p.declarationOf[object] = len(p.Declarations)
-	p.Declarations = append(p.Declarations, Declaration{name, kind, p.place(ident.Pos()), object, syntax})
+	p.Declarations = append(p.Declarations, Declaration{
+		Name: name, Kind: kind, Place: p.place(ident.Pos()), object: object, syntax: syntax,
+	})
+	return &p.Declarations[len(p.Declarations)-1]
 }
 
 // inspect calls visit with each node of each declaration's code, in order.

@@ -25,6 +25,7 @@ type Package struct {
 	Name         string
 	Declarations []Declaration
 	References   []Reference
+	DirectUses   []DirectUse
 	Bonds        []Bond
 	NameGroups   []NameGroup
 	SkippedFiles []string
@@ -51,6 +52,7 @@ func Load(files []File, goroot string) (*Package, []string) {
 	}
 	p.bindMethods()
 	p.findReferences()
+	p.findDirectUses()
 	p.findPrivateNames()
 	return p, nil
 }
