@@ -2,7 +2,7 @@
 // declarations. It calls none of the real planner's code.
 import random
 import ./pins { Pin, Problem }
-import ./source { Bond, Declaration, NameGroup, PrivateName, Reference, Source }
+import ./source { Bond, Declaration, DirectUse, NameGroup, PrivateName, Reference, Source }
 
 // A small package whose references mostly point backward, so that most pins can be honored.
 pub fn random_problem(seed: u32, package_count: Size, size: Size) -> Problem {
@@ -46,6 +46,17 @@ pub fn problem_with_inits(seed: u32, package_count: Size, size: Size) -> Problem
   }
 
   problem.code.declarations = declarations
+  for from, declaration in declarations {
+    if declaration.kind == :variable { continue }
+    for to in led_to(problem.code, from)[1..] {
+      // Some references are only stored, and a method can be called with no reference to it.
+      is_named = problem.code.references.any(r => r.from == from and r.to == to)
+      if rng.below(100) < if is_named { 75 } else { 10 } {
+        problem.code.direct_uses.push(DirectUse { from, to })
+      }
+    }
+  }
+
   problem
 }
 
@@ -178,25 +189,38 @@ pub fn least_exposure(problem: Problem) -> Int? {
   least
 }
 
-// Each init function with each variable that it could set, by way of any other code.
+// The start, and then all that its chains of references and bonds lead to.
+pub fn led_to(code: Source, start: Size) -> List<Size> {
+  var reached: List<Size> = [start]
+  for _ in 0..code.declarations.size {
+    for r in code.references {
+      if reached.has(r.from) { reached.push_unique(r.to) }
+    }
+
+    for bond in code.bonds {
+      if reached.has(bond.first) { reached.push_unique(bond.second) }
+      if reached.has(bond.second) { reached.push_unique(bond.first) }
+    }
+  }
+
+  reached
+}
+
+// Each init function with each variable that's named in it, or in what it calls at any depth.
 pub fn setups(code: Source) -> List<(Size, Size)> {
   var found = List<(Size, Size)>()
   for init, declaration in code.declarations {
     if declaration.name != "init" { continue }
-    var reached: List<Size> = [init]
+    var running: List<Size> = [init]
     for _ in 0..code.declarations.size {
-      for r in code.references {
-        if reached.has(r.from) { reached.push_unique(r.to) }
+      for use in code.direct_uses {
+        if not running.has(use.from) { continue }
+        if code.declarations[use.to].kind == :variable {
+          found.push_unique((init, use.to))
+        } else {
+          running.push_unique(use.to)
+        }
       }
-
-      for bond in code.bonds {
-        if reached.has(bond.first) { reached.push_unique(bond.second) }
-        if reached.has(bond.second) { reached.push_unique(bond.first) }
-      }
-    }
-
-    for other in reached {
-      if code.declarations[other].kind == :variable { found.push((init, other)) }
     }
   }
 

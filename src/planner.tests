@@ -235,3 +235,32 @@ test "no init function is parted from a variable that it could join at no cost" 
     }
   }
 }
+
+// A package has a reason to hold its pins, an init function that sets a variable which it has a
+// reason to hold, and all that those lead to.
+fn expect_nothing_given_away(plan: Plan, package: Size) {
+  code = plan.problem.code
+  setups = model.setups(code).filter(((init, _)) => plan.layout.homes[init] == package)
+  var justified = plan.problem.pinned_to(package).flat_map(pin => model.led_to(code, pin))
+  for _ in setups {
+    for (init, variable) in setups {
+      if plan.layout.homes[variable] == package and justified.has(variable) {
+        if not justified.has(init) { justified.append(model.led_to(code, init)) }
+      }
+    }
+  }
+
+  expect plan.contents(package).all(declaration => justified.has(declaration))
+}
+
+test "with no names to hide, a lower package gets only what its pins and their variables need" {
+  package_count = each(2, 3)
+  for seed in 0..1000 {
+    var problem = model.problem_with_inits(u32(seed), package_count, 10)
+    problem.code.name_groups = []
+    :divided(plan) = solve(problem) else continue
+    for package in plan.bottom_up()[..package_count - 1] {
+      expect_nothing_given_away(plan, package)
+    }
+  }
+}
