@@ -38,9 +38,12 @@
   otherwise start to satisfy an interface.
 - The list doesn't suggest new spellings, and a capitalized name that's already taken gets no warning.
 - An `init` isn't inseparable from its variables, so pins may part them.
-- An `init` function is taken to set every variable that its references lead to. It joins each of
-  them, with the code in between, if the pins and the order of the packages allow it, and that exposes
-  no other name and takes no `init` from another variable.
+- An `init` joins the variables that it names, or that are named in the functions and methods that it
+  calls by name, at any depth. A function that's only passed or stored isn't followed, whether it's
+  named or written in place, and nor is a call through an interface or a variable. A literal that's
+  called where it's written is followed, and `go`, `defer` and a `range` over a function all call it.
+- It joins each of those variables, with all that it needs, if the pins and the order of the packages
+  allow it, and that exposes no other name and takes no `init` from another variable.
 - Beyond that, where exposure is equal, code stays near the private names that it uses, and otherwise
   goes to the highest package that it can. Where the pins leave the order open, packages named earlier
   start lower.

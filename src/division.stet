@@ -53,30 +53,11 @@ pub fn Division.exposure(self, units: Units) -> Int {
   units.secrets.sum(secret => if @exposes(secret) { Int(secret.weight) } else { 0 })
 }
 
-// Each step, from a unit to one that it needs, on the way from an init function to a variable in
-// its own package. Nothing says what an init changes, so it's taken to set all that it leads to.
+// The pairs of units that have to stay together, or an init function would lose a variable.
 pub fn Division.setup_steps(self, units: Units) -> List<(Size, Size)> {
-  var leads_to_variable = List<Bool>()
-  for index, unit in units.list {
-    leads_to_variable.push(
-      unit.has_variable or unit.needs.any(needed => {
-        @layer_of[needed] == @layer_of[index] and leads_to_variable[needed]
-      })
-    )
-  }
-
-  var steps = List<(Size, Size)>(), is_reached = units.list.map(unit => unit.is_init)
-  for index, unit in reverse units.list {
-    if not is_reached[index] { continue }
-    for needed in unit.needs {
-      if @layer_of[needed] == @layer_of[index] and leads_to_variable[needed] {
-        is_reached[needed] = true
-        steps.push((index, needed))
-      }
-    }
-  }
-
-  steps
+  unit_of = units.of_declaration
+  steps = units.setups.steps((from, to) => @layer_of[unit_of[from]] == @layer_of[unit_of[to]])
+  steps.map(((from, to)) => (unit_of[from], unit_of[to])).filter(((from, to)) => from != to)
 }
 
 pub fn Division.layout(self, units: Units) -> Layout {

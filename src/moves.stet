@@ -52,11 +52,10 @@ fn exposed_uses(units: Units, division: Division) -> List<(Size, Size)> {
   })
 }
 
-// A package that's shared alone would miss an init that was left above its variables. There
-// can be millions of such pairs, so this doesn't list them. It sees which would meet if a package
-// took in all that it could, and then moves only what those need.
+// A package that's shared alone would miss an init that was left above its variables. This sees
+// which would meet if a package took in all that it could, and then moves only what those need.
 fn join_inits(units: Units, edit division: Division) {
-  if not units.list.any(unit => unit.is_init) { return }
+  if units.setups.is_empty() { return }
   loop {
     before = copy division.layer_of
     for layer, package in copy division.stack {

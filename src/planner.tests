@@ -186,10 +186,20 @@ test "an init function joins a variable that it sets through other code" {
     code + `func init() { loader(1).run() }; type loader int; func (loader) run() { Rate = 1 }`,
     "top=Top low=Rate",
   ) == "top: Top; low: Rate init loader loader.run"
-  expect divided(
-    code + `func init() { steps[0]() }; var steps = []func(){func() { Rate = 1 }}`,
-    "top=Top low=Rate",
-  ) == "top: Top; low: Rate init steps"
+}
+
+test "an init function doesn't join a variable by way of code that it doesn't call by name" {
+  (code, names) = each(
+    (`func init() { steps[0]() }; var steps = []func(){func() { Rate = 1 }}`, "steps"),
+    (`func init() { keep(load) }; func keep(func()) {}; func load() { Rate = 1 }`, "keep load"),
+    (
+      `func init() { t(0).a() }; type t int; func (t) a() {}; func (t) b() { Rate = 1 }`,
+      "t t.a t.b",
+    ),
+    (`func init() { interface{ B() }(t(0)).B() }; type t int; func (t) B() { Rate = 1 }`, "t t.B"),
+  )
+  expect divided("var Rate int; var Top = Rate; {code}", "top=Top low=Rate")
+    == "top: Top init {names}; low: Rate"
 }
 
 test "an init function joins its variable, even if that takes an exposed name from its users" {

@@ -2,13 +2,12 @@
 // search moves whole units, and no units need each other in a circle.
 import ./needs { Needs }
 import ./pins { Problem }
+import ./setups { Setups }
 
 pub data Unit {
   // The other units that it needs. They all have lower numbers.
   needs: List<Size> = [],
   pinned_to: Size? = none,
-  is_init: Bool = false,
-  has_variable: Bool = false,
 }
 
 // Private names that stay private only if these units are all in one package. `owner` declares the
@@ -19,6 +18,7 @@ pub data Units {
   list: List<Unit>,
   of_declaration: List<Size>,
   secrets: List<Secret>,
+  setups: Setups,
   // The package that nothing may import, if there is one.
   top_package: Size?,
 }
@@ -43,12 +43,6 @@ pub fn Units.bind(problem: Problem, needs: Needs) -> Units {
     list[of_declaration[pin.declaration]].pinned_to = pin.package
   }
 
-  for index, declaration in problem.code.declarations {
-    edit unit = list[of_declaration[index]]
-    if declaration.name == "init" { unit.is_init = true }
-    if declaration.kind == :variable { unit.has_variable = true }
-  }
-
   var secrets = List<Secret>()
   for group in problem.code.name_groups {
     sharers = Set.of(group.mentions.map(mention => of_declaration[mention])).keys()
@@ -58,5 +52,6 @@ pub fn Units.bind(problem: Problem, needs: Needs) -> Units {
     }
   }
 
-  Units { list, of_declaration, secrets, top_package: problem.main_package() }
+  setups = Setups.of(problem.code)
+  Units { list, of_declaration, secrets, setups, top_package: problem.main_package() }
 }

@@ -1,0 +1,36 @@
+// Which variables an init function should join: those that it names, or that are named in what it
+// calls by name, at any depth. There can be millions of such pairs, so they're never listed.
+import graph { Graph }
+import ./source { Source }
+
+// The graphs' nodes are declarations, since a call of one method doesn't run the rest of its unit.
+pub type Setups { uses: Graph, users: Graph, inits: List<Int>, variables: List<Int> }
+
+pub fn Setups.of(code: Source) -> Setups {
+  var inits = List<Int>(), variables = List<Int>()
+  for index, declaration in code.declarations {
+    if declaration.name == "init" { inits.push(index) }
+    if declaration.kind == :variable { variables.push(index) }
+  }
+
+  edges: List<(Int, Int)> = code.direct_uses.map(use => (Int(use.from), Int(use.to)))
+  uses = Graph.from_edges(code.declarations.size, edges) else panic("the graph is too large")
+  Setups { users: uses.reversed(), uses, inits, variables }
+}
+
+pub fn Setups.is_empty(self) -> Bool { @inits.is_empty() }
+
+// Each direct use on a way from an init function to a variable, if that way stays in one package.
+pub fn Setups.steps(self, are_together: fn(Int, Int) -> Bool) -> List<(Size, Size)> {
+  is_reached = @uses.reached_along(@inits, are_together)
+  reaches_variable = @users.reached_along(@variables, are_together)
+  var steps = List<(Size, Size)>()
+  for from in 0..is_reached.size {
+    if not is_reached[from] { continue }
+    for to in @uses.successors(from) {
+      if reaches_variable[to] and are_together(from, to) { steps.push((from, to)) }
+    }
+  }
+
+  steps
+}
