@@ -43,7 +43,8 @@
   named or written in place, and nor is a call through an interface or a variable. A literal that's
   called where it's written is followed, and `go`, `defer` and a `range` over a function all call it.
 - It joins each of those variables, with all that it needs, if the pins and the order of the packages
-  allow it, and that exposes no other name and takes no `init` from another variable.
+  allow it, and that exposes no other name and takes no `init` from another variable. They don't meet
+  below the variable's package, unless another variable draws them there.
 - Beyond that, where exposure is equal, code stays near the private names that it uses, and otherwise
   goes to the highest package that it can. Where the pins leave the order open, packages named earlier
   start lower.

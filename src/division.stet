@@ -53,10 +53,14 @@ pub fn Division.exposure(self, units: Units) -> Int {
   units.secrets.sum(secret => if @exposes(secret) { Int(secret.weight) } else { 0 })
 }
 
-// The pairs of units that have to stay together, or an init function would lose a variable.
-pub fn Division.setup_steps(self, units: Units) -> List<(Size, Size)> {
+// The pairs of units that have to stay together, or an init function would lose a variable. Only
+// the variables in wanted units count.
+pub fn Division.setup_steps(self, units: Units, is_wanted: fn(Size) -> Bool) -> List<(Size, Size)> {
   unit_of = units.of_declaration
-  steps = units.setups.steps((from, to) => @layer_of[unit_of[from]] == @layer_of[unit_of[to]])
+  steps = units.setups.steps(
+    variable => is_wanted(unit_of[variable]),
+    (from, to) => @layer_of[unit_of[from]] == @layer_of[unit_of[to]],
+  )
   steps.map(((from, to)) => (unit_of[from], unit_of[to])).filter(((from, to)) => from != to)
 }
 

@@ -32,7 +32,7 @@ fn settle(units: Units, edit division: Division) {
 // init function from a variable.
 fn tidying_goal(units: Units, division: Division, pairs: [(Size, Size)]) -> Units {
   var secrets = pairs.map(pair => tie(pair, 1))
-  for step in division.setup_steps(units) { secrets.push(tie(step, uncuttable)) }
+  for step in division.setup_steps(units, _ => true) { secrets.push(tie(step, uncuttable)) }
   for secret in units.secrets {
     if not division.exposes(secret) { secrets.push(Secret { ..secret, weight: uncuttable }) }
   }
@@ -66,7 +66,11 @@ fn join_inits(units: Units, edit division: Division) {
       everything = List.filled_by(units.list.size, unit => (Size(pinned), Size(unit)))
       var fullest = copy division
       gather(tidying_goal(units, division, everything), edit fullest, layer)
-      gather(tidying_goal(units, division, fullest.setup_steps(units)), edit division, layer)
+
+      // A higher variable waits for its own layer, or this one would get code that it has no use
+      // for.
+      steps = fullest.setup_steps(units, unit => division.layer_of[unit] <= layer)
+      gather(tidying_goal(units, division, steps), edit division, layer)
     }
 
     if division.layer_of == before { return }

@@ -210,6 +210,11 @@ test "an init function joins its variable, even if that takes an exposed name fr
   ) == "top: Top; mid: A B C; low: Rate base init"
 }
 
+test "an init function and its variable don't meet in a lower package that needs neither" {
+  code = `var Low int; var Rate int; var Mid = Low + Rate; var Top = Mid; func init() { Rate = 1 }`
+  expect divided(code, "top=Top mid=Mid low=Low") == "top: Top; mid: Rate Mid init; low: Low"
+}
+
 // Tries moving every set of declarations into every package, with the stack as it is.
 fn expect_no_init_left_behind(plan: Plan) {
   (problem, homes, layers) = (plan.problem, plan.layout.homes, plan.layout.layers)

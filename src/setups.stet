@@ -20,10 +20,14 @@ pub fn Setups.of(code: Source) -> Setups {
 
 pub fn Setups.is_empty(self) -> Bool { @inits.is_empty() }
 
-// Each direct use on a way from an init function to a variable, if that way stays in one package.
-pub fn Setups.steps(self, are_together: fn(Int, Int) -> Bool) -> List<(Size, Size)> {
+// Each direct use on a way from an init function to a wanted variable, within one package.
+pub fn Setups.steps(
+  self,
+  is_wanted: fn(Int) -> Bool,
+  are_together: fn(Int, Int) -> Bool,
+) -> List<(Size, Size)> {
   is_reached = @uses.reached_along(@inits, are_together)
-  reaches_variable = @users.reached_along(@variables, are_together)
+  reaches_variable = @users.reached_along(@variables.filter(is_wanted), are_together)
   var steps = List<(Size, Size)>()
   for from in 0..is_reached.size {
     if not is_reached[from] { continue }
