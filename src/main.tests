@@ -224,6 +224,50 @@ test "an init that registers handlers stays with them, whatever they read" with 
   expect_plan([("billing.go", billing), ("web.go", web)], "billing=Tax web=Serve", listing)
 }
 
+test "a blank variable whose value has a call joins the table that it fills" with scenarios {
+  shop = """
+    package shop
+
+    var Rates = map[string]int\{}
+
+    func Tax(n int) int \{ return n * Rates["uk"] / 100 }
+
+    func register() bool \{ Rates["uk"] = 20; return true }
+
+    var _ = register()
+
+    type Payer interface\{ Pay() int }
+
+    type Card struct\{}
+
+    func (*Card) Pay() int \{ return Tax(500) }
+
+    var _ Payer = (*Card)(nil)
+
+    func Checkout(p Payer) int \{ return p.Pay() }
+    """
+  listing = """
+    package billing
+      var Rates (shop.go:3)
+      func Tax (shop.go:5, pinned)
+      func register (shop.go:7)
+      var _ (shop.go:9)
+
+    package web
+      imports billing
+      type Payer (shop.go:11)
+      type Card (shop.go:13, pinned)
+      method Card.Pay (shop.go:15)
+      var _ (shop.go:17)
+      func Checkout (shop.go:19, pinned)
+
+    Divided the 9 declarations of shop into 2 packages.
+    0 private names must become public.
+
+    """
+  expect_plan([("shop.go", shop)], "billing=Tax web=Checkout,Card", listing)
+}
+
 // `exposed` is none for a refusal.
 data DrawnRun { problem: Problem, printed: Text, exposed: Int? }
 
