@@ -15,6 +15,7 @@ type Form =
   | method(owner: Size)
   | function
   | variable(of: Size)
+  | blank(has_call: Bool, of: Size)
   | constant
   | pair(Pair)
   | second_of_pair
@@ -76,7 +77,7 @@ pub fn Drawing.pin(self, seed: u32, package_count: Size) -> (Problem, Text) {
   arguments = List.filled_by(package_count, package => {
     names = pins.filter(pin => pin.package == package).map(pin => {
       declaration = @truth.declarations[pin.declaration]
-      if declaration.name == "init" { declaration.place } else { declaration.name }
+      if declaration.name is "init" | "_" { declaration.place } else { declaration.name }
     })
 
     "{packages[package]}={names.join(",")}"
@@ -98,7 +99,7 @@ fn Draft.pick(edit self, limit: Size, is_wanted: fn(Item) -> Bool) -> Size? {
 fn Draft.choose_item(edit self, size: Size) {
   name = @new_name()
   structure = @pick(@items.size, item => item.form is :structure(_)) else panic("the first is one")
-  match @rng.below(12) {
+  match @rng.below(14) {
     0 => @items.push(Item { name, form: :structure(none) })
     1 => @items.push(Item { name, form: :structure(structure) })
     2 => @items.push(Item { name, form: :interface })
@@ -113,6 +114,7 @@ fn Draft.choose_item(edit self, size: Size) {
       @items.push(Item { name: @new_name(), form: :second_of_pair })
     }
     8 => @items.push(Item { name: "init", form: :function })
+    9 | 10 => @items.push(Item { name: "_", form: :blank(@rng.below(3) > 0, structure) })
     else => @items.push(Item { name, form: :function })
   }
 }
@@ -161,6 +163,16 @@ fn Draft.write_item(edit self, index: Size) {
       @declare(:variable, "var {name} {@items[of].name}")
       @refer_to(of)
     }
+    :blank(has_call, of) => {
+      @declare(:variable, "var _ = (*{@items[of].name})(")
+      @refer_to(of)
+      if has_call {
+        @write("func() (_ *{@items[of].name}) \{")
+        @write_body(ending: "return }())")
+      } else {
+        @write("nil)")
+      }
+    }
     :constant => {
       earlier = @pick(index, item => item.form is :constant)
       @declare(:constant, "const {name} = {earlier.map(other => @items[other].name) else "1"}")
@@ -193,10 +205,10 @@ fn Draft.write_pair(edit self, pair: Pair, first: Size) {
 }
 
 // Most uses point backward, so that most pins can be honored.
-fn Draft.write_body(edit self) {
+fn Draft.write_body(edit self, ending: Str = "}") {
   for _ in 0..@rng.below(4) {
     limit = if @rng.below(8) == 0 { @items.size } else { @declarations.size }
-    used = @pick(limit, item => item.name != "init") else continue
+    used = @pick(limit, item => item.name is not "init" | "_") else continue
     match @rng.below(6) {
       0 => {
         @write(`_ = func() {`)
@@ -212,7 +224,7 @@ fn Draft.write_body(edit self) {
     }
   }
 
-  @write("}")
+  @write(ending)
 }
 
 fn Draft.is_variable(self, index: Size) -> Bool {
@@ -255,6 +267,7 @@ fn Draft.write_use(edit self, used: Size, does_run: Bool = true) {
     }
     :function if is_call => @write("{name}()")
     :function | :constant | :pair(_) | :second_of_pair => @write("_ = {name}")
+    :blank(_, _) => panic("nothing can name it")
   }
 
   @refer_to(used)
@@ -292,7 +305,8 @@ fn Draft.declare(edit self, kind: Kind, line: Str) {
 
 fn Draft.add_declaration(edit self, kind: Kind) {
   name = copy @items[@declarations.size].name
-  @declarations.push(Declaration { name, kind, place: @place() })
+  is_startup = name == "init" or @items[@declarations.size].form is :blank(true, _)
+  @declarations.push(Declaration { name, kind, place: @place(), is_startup })
   if name != "init" { @add_name(name) }
 }
 

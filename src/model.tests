@@ -34,20 +34,20 @@ pub fn random_problem(seed: u32, package_count: Size, size: Size) -> Problem {
   }
 }
 
-// The same, but what nothing needs is an init function, and about half of the rest are variables.
-pub fn problem_with_inits(seed: u32, package_count: Size, size: Size) -> Problem {
+// The same, but what nothing needs is start-up code, and about half of it all are variables.
+pub fn problem_with_startup(seed: u32, package_count: Size, size: Size) -> Problem {
   var problem = random_problem(seed, package_count, size), rng = random.new(seed)
   var declarations = copy problem.code.declarations
   for index, edit declaration in declarations {
     is_needed = problem.code.references.any(r => r.to == index)
       or problem.code.bonds.any(bond => bond.first == index or bond.second == index)
-    if not is_needed { declaration.name = "init" }
-    if not is_needed or rng.below(2) == 0 { declaration.kind = :function }
+    declaration.is_startup = not is_needed
+    if rng.below(2) == 0 { declaration.kind = :function }
   }
 
   problem.code.declarations = declarations
   for from, declaration in declarations {
-    if declaration.kind == :variable { continue }
+    if declaration.kind == :variable and not declaration.is_startup { continue }
     for to in led_to(problem.code, from)[1..] {
       // Some references are only stored, and a method can be called with no reference to it.
       is_named = problem.code.references.any(r => r.from == from and r.to == to)
@@ -123,7 +123,8 @@ fn nameless_source(
   bonds: [Bond],
   name_groups: [NameGroup],
 ) -> Source {
-  declarations = List.filled(size, Declaration { name: "", kind: :variable, place: "" })
+  declarations =
+    List.filled(size, Declaration { name: "", kind: :variable, place: "", is_startup: false })
   Source {
     package_name: "",
     declarations,
@@ -206,17 +207,18 @@ pub fn led_to(code: Source, start: Size) -> List<Size> {
   reached
 }
 
-// Each init function with each variable that's named in it, or in what it calls at any depth.
+// Each piece of start-up code with each variable that's named in it, or in what it calls at any
+// depth.
 pub fn setups(code: Source) -> List<(Size, Size)> {
   var found = List<(Size, Size)>()
-  for init, declaration in code.declarations {
-    if declaration.name != "init" { continue }
-    var running: List<Size> = [init]
+  for startup, declaration in code.declarations {
+    if not declaration.is_startup { continue }
+    var running: List<Size> = [startup]
     for _ in 0..code.declarations.size {
       for use in code.direct_uses {
         if not running.has(use.from) { continue }
         if code.declarations[use.to].kind == :variable {
-          found.push_unique((init, use.to))
+          found.push_unique((startup, use.to))
         } else {
           running.push_unique(use.to)
         }

@@ -216,7 +216,7 @@ test "an init function and its variable don't meet in a lower package that needs
 }
 
 // Tries moving every set of declarations into every package, with the stack as it is.
-fn expect_no_init_left_behind(plan: Plan) {
+fn expect_no_startup_left_behind(plan: Plan) {
   (problem, homes, layers) = (plan.problem, plan.layout.homes, plan.layout.layers)
   setups = model.setups(problem.code)
   for target in 0..problem.packages.size {
@@ -242,25 +242,25 @@ fn expect_no_init_left_behind(plan: Plan) {
   }
 }
 
-test "no init function is parted from a variable that it could join at no cost" {
+test "no start-up code is parted from a variable that it could join at no cost" {
   package_count = each(2, 3)
   for seed in 0..1000 {
-    if solve(model.problem_with_inits(u32(seed), package_count, 8)) is :divided(plan) {
-      expect_no_init_left_behind(plan)
+    if solve(model.problem_with_startup(u32(seed), package_count, 8)) is :divided(plan) {
+      expect_no_startup_left_behind(plan)
     }
   }
 }
 
-// A package has a reason to hold its pins, an init function that sets a variable which it has a
+// A package has a reason to hold its pins, start-up code that sets a variable which it has a
 // reason to hold, and all that those lead to.
 fn expect_nothing_given_away(plan: Plan, package: Size) {
   code = plan.problem.code
-  setups = model.setups(code).filter(((init, _)) => plan.layout.homes[init] == package)
+  setups = model.setups(code).filter(((startup, _)) => plan.layout.homes[startup] == package)
   var justified = plan.problem.pinned_to(package).flat_map(pin => model.led_to(code, pin))
   for _ in setups {
-    for (init, variable) in setups {
+    for (startup, variable) in setups {
       if plan.layout.homes[variable] == package and justified.has(variable) {
-        if not justified.has(init) { justified.append(model.led_to(code, init)) }
+        if not justified.has(startup) { justified.append(model.led_to(code, startup)) }
       }
     }
   }
@@ -271,7 +271,7 @@ fn expect_nothing_given_away(plan: Plan, package: Size) {
 test "with no names to hide, a lower package gets only what its pins and their variables need" {
   package_count = each(2, 3)
   for seed in 0..1000 {
-    var problem = model.problem_with_inits(u32(seed), package_count, 10)
+    var problem = model.problem_with_startup(u32(seed), package_count, 10)
     problem.code.name_groups = []
     :divided(plan) = solve(problem) else continue
     for package in plan.bottom_up()[..package_count - 1] {

@@ -9,7 +9,7 @@ pub type Setups { uses: Graph, users: Graph, inits: List<Int>, variables: List<I
 pub fn Setups.of(code: Source) -> Setups {
   var inits = List<Int>(), variables = List<Int>()
   for index, declaration in code.declarations {
-    if declaration.name == "init" { inits.push(index) }
+    if declaration.is_startup { inits.push(index) }
     if declaration.kind == :variable { variables.push(index) }
   }
 

@@ -19,9 +19,10 @@ const (
 
 // A Declaration is one name at the top level of a file, or one method.
 type Declaration struct {
-	Name  string
-	Kind  Kind
-	Place string
+	Name      string
+	Kind      Kind
+	Place     string
+	IsStartup bool
 
 	object types.Object
 	// The code that moves with it. No code belongs to two declarations.
@@ -46,7 +47,8 @@ func (p *Package) declareFunction(function *ast.FuncDecl) {
 	if function.Recv != nil {
 		kind = Method
 	}
-	p.declare(function.Name, kind, function).runs = function
+	declared := p.declare(function.Name, kind, function)
+	declared.IsStartup, declared.runs = declared.Name == "init", function
 }
 
 func (p *Package) declareGroup(group *ast.GenDecl) {
