@@ -1,10 +1,13 @@
 # Notes
 
 ## Open questions about the spec
+- **Which calls make a blank variable start-up code?** Here it's any that's written in its value, so
+  `var _ Payer = new(Card)` counts, and so do `var _ = func() { f() }`, which never runs, and the `_`
+  of `var a, _ = f()`. Leaving out the first two would save some needless warnings.
 - **Should a plan warn of what it changes at start-up?** It doesn't, and all of these still compile.
   An `init` that has to stay above its variable is missing when the lower package is used alone. One
   that moves down runs before those that stay, so `Cached = Rate` may now come before `Rate = 20`.
-  `var _ = register()` isn't treated as an `init`, and `import _ "image/png"` is given to no package.
+  `import _ "image/png"` is given to no package.
   The alternative is a line of warning for each, or to keep them together and refuse more pins.
 - **Should it warn that making a name public can do more than that?** It doesn't. A public
   `Card.Number` starts to appear in `json.Marshal(card)`. The alternative is to mark such names.
@@ -37,14 +40,15 @@
 - A private member that hides an embedded method is exposed together with it, if their type would
   otherwise start to satisfy an interface.
 - The list doesn't suggest new spellings, and a capitalized name that's already taken gets no warning.
-- An `init` isn't inseparable from its variables, so pins may part them.
-- An `init` joins the variables that it names, or that are named in the functions and methods that it
+- *Start-up code* is an `init`, or a `var _ = …` whose value has a call. A conversion isn't a call.
+- It isn't inseparable from its variables, so pins may part them.
+- It joins the variables that it names, or that are named in the functions and methods that it
   calls by name, at any depth. A function that's only passed or stored isn't followed, whether it's
   named or written in place, and nor is a call through an interface or a variable. A literal that's
   called where it's written is followed, and `go`, `defer` and a `range` over a function all call it.
 - It joins each of those variables, with all that it needs, if the pins and the order of the packages
-  allow it, and that exposes no other name and takes no `init` from another variable. They don't meet
-  below the variable's package, unless another variable draws them there.
+  allow it, and that exposes no other name and takes no start-up code from another variable. They don't
+  meet below the variable's package, unless another variable draws them there.
 - Beyond that, where exposure is equal, code stays near the private names that it uses, and otherwise
   goes to the highest package that it can. Where the pins leave the order open, packages named earlier
   start lower.

@@ -53,7 +53,7 @@ pub fn Division.exposure(self, units: Units) -> Int {
   units.secrets.sum(secret => if @exposes(secret) { Int(secret.weight) } else { 0 })
 }
 
-// The pairs of units that have to stay together, or an init function would lose a variable. Only
+// The pairs of units that have to stay together, or start-up code would lose a variable. Only
 // the variables in wanted units count.
 pub fn Division.setup_steps(self, units: Units, is_wanted: fn(Size) -> Bool) -> List<(Size, Size)> {
   unit_of = units.of_declaration

@@ -14,7 +14,7 @@ pub fn improve(units: Units, take start: Division) -> Division {
     // Tidying never exposes a name, but it may open the way to hiding one.
     settled = division.exposure(units)
     settle(tidying_goal(units, division, exposed_uses(units, division)), edit division)
-    join_inits(units, edit division)
+    join_startup_code(units, edit division)
     if division.exposure(units) >= settled { return division }
   }
 }
@@ -29,7 +29,7 @@ fn settle(units: Units, edit division: Division) {
 }
 
 // A goal that rewards bringing each pair of units together. It lets no other name out, and parts no
-// init function from a variable.
+// start-up code from a variable.
 fn tidying_goal(units: Units, division: Division, pairs: [(Size, Size)]) -> Units {
   var secrets = pairs.map(pair => tie(pair, 1))
   for step in division.setup_steps(units, _ => true) { secrets.push(tie(step, uncuttable)) }
@@ -52,9 +52,10 @@ fn exposed_uses(units: Units, division: Division) -> List<(Size, Size)> {
   })
 }
 
-// A package that's shared alone would miss an init that was left above its variables. This sees
-// which would meet if a package took in all that it could, and then moves only what those need.
-fn join_inits(units: Units, edit division: Division) {
+// A package that's shared alone would miss start-up code that was left above its variables. This
+// sees which would meet if a package took in all that it could, and then moves only what those
+// need.
+fn join_startup_code(units: Units, edit division: Division) {
   if units.setups.is_empty() { return }
   loop {
     before = copy division.layer_of

@@ -1,32 +1,32 @@
-// Which variables an init function should join: those that it names, or that are named in what it
+// Which variables start-up code should join: those that it names, or that are named in what it
 // calls by name, at any depth. There can be millions of such pairs, so they're never listed.
 import graph { Graph }
 import ./source { Source }
 
 // The graphs' nodes are declarations, since a call of one method doesn't run the rest of its unit.
-pub type Setups { uses: Graph, users: Graph, inits: List<Int>, variables: List<Int> }
+pub type Setups { uses: Graph, users: Graph, starts: List<Int>, variables: List<Int> }
 
 pub fn Setups.of(code: Source) -> Setups {
-  var inits = List<Int>(), variables = List<Int>()
+  var starts = List<Int>(), variables = List<Int>()
   for index, declaration in code.declarations {
-    if declaration.is_startup { inits.push(index) }
+    if declaration.is_startup { starts.push(index) }
     if declaration.kind == :variable { variables.push(index) }
   }
 
   edges: List<(Int, Int)> = code.direct_uses.map(use => (Int(use.from), Int(use.to)))
   uses = Graph.from_edges(code.declarations.size, edges) else panic("the graph is too large")
-  Setups { users: uses.reversed(), uses, inits, variables }
+  Setups { users: uses.reversed(), uses, starts, variables }
 }
 
-pub fn Setups.is_empty(self) -> Bool { @inits.is_empty() }
+pub fn Setups.is_empty(self) -> Bool { @starts.is_empty() }
 
-// Each direct use on a way from an init function to a wanted variable, within one package.
+// Each direct use on a way from start-up code to a wanted variable, within one package.
 pub fn Setups.steps(
   self,
   is_wanted: fn(Int) -> Bool,
   are_together: fn(Int, Int) -> Bool,
 ) -> List<(Size, Size)> {
-  is_reached = @uses.reached_along(@inits, are_together)
+  is_reached = @uses.reached_along(@starts, are_together)
   reaches_variable = @users.reached_along(@variables.filter(is_wanted), are_together)
   var steps = List<(Size, Size)>()
   for from in 0..is_reached.size {

@@ -139,6 +139,46 @@ test "a function isn't followed if it's stored, or called through an interface o
   expect direct_uses("{callable}func init() \{ {statement} }") == []
 }
 
+fn startup_flags(text: Str) -> List<Bool> {
+  prelude = `type t int; func f() t; func two() (t, t); `
+  go(prelude + text).declarations[3..].map(it => it.is_startup)
+}
+
+test "start-up code is an init, or a blank variable whose value has a call" {
+  code = each(
+    `func init() {}`,
+    "var _ = f()",
+    "var (_ t = f())",
+    "var _ = int(f())",
+    `var _ = []t{1, -f()}`,
+    `var _ = func() t { return 0 }()`,
+    `var _ = func() { f() }`,
+    "var _ any = new(t)",
+  )
+  expect startup_flags(code) == [true]
+}
+
+test "nothing else is start-up code" {
+  code = each(
+    `func (t) init() {}`,
+    `func _() { f() }`,
+    "var named = f()",
+    "var _ t",
+    "var _ = f",
+    "var _ any = (*t)(nil)",
+    "var _ = (func() t)(f)",
+    `const _ = len("a")`,
+  )
+  expect startup_flags(code) == [false]
+}
+
+test "in a list, a blank variable is judged by the value that it gets" {
+  expect startup_flags("var _, _, a = 1, f(), f()") == [false, true, false]
+  expect startup_flags("var a, _ = two()") == [false, true]
+  expect direct_uses("func two() (a, b int); var a, _ = two()") == ["_>two"]
+  expect direct_uses("func f() int; func g() int; var a, _ = f(), g()") == ["_>g"]
+}
+
 test "methods, lists of names and sequences of constants are bound" {
   expect bonds(`func (*t) m() {}; type t int; type p = t; func (p) n() {}`)
     == ["t+t.m method_of_type", "t+t.n method_of_type"]

@@ -27,7 +27,7 @@ type Declaration struct {
 	object types.Object
 	// The code that moves with it. No code belongs to two declarations.
 	syntax []ast.Node
-	// The code that runs when it's called, if it can be.
+	// The code that runs when it's called, or as start-up code. It's nil for anything else.
 	runs ast.Node
 }
 
@@ -81,7 +81,13 @@ func (p *Package) declareValues(spec *ast.ValueSpec, kind Kind) {
 		if i < len(spec.Values) {
 			syntax = append(syntax, spec.Values[i])
 		}
-		p.declare(name, kind, syntax...)
+		declared := p.declare(name, kind, syntax...)
+		if kind == Variable && name.Name == "_" && len(spec.Values) > 0 {
+			// In `var a, _ = f()`, one call gives every name its value.
+			if value := spec.Values[min(i, len(spec.Values)-1)]; p.hasCall(value) {
+				declared.IsStartup, declared.runs = true, value
+			}
+		}
 	}
 	p.bindFrom(first, SameList)
 }

@@ -11,6 +11,16 @@ type DirectUse struct {
 	From, To int
 }
 
+// hasCall says whether a call is written anywhere in a value. A conversion isn't one.
+func (p *Package) hasCall(value ast.Expr) bool {
+	for node := range ast.Preorder(value) {
+		if call, ok := node.(*ast.CallExpr); ok && !p.info.Types[call.Fun].IsType() {
+			return true
+		}
+	}
+	return false
+}
+
 func (p *Package) findDirectUses() {
 	for from, declaration := range p.Declarations {
 		if declaration.runs == nil {
