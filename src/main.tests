@@ -216,6 +216,7 @@ test "an init that registers handlers stays with them, whatever they read" with 
       func pay (web.go:11)
       func admin (web.go:12)
       func Serve (web.go:14, pinned)
+      check start-up: init (web.go:5) may set Rates, but billing starts without it
 
     Divided the 7 declarations of shop into 2 packages.
     0 private names must become public.
@@ -266,6 +267,100 @@ test "a blank variable whose value has a call joins the table that it fills" wit
 
     """
   expect_plan([("shop.go", shop)], "billing=Tax web=Checkout,Card", listing)
+}
+
+test "start-up code that's parted from its variable gets a warning" with scenarios {
+  billing = """
+    package shop
+
+    var Rate int
+    var Cached int
+
+    func Tax(n int) int \{ return n * Cached / 100 }
+    """
+  setup = """
+    package shop
+
+    var Country = "uk"
+
+    func init() \{
+      if Country == "uk" \{
+        Rate = 20
+      }
+    }
+
+    func init() \{ Cached = Rate }
+
+    func Checkout() int \{ return Tax(500) }
+    """
+  listing = """
+    package billing
+      var Rate (billing.go:3, pinned)
+      var Cached (billing.go:4)
+      func Tax (billing.go:6, pinned)
+      func init (setup.go:11)
+
+    package web
+      imports billing
+      var Country (setup.go:3, pinned)
+      func init (setup.go:5)
+      func Checkout (setup.go:13, pinned)
+      check start-up: init (setup.go:5) may set Rate, but billing starts without it
+
+    Divided the 7 declarations of shop into 2 packages.
+    0 private names must become public.
+
+    """
+  expect_plan(
+    [("billing.go", billing), ("setup.go", setup)],
+    "billing=Tax,Rate web=Checkout,Country",
+    listing,
+  )
+}
+
+test "each piece of start-up code gets one warning for each package that it leads to"
+    with scenarios {
+  shop = """
+    package shop
+
+    var Scale = 100
+
+    var Fee = 2 * Scale
+    var Discount int
+
+    const limit = 5
+
+    func Setup() bool \{ Discount = limit; Fee = 0; return true }
+
+    var _ = Setup()
+
+    func init() \{ Discount++; Setup() }
+    """
+  listing = """
+    package money
+      var Scale (shop.go:3, pinned)
+
+    package billing
+      imports money
+      var Fee (shop.go:5, pinned)
+      var Discount (shop.go:6, pinned)
+
+    package web
+      imports billing
+      const limit (shop.go:8, pinned)
+      func Setup (shop.go:10, pinned)
+      var _ (shop.go:12)
+      func init (shop.go:14)
+      check start-up: _ (shop.go:12) may set Fee, but billing starts without it
+      check start-up: _ (shop.go:12) may set Scale, but money starts without it
+      check start-up: init (shop.go:14) may set Fee, but billing starts without it
+      check start-up: init (shop.go:14) may set Scale, but money starts without it
+
+    Divided the 7 declarations of shop into 3 packages.
+    0 private names must become public.
+
+    """
+  expect_plan([("shop.go", shop)], "money=Scale billing=Fee,Discount web=Setup,limit", listing)
 }
 
 // `exposed` is none for a refusal.
