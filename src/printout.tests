@@ -34,6 +34,10 @@ pub fn check_plan(problem: Problem, printed: Str) -> Int {
       }
     }
 
+    for declaration, home in homes {
+      if home == package { expected.append(warning_lines(problem, homes, declaration)) }
+    }
+
     expect sections[position].map(line => copy line) == expected
   }
 
@@ -54,6 +58,21 @@ fn declaration_line(problem: Problem, index: Size) -> Text {
   declaration = problem.code.declarations[index]
   mark = if problem.pins.any(pin => pin.declaration == index) { ", pinned" } else { "" }
   "  {declaration.kind.keyword} {declaration.name} ({declaration.place}{mark})"
+}
+
+fn warning_lines(problem: Problem, homes: [Size], index: Size) -> List<Text> {
+  declarations = problem.code.declarations
+  if not declarations[index].is_startup { return [] }
+
+  code = "{declarations[index].name} ({declarations[index].place})"
+  parted = model.led_to(problem.code, index).filter(other => {
+    declarations[other].kind == :variable and homes[other] != homes[index]
+  })
+
+  problem.packages.sorted().filter_map(package => {
+    first = try parted.filter(variable => problem.packages[homes[variable]] == package).min()
+    "  check start-up: {code} may set {declarations[first].name}, but {package} starts without it"
+  })
 }
 
 // Names these packages, other than one's own, in alphabetical order.
