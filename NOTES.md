@@ -4,11 +4,7 @@
 - **Which calls make a blank variable start-up code?** Here it's any that's written in its value, so
   `var _ Payer = new(Card)` counts, and so do `var _ = func() { f() }`, which never runs, and the `_`
   of `var a, _ = f()`. Leaving out the first two would save some needless warnings.
-- **Should a plan warn of what it changes at start-up?** It doesn't, and all of these still compile.
-  An `init` that has to stay above its variable is missing when the lower package is used alone. One
-  that moves down runs before those that stay, so `Cached = Rate` may now come before `Rate = 20`.
-  `import _ "image/png"` is given to no package.
-  The alternative is a line of warning for each, or to keep them together and refuse more pins.
+- **Should a plan mention blank imports?** `import _ "image/png"` is given to no package.
 - **Should it warn that making a name public can do more than that?** It doesn't. A public
   `Card.Number` starts to appear in `json.Marshal(card)`. The alternative is to mark such names.
 - **Does a new package's name have to be one that Go accepts?** Here it's any label, so a path such as
@@ -22,6 +18,8 @@
 5. Pins are refused only if no division could honor them, and I'm shown the references that stop it.
 6. No name that must become public is missing from the list, and none is listed unless the division
    parts it from something that uses it or has to match it.
+7. If a plan parts start-up code from a variable that it leads to, the plan warns me about that
+   variable's package.
 
 ## Other rules
 - Size plays no part. A package with one pin may get little else, and more pins are the way to steer it.
@@ -52,6 +50,11 @@
 - Beyond that, where exposure is equal, code stays near the private names that it uses, and otherwise
   goes to the highest package that it can. Where the pins leave the order open, packages named earlier
   start lower.
+- Warnings follow every chain of references and inseparable declarations. There's one for each piece
+  of start-up code and each other package that holds a variable that it leads to. It names the first
+  such variable, by file name and then position, and never a blank one.
+- The warnings end the listing of the package that holds the start-up code, in the order of its
+  declarations and then by the other package's name.
 - A package named `main` is never imported. A command's `func main` is pinned there, unless a pin puts
   it elsewhere.
 - A pin applies to every declaration with that name or place, so `init` means all of them. Pinning one

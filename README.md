@@ -60,11 +60,33 @@ web depends on billing, because
   Invoice is pinned to billing
 ```
 
-Before you carry out a plan, see where each `init` went, and whether a field that becomes public would
-start to show in JSON. The plan warns of neither.
+It exits with 0 for a plan, even one with warnings, 1 for pins that can't be honored, 2 for bad
+arguments or source, and 3 if its output was lost.
 
-It exits with 0 for a plan, 1 for pins that can't be honored, 2 for bad arguments or source, and 3 if
-its output was lost.
+## Before you carry out a plan
+Code can compile after it's divided, and still do something else.
+
+**Start-up code** is an `init`, or a `var _ = …` whose value has a call. Where it can, it joins the
+variables that it names, or that are named in what it calls by name. If it ends up apart from any
+variable that it leads to, called or not, its package's listing ends with a line like this:
+
+    check start-up: init (setup.go:5) may set Rate, but billing starts without it
+
+Billing then starts up before that code runs, and never runs it if it's used alone. To move start-up
+code yourself, pin it by its place.
+
+These rules are guesses. They can't tell reading a variable from setting it, so some moves and
+warnings are needless. And they miss these:
+- A named variable whose value has side effects, such as `var ok = register()`, isn't start-up code.
+  Nor is `var _ = <-ready`, which has no call. Neither joins anything or gets a warning.
+- A function or a pointer that other code stores as it runs isn't followed, and nor is the method
+  behind an interface, unless a chain of references leads there too.
+- An effect outside the package, such as `http.HandleFunc(…)` or `os.Setenv(…)`, sets none of its
+  variables, so nothing keeps it with the code that relies on it.
+- Start-up code that moves to a lower package runs before all that stays above. Only variables are
+  warned about, and not any other reason that the order mattered.
+
+See too whether a field that becomes public would start to show in JSON.
 
 ## How it works
 Go's go/parser and go/types find what refers to what (src/gopackage). The rest is Stet. It binds
@@ -78,13 +100,16 @@ differ only in the signatures of their methods.
 
 ## What's proved, checked and tested
 The proofs and checks start from the declarations, references, bonds and private names that the Go
-code reports. Finding those is only tested, and that includes binding each method to its type.
+code reports. Finding those is only tested, and that includes binding each method to its type, and
+telling what's start-up code.
 
 **Checked on every run,** by checks that are proved to be enough. The search isn't proved. If it broke
 one of these rules, the program would crash and print no plan.
 - In a plan, each declaration has exactly one package, bound declarations stay together, every pin is
   honored, and imports only go down the stack.
 - A refusal's references and bonds are real, and with them no division could pass that check.
+- If a chain of references and bonds leads from start-up code to a named variable in another package,
+  the plan has a warning about that code and that package.
 
 **Proved**
 - If the arguments are accepted, each declaration that they name is pinned to the package that they
@@ -110,7 +135,9 @@ The proofs stop where a list or a name is turned into the words of a line.
 - **How few names are exposed.** On random packages of up to 12 declarations, a search of every
   division finds none better for two packages. With 7 declarations, it finds a better one in at most
   1% of cases for three or four.
-- **That an `init` joins its variables where it can.** On random packages of 8 declarations, no move
-  that the rule in NOTES.md allows is left to make.
+- **That start-up code joins its variables where it can, and no others.** On random packages of 8
+  declarations, no move that the rule in NOTES.md allows is left to make. On ones of 10 with no private
+  names, a lower package gets only what its pins and the start-up code of their variables need.
+- **That no start-up warning is made up,** that each names the first variable, and their order.
 - **The rest of the command:** which files are read, which arguments are refused, that `func main`
   does get its pin, and the exit codes.

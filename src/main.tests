@@ -405,6 +405,8 @@ test "drawn packages reach every kind of line" with scenarios {
 
     lines = runs.flat_map(ran => ran.printed.lines().map(line => copy line))
     expect lines.count(line => line.cut_text(", for ").1?.contains(", ") else false) >= 20
+    expect lines.count(line => line.starts_with("  check start-up: init ")) >= 10
+    expect lines.count(line => line.starts_with("  check start-up: _ ")) >= 10
     for phrase in ["force a circle", "can import main", "its type", "one list", "const group"] {
       expect lines.any(line => line.contains(phrase))
     }

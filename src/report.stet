@@ -4,22 +4,26 @@ import ./needs { Need }
 import ./pins { Pin, Problem }
 import ./plan { Export, Plan }
 import ./source { Declaration, NameGroup, Source }
+import ./warnings { Warning, find_warnings }
 
 // The claims here say which lines there are. The wording of each is left to the tests.
 pub fn describe_plan(plan: Plan) -> List<Text> {
   claim result
-    == plan.bottom_up().flat_map(package => describe_package(plan, package)) + summarize(plan)
+    == plan.bottom_up().flat_map(package => describe_package(plan, package, find_warnings(plan)))
+      + summarize(plan)
 
+  warnings = find_warnings(plan)
   var lines = List<Text>()
-  for package in plan.bottom_up() { lines.append(describe_package(plan, package)) }
+  for package in plan.bottom_up() { lines.append(describe_package(plan, package, warnings)) }
   lines + summarize(plan)
 }
 
-fn describe_package(plan: Plan, package: Size) -> List<Text> {
+fn describe_package(plan: Plan, package: Size, warnings: [Warning]) -> List<Text> {
   claim result
     == describe_heading(plan.problem, package, plan.imports(package))
       + describe_contents(plan, package)
       + plan.problem.code.name_groups.flat_map(group => describe_exports(plan, group, package))
+      + describe_warnings(plan, package, warnings)
       + [""]
 
   var lines = describe_heading(plan.problem, package, plan.imports(package))
@@ -28,7 +32,7 @@ fn describe_package(plan: Plan, package: Size) -> List<Text> {
     lines.append(describe_exports(plan, group, package))
   }
 
-  lines + [""]
+  lines + describe_warnings(plan, package, warnings) + [""]
 }
 
 fn describe_contents(plan: Plan, package: Size) -> List<Text> {
@@ -53,6 +57,20 @@ fn describe_exports(plan: Plan, group: NameGroup, package: Size) -> List<Text> {
   plan.exports(group, package).map(export => describe_export(plan.problem, export))
 }
 
+// A warning is listed in the package that holds its start-up code.
+fn describe_warnings(plan: Plan, package: Size, warnings: [Warning]) -> List<Text> {
+  claim result.size == warnings.count(warning => plan.layout.homes.get(warning.startup) == package)
+  claim every warning in warnings {
+    if plan.layout.homes.get(warning.startup) == package {
+      result.has(describe_warning(plan.problem, warning))
+    }
+  }
+
+  warnings
+    .filter(warning => plan.layout.homes[warning.startup] == package)
+    .map(warning => describe_warning(plan.problem, warning))
+}
+
 fn describe_heading(problem: Problem, package: Size, imports: [Size]) -> List<Text> {
   var lines: List<Text> = ["package {problem.packages[package]}"]
   if not imports.is_empty() { lines.push("  imports {name_packages(problem, imports)}") }
@@ -67,6 +85,13 @@ fn describe_declaration(declaration: Declaration, is_pinned: Bool) -> Text {
 fn describe_export(problem: Problem, export: Export) -> Text {
   name = export.name
   "  make public: {name.name} ({name.place}), for {name_packages(problem, export.users)}"
+}
+
+fn describe_warning(problem: Problem, warning: Warning) -> Text {
+  code = problem.code.declarations[warning.startup]
+  variable = problem.code.declarations[warning.variable].name
+  "  check start-up: {code.name} ({code.place}) may set {variable}, "
+    + "but {problem.packages[warning.package]} starts without it"
 }
 
 fn name_packages(problem: Problem, packages: [Size]) -> Text {

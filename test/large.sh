@@ -37,3 +37,8 @@ awk -v n="$((variables / 5))" 'BEGIN {
 }' > inits/a.go
 timeout 30 "$PROGRAM" inits low=V0 high=Top > plan
 test "$(sed '/^package high/q' plan | grep -c '^  func init ')" = "$((variables / 5))"
+
+# With Load pinned above the variables, each init gets one warning, and not one for each variable.
+timeout 30 "$PROGRAM" inits low=V0,V1 high=Top,Load > plan
+test "$(grep -c '^  check start-up: init .* may set V0, but low ' plan)" = "$((variables / 5))"
+test "$(grep -c '^  check start-up' plan)" = "$((variables / 5))"

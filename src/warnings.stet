@@ -1,0 +1,110 @@
+// Where a plan parts start-up code from a variable that it may set. This casts a wider net than
+// joining does, and follows every reference and bond, whether or not anything is called.
+import ./needs { Needs }
+import ./plan { Plan }
+import ./source { Source }
+
+// `variable` is the first in `package` that the start-up code leads to.
+pub data Warning { startup: Size, package: Size, variable: Size }
+
+spec fn is_step(code: Source, from: Size, to: Size) -> Bool {
+  (any r in code.references { r.from == from and r.to == to })
+    or (any bond in code.bonds { bond.first == from and bond.second == to })
+    or (any bond in code.bonds { bond.second == from and bond.first == to })
+}
+
+// Each declaration on the route refers to the next, or is bound to it.
+spec fn is_route(code: Source, route: [Size]) -> Bool {
+  route.size > 0
+    and (every declaration in route { declaration < code.declarations.size })
+    and every i in 1..route.size { is_step(code, route[i - 1], route[i]) }
+}
+
+// The route leads from start-up code outside the package to a named variable inside it.
+spec fn is_risk(plan: Plan, route: [Size], package: Size) -> Bool {
+  if not is_route(plan.problem.code, route) { return false }
+  declarations = plan.problem.code.declarations
+  (start, end) = (route[0], route[route.size - 1])
+  declarations[start].is_startup
+    and plan.layout.homes[start] != package
+    and declarations[end].kind == :variable
+    and declarations[end].name != "_"
+    and plan.layout.homes[end] == package
+}
+
+spec fn warns(warnings: [Warning], startup: Size, package: Size) -> Bool {
+  any warning in warnings { warning.startup == startup and warning.package == package }
+}
+
+// The warnings are in the order of the start-up code, and then of the packages' names.
+pub fn find_warnings(plan: Plan) -> List<Warning> {
+  // However long the way from start-up code to a variable is, they're never parted in silence.
+  claim every package in 0..plan.problem.packages.size {
+    every route: List<Size> {
+      if is_risk(plan, route, package) { warns(result, route[0], package) }
+    }
+  }
+
+  needs = Needs.of(plan.problem.code)
+  var warnings = List<Warning>()
+  for package in 0..plan.problem.packages.size {
+    warnings.append(warnings_about(plan, needs, package))
+  }
+
+  warnings.sorted_by(warning => (warning.startup, plan.problem.packages[warning.package]))
+}
+
+fn warnings_about(plan: Plan, needs: Needs, package: Size) -> List<Warning> {
+  claim every route: List<Size> {
+    if is_risk(plan, route, package) { warns(result, route[0], package) }
+  }
+
+  // Nothing can set a blank variable, though the bonds of a list may lead to one.
+  code = plan.problem.code
+  variables = plan.contents(package).filter(index => {
+    code.declarations[index].kind == :variable and code.declarations[index].name != "_"
+  })
+
+  firsts = needs.network.graph.first_goal(variables.map(index => Int(index)))
+  if not misses_nothing(code, variables, firsts) { panic("a way to a variable was missed") }
+  prove every route: List<Size> {
+    if is_risk(plan, route, package) { firsts[route[0]] is not none }
+  } by {
+    route_is_found(code, variables, firsts, route)
+  }
+
+  var warnings = List<Warning>()
+  for startup, declaration in code.declarations {
+    invariant every done in 0..startup {
+      is_outside = code.declarations[done].is_startup and plan.layout.homes[done] != package
+      if is_outside and firsts[done] is not none { warns(warnings, done, package) }
+    }
+
+    if not declaration.is_startup or plan.layout.homes[startup] == package { continue }
+    if firsts[startup] is some(first) {
+      warnings.push(Warning { startup, package, variable: variables[first] })
+    }
+  }
+
+  warnings
+}
+
+// The search isn't proved, so its answer is checked. It has to have found a way from each variable,
+// and from whatever is one step before a declaration that has one.
+fn misses_nothing(code: Source, variables: [Size], firsts: [Int?]) -> Bool {
+  firsts.size == code.declarations.size
+    and variables.all(variable => variable < firsts.size and firsts[variable] is not none)
+    and code.references.all(r => firsts[r.to] is none or firsts[r.from] is not none)
+    and code.bonds.all(bond => (firsts[bond.first] is none) == (firsts[bond.second] is none))
+}
+
+proof fn route_is_found(code: Source, variables: [Size], firsts: [Int?], route: [Size]) {
+  require misses_nothing(code, variables, firsts), is_route(code, route)
+  require variables.has(route[route.size - 1])
+  claim firsts[route[0]] is not none
+
+  // If the start had no way to a variable, then nor would anything after it.
+  prove every i in 0..route.size {
+    if firsts[route[0]] is none { firsts[route[i]] is none }
+  }
+}
