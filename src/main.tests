@@ -363,6 +363,48 @@ test "each piece of start-up code gets one warning for each package that it lead
   expect_plan([("shop.go", shop)], "money=Scale billing=Fee,Discount web=Setup,limit", listing)
 }
 
+test "a field that becomes public gets a warning, and a method doesn't" with scenarios {
+  card = """
+    package shop
+
+    type Card struct \{
+      Holder string
+      number string
+      code   string
+    }
+
+    func (c Card) valid() bool \{ return c.code != "" }
+
+    func Mask(c Card) string \{
+      if !c.valid() \{
+        return ""
+      }
+      return c.number[:4]
+    }
+    """
+  card_test = """
+    package shop
+    """
+  listing = """
+    package billing
+      type Card (card.go:3, pinned)
+      method Card.valid (card.go:9)
+      make public: Card.number (card.go:5), for web
+      make public: Card.valid (card.go:9), for web
+
+    package web
+      imports billing
+      func Mask (card.go:11, pinned)
+
+    Divided the 3 declarations of shop into 2 packages.
+    2 private names must become public.
+    Once public, these fields are seen by JSON and other encoders: Card.number
+    Left out, as tests or not built on this system: card_test.go
+
+    """
+  expect_plan([("card.go", card), ("card_test.go", card_test)], "billing=Card web=Mask", listing)
+}
+
 // `exposed` is none for a refusal.
 data DrawnRun { problem: Problem, printed: Text, exposed: Int? }
 
