@@ -36,6 +36,8 @@ var (
 	homes    = map[string]string{}
 	// The packages that may use each name that's made public, starting with its own.
 	users = map[string][]string{}
+	// The fields that it warns of, such as Card.number.
+	warnedFields []string
 
 	checked = map[string]*types.Package{}
 )
@@ -60,6 +62,8 @@ func readPlan() {
 			current, packages = name, append(packages, name)
 		} else if names, ok := strings.CutPrefix(lines.Text(), "  imports "); ok {
 			imports[current] = strings.Split(names, ", ")
+		} else if _, names, ok := strings.Cut(lines.Text(), "JSON and other encoders: "); ok {
+			warnedFields = strings.Split(names, ", ")
 		} else if parts := entry.FindStringSubmatch(lines.Text()); parts != nil {
 			name := parts[2] + " " + parts[3]
 			if parts[1] == "make public:" {
@@ -226,4 +230,5 @@ func main() {
 	}
 	compareConstants(original)
 	compareAssertions(original)
+	checkFieldWarnings()
 }

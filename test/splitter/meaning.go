@@ -5,6 +5,7 @@ package main
 import (
 	"go/types"
 	"log"
+	"slices"
 	"strings"
 )
 
@@ -69,4 +70,19 @@ func fit(object, wanted types.Object) string {
 		return "by pointer"
 	}
 	return "in no way"
+}
+
+// Encoders see every exported field, so each one that was renamed needs a warning of its own.
+func checkFieldWarnings() {
+	for ident, object := range info.Defs {
+		if field, ok := object.(*types.Var); ok && field.IsField() && ident.Name != field.Name() {
+			at := slices.IndexFunc(warnedFields, func(name string) bool {
+				return strings.HasSuffix(name, "."+field.Name())
+			})
+			if at < 0 {
+				log.Fatalf("the field %s becomes public with no warning", key(field.Name(), field.Pos()))
+			}
+			warnedFields = slices.Delete(warnedFields, at, at+1)
+		}
+	}
 }
