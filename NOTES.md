@@ -5,8 +5,9 @@
   `var _ Payer = new(Card)` counts, and so do `var _ = func() { f() }`, which never runs, and the `_`
   of `var a, _ = f()`. Leaving out the first two would save some needless warnings.
 - **Should a plan mention blank imports?** `import _ "image/png"` is given to no package.
-- **Should it warn that making a name public can do more than that?** It doesn't. A public
-  `Card.Number` starts to appear in `json.Marshal(card)`. The alternative is to mark such names.
+- **Does an embedded field belong in the warning about encoders?** With `type Account struct{ token }`,
+  the make-public line names only the type `token`, but the field becomes public too, and may start to
+  appear in JSON. So by rule 8 it's listed, as `Account.token`, at its type's place in the order.
 - **Does a new package's name have to be one that Go accepts?** Here it's any label, so a path such as
   `internal/billing` works, but so do `func` and `a, b`. The alternative is to refuse those.
 
@@ -20,6 +21,7 @@
    parts it from something that uses it or has to match it.
 7. If a plan parts start-up code from a variable that it leads to, the plan warns me about that
    variable's package.
+8. No field becomes public without my being warned.
 
 ## Other rules
 - Size plays no part. A package with one pin may get little else, and more pins are the way to steer it.
@@ -55,6 +57,8 @@
   such variable, by file name and then position, and never a blank one.
 - The warnings end the listing of the package that holds the start-up code, in the order of its
   declarations and then by the other package's name.
+- After the count of private names, one line lists the fields that become public, in the order of the
+  make-public lines. It's omitted if there are none.
 - A package named `main` is never imported. A command's `func main` is pinned there, unless a pin puts
   it elsewhere.
 - A pin applies to every declaration with that name or place, so `init` means all of them. Pinning one

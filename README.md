@@ -41,6 +41,7 @@ package web
 
 Divided the 11 declarations of shop into 3 packages.
 1 private name must become public.
+Once public, these fields are seen by JSON and other encoders: Customer.blocked
 ```
 
 If the pins can't be honored, it shows the references that stop it.
@@ -86,7 +87,9 @@ warnings are needless. And they miss these:
 - Start-up code that moves to a lower package runs before all that stays above. Only variables are
   warned about, and not any other reason that the order mattered.
 
-See too whether a field that becomes public would start to show in JSON.
+**A field that becomes public** is seen by JSON and other encoders, so the plan lists them all again at
+its end, whatever their tags. That includes an embedded field, such as `Account.token`, which becomes
+public when its type `token` does.
 
 ## How it works
 Go's go/parser and go/types find what refers to what (src/gopackage). The rest is Stet. It binds
@@ -101,7 +104,7 @@ differ only in the signatures of their methods.
 ## What's proved, checked and tested
 The proofs and checks start from the declarations, references, bonds and private names that the Go
 code reports. Finding those is only tested, and that includes binding each method to its type, and
-telling what's start-up code.
+telling what's start-up code and which fields go with a name.
 
 **Checked on every run,** by checks that are proved to be enough. The search isn't proved. If it broke
 one of these rules, the program would crash and print no plan.
@@ -118,6 +121,7 @@ one of these rules, the program would crash and print no plan.
 - Each package is listed once, after those that it imports, with exactly its declarations and imports.
 - A private name is listed just if the declarations that mention it, or a name that it has to match,
   are in different packages. The packages after "for" are exactly the others that mention them.
+- Every struct field that becomes public with a listed name is in the warning about encoders.
 - A plan is printed with all of its lines and no others, unless the output is lost.
 
 The proofs stop where a list or a name is turned into the words of a line.
@@ -126,8 +130,9 @@ The proofs stop where a list or a name is turned into the words of a line.
 - **Reading Go.** Random packages whose references and names are known are read exactly. Plans for 750
   other random packages, and for net/http, go/types and a few more, are carried out. The results have
   to pass Go's type checker, with every top-level constant unchanged, and with the same top-level types
-  satisfying the same interfaces (generic ones aside). The new code isn't run, so nothing checks the
-  order in which variables and `init` functions start up, or what reflection sees.
+  satisfying the same interfaces (generic ones aside). Each field that was exported has to be in the
+  warning. The new code isn't run, so nothing checks the order in which variables and `init` functions
+  start up, or what else reflection sees.
 - **The wording,** including the totals and all of a refusal's text. Random packages of up to 60
   declarations go from Go source through the command, and every line that it prints is checked.
 - **That pins with no conflict get a plan,** and not a crash. This is tried on random packages of up
@@ -138,6 +143,6 @@ The proofs stop where a list or a name is turned into the words of a line.
 - **That start-up code joins its variables where it can, and no others.** On random packages of 8
   declarations, no move that the rule in NOTES.md allows is left to make. On ones of 10 with no private
   names, a lower package gets only what its pins and the start-up code of their variables need.
-- **That no start-up warning is made up,** that each names the first variable, and their order.
+- **That no warning is made up,** that one about start-up names the first variable, and their order.
 - **The rest of the command:** which files are read, which arguments are refused, that `func main`
   does get its pin, and the exit codes.

@@ -314,8 +314,20 @@ fn Draft.add_name(edit self, name: Str) {
   @mention(name)
   (whole, member) = name.cut('.')
   if (member else whole)[0] is 'a'..='z' {
-    @private_names.push(PrivateName { name, place: @place(), declaration: @current() })
+    @private_names.push(PrivateName {
+      name,
+      place: @place(),
+      declaration: @current(),
+      fields: @fields_called(name),
+    })
   }
+}
+
+fn Draft.fields_called(self, name: Str) -> List<Text> {
+  if name.ends_with(".x") { return [name] }
+  @items
+    .filter(item => item.form is :structure(some(embedded)) and @items[embedded].name == name)
+    .map(item => "{item.name}.{name}")
 }
 
 fn Draft.mention(edit self, name: Str) { @mentions.push((name, @current())) }

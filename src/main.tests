@@ -49,6 +49,7 @@ test "each package is listed with its imports, its contents and the names to mak
 
     Divided the 3 declarations of shop into 2 packages.
     1 private name must become public.
+    Once public, these fields are seen by JSON and other encoders: Invoice.due
     Left out, as tests or not built on this system: a_test.go
 
     """
@@ -403,6 +404,39 @@ test "a field that becomes public gets a warning, and a method doesn't" with sce
 
     """
   expect_plan([("card.go", card), ("card_test.go", card_test)], "billing=Card web=Mask", listing)
+}
+
+test "fields come in the order of the make-public lines, and an embedded one at its type's"
+    with scenarios {
+  code = """
+    package shop
+    type Form struct\{ number int `json:"-"` }
+    func Show(f Form, a Account) []any \{ return []any\{Card(f), token(""), a.limit} }
+    type Card struct\{ number int }
+    type Account struct\{ token; limit int }
+    type token string
+    """
+  listing = """
+    package billing
+      type Card (a.go:4, pinned)
+      type Account (a.go:5, pinned)
+      type token (a.go:6)
+      make public: Card.number (a.go:4), for web
+      make public: Account.limit (a.go:5), for web
+      make public: token (a.go:6), for web
+
+    package web
+      imports billing
+      type Form (a.go:2, pinned)
+      func Show (a.go:3, pinned)
+      make public: Form.number (a.go:2), for billing
+
+    Divided the 5 declarations of shop into 2 packages.
+    4 private names must become public.
+    Once public, these fields are seen by JSON and other encoders: Card.number, Account.limit, Account.token, Form.number
+
+    """
+  expect_plan([("a.go", code)], "web=Form,Show billing=Card,Account", listing)
 }
 
 // `exposed` is none for a refusal.

@@ -110,7 +110,8 @@ fn random_names(edit rng: random.Rng, references: [Reference], size: Size) -> Li
 
     // A field or a twin is mentioned without a reference.
     if rng.below(4) == 0 { mentions.push_unique(rng.below(size)) }
-    names = List.filled(1 + rng.below(2), PrivateName { name: "", place: "", declaration })
+    names =
+      List.filled(1 + rng.below(2), PrivateName { name: "", place: "", declaration, fields: [] })
     name_groups.push(NameGroup { names, mentions })
   }
 

@@ -205,3 +205,34 @@ pub fn Plan.exports(self, group: NameGroup, package: Size) -> List<Export> {
   prove @parts(group) == not users.is_empty()
   if users.is_empty() { [] } else { names.map(name => Export { name, users }) }
 }
+
+// The struct fields that become public, in the order that the packages list their exports.
+pub fn Plan.exposed_fields(self) -> List<Text> {
+  // Encoders would start to see these, so none may be left out.
+  claim every group in @problem.code.name_groups {
+    every name in group.names {
+      every field in name.fields {
+        if @parts(group) { result.has(field) }
+      }
+    }
+  }
+
+  names = names_in(@exposed())
+  fields_of(names.sorted_by(name => @layout.layers[@layout.homes[name.declaration]]))
+}
+
+fn names_in(groups: [NameGroup]) -> List<PrivateName> {
+  claim every group in groups {
+    every name in group.names { result.has(name) }
+  }
+
+  groups.flat_map(group => group.names)
+}
+
+fn fields_of(names: [PrivateName]) -> List<Text> {
+  claim every name in names {
+    every field in name.fields { result.has(field) }
+  }
+
+  names.flat_map(name => name.fields)
+}

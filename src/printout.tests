@@ -17,6 +17,7 @@ pub fn check_plan(problem: Problem, printed: Str) -> Int {
 
   expect model.is_allowed(problem, homes)
 
+  var fields = List<Text>()
   for position, package in order {
     imports = problem.code.references.filter(r => homes[r.from] == package).map(r => homes[r.to])
     expect imports.all(used => order[..position + 1].has(used))
@@ -31,6 +32,7 @@ pub fn check_plan(problem: Problem, printed: Str) -> Int {
       users = others(problem, group.mentions.map(mention => homes[mention]), package) else continue
       for name in group.names.filter(name => homes[name.declaration] == package) {
         expected.push("  make public: {name.name} ({name.place}), for {users}")
+        fields.extend(name.fields)
       }
     }
 
@@ -43,10 +45,17 @@ pub fn check_plan(problem: Problem, printed: Str) -> Int {
 
   count = model.exposed_count(problem, homes)
   names: Text = if count == 1 { "1 private name" } else { "{count} private names" }
-  expect summary.map(line => copy line) == [
+  var ending: List<Text> = [
     "Divided the {homes.size} declarations of {problem.code.package_name} into {order.size} packages.",
     "{names} must become public.",
   ]
+  if not fields.is_empty() {
+    ending.push(
+      "Once public, these fields are seen by JSON and other encoders: {fields.join(", ")}"
+    )
+  }
+
+  expect summary.map(line => copy line) == ending
   count
 }
 

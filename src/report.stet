@@ -98,7 +98,13 @@ fn name_packages(problem: Problem, packages: [Size]) -> Text {
   packages.map(package => problem.packages[package]).sorted().join(", ")
 }
 
+fn describe_fields(fields: [Text]) -> Text {
+  "Once public, these fields are seen by JSON and other encoders: {fields.join(", ")}"
+}
+
 fn summarize(plan: Plan) -> List<Text> {
+  claim plan.exposed_fields().is_empty() or result.has(describe_fields(plan.exposed_fields()))
+
   code = plan.problem.code
   declarations = code.declarations.size.with_noun("declaration", "declarations")
   names = plan.exposed().sum(group => group.names.size).with_noun("private name", "private names")
@@ -106,6 +112,8 @@ fn summarize(plan: Plan) -> List<Text> {
     "Divided the {declarations} of {code.package_name} into {plan.problem.packages.size} packages.",
     "{names} must become public.",
   ]
+  fields = plan.exposed_fields()
+  if not fields.is_empty() { lines.push(describe_fields(fields)) }
   if not code.skipped_files.is_empty() {
     lines.push("Left out, as tests or not built on this system: {code.skipped_files.join(", ")}")
   }

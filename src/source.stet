@@ -33,7 +33,9 @@ pub table BondKind | reason: Str {
 pub data Bond { first: Size, second: Size, kind: BondKind }
 
 // An unexported name at the top level, or an unexported field or method, such as `Invoice.total`.
-pub data PrivateName { name: Text, place: Text, declaration: Size }
+// `fields` has the struct fields that become public with it: itself if it's one, or if it's a type,
+// those that embed it and so share its name.
+pub data PrivateName { name: Text, place: Text, declaration: Size, fields: List<Text> }
 
 // Private names that can only be made public together. `mentions` has the declarations that declare
 // or use any of them. The names stay private just if those all land in one package.

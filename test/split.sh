@@ -40,6 +40,7 @@ raise() {
 carry_out "$project/example" billing=Invoice customers=Customer web=Checkout
 expect_each_name_is_needed "$project/example"
 expect_rejected "$project/example" 's/for web/for billing/' "web uses blocked"
+expect_rejected "$project/example" '/^Once public/d' "blocked customers.go:5 becomes public with no"
 expect_rejected "$project/example" '/func tax/d' "tax billing.go:15 is in no package"
 expect_rejected "$project/example" '/func tax/h; /func page/G' "is in both billing and web"
 

@@ -12,6 +12,8 @@ type PrivateName struct {
 	Name        string
 	Place       string
 	Declaration int
+	// The struct fields that would be exported with it.
+	Fields []string
 }
 
 // A NameGroup holds names that can only be exported together. Mentions lists the declarations that
@@ -42,7 +44,11 @@ func (p *Package) findPrivateNames() {
 }
 
 func (t *nameTable) addNames() {
-	embeddedTypes := map[types.Object]types.Object{}
+	type embedding struct {
+		name       string
+		field, typ types.Object
+	}
+	var embeddings []embedding
 	t.inspect(func(declaration int, node ast.Node) {
 		ident, ok := node.(*ast.Ident)
 		if !ok || ident.IsExported() {
@@ -54,21 +60,27 @@ func (t *nameTable) addNames() {
 			if !isMember(object) {
 				return
 			}
+			name += "." + ident.Name
 			if used := t.info.Uses[ident]; used != nil && used.Parent() == t.checked.Scope() {
-				embeddedTypes[object] = used
+				embeddings = append(embeddings, embedding{name, object, used})
 				return
 			}
-			name += "." + ident.Name
+		}
+		var fields []string
+		if variable, ok := object.(*types.Var); ok && variable.IsField() {
+			fields = []string{name}
 		}
 		t.numberOf[object.Pos()] = len(t.names)
 		t.twinOf = append(t.twinOf, len(t.names))
-		t.names = append(t.names, PrivateName{name, t.place(ident.Pos()), declaration})
+		t.names = append(t.names, PrivateName{name, t.place(ident.Pos()), declaration, fields})
 		t.mentions = append(t.mentions, []int{declaration})
 	})
 
 	// An embedded field is named after its type, so exporting the field means exporting the type.
-	for field, embedded := range embeddedTypes {
-		t.numberOf[field.Pos()] = t.numberOf[embedded.Pos()]
+	for _, embedded := range embeddings {
+		number := t.numberOf[embedded.typ.Pos()]
+		t.numberOf[embedded.field.Pos()] = number
+		t.names[number].Fields = append(t.names[number].Fields, embedded.name)
 	}
 }
 

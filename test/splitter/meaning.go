@@ -74,8 +74,8 @@ func fit(object, wanted types.Object) string {
 
 // Encoders see every exported field, so each one that was renamed needs a warning of its own.
 func checkFieldWarnings() {
-	for ident, object := range info.Defs {
-		if field, ok := object.(*types.Var); ok && field.IsField() && ident.Name != field.Name() {
+	for _, object := range info.Defs {
+		if field, ok := object.(*types.Var); ok && field.IsField() && usersOf(field) != nil {
 			at := slices.IndexFunc(warnedFields, func(name string) bool {
 				return strings.HasSuffix(name, "."+field.Name())
 			})
