@@ -26,7 +26,10 @@ pub fn Setups.steps(
   is_wanted: fn(Int) -> Bool,
   are_together: fn(Int, Int) -> Bool,
 ) -> List<(Size, Size)> {
+  // allow(slow-guard): the search takes longer than the guard.
   is_reached = @uses.reached_along(@starts, are_together)
+
+  // allow(slow-guard): the search takes longer than the guard.
   reaches_variable = @users.reached_along(@variables.filter(is_wanted), are_together)
   var steps = List<(Size, Size)>()
   for from in 0..is_reached.size {

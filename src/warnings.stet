@@ -65,6 +65,7 @@ fn warnings_about(plan: Plan, needs: Needs, package: Size) -> List<Warning> {
     code.declarations[index].kind == :variable and code.declarations[index].name != "_"
   })
 
+  // allow(slow-guard): the search takes longer than the guard.
   firsts = needs.network.graph.first_goal(variables.map(index => Int(index)))
   if not misses_nothing(code, variables, firsts) { panic("a way to a variable was missed") }
   prove every route: List<Size> {
