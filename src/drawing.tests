@@ -3,7 +3,8 @@
 import random
 import ./pins { Pin, Problem }
 import ./source {
-  Bond, BondKind, Declaration, DirectUse, File, Kind, NameGroup, PrivateName, Reference, Source,
+  BlankImport, Bond, BondKind, Declaration, DirectUse, File, Kind, NameGroup, PrivateName,
+  Reference, Source,
 }
 
 pub data Drawing { files: List<File>, truth: Source }
@@ -32,6 +33,7 @@ type Draft {
   references: List<Reference> = [],
   direct_uses: List<DirectUse> = [],
   bonds: List<Bond> = [],
+  blank_imports: List<BlankImport> = [],
   private_names: List<PrivateName> = [],
   // Each name, public or not, with a declaration that mentions it.
   mentions: List<(Text, Size)> = [],
@@ -56,6 +58,7 @@ pub fn draw(seed: u32, size: Size) -> Drawing {
     direct_uses: draft.direct_uses,
     bonds: draft.bonds,
     name_groups: draft.name_groups(),
+    blank_imports: draft.blank_imports,
     skipped_files: [],
   }
 
@@ -122,6 +125,12 @@ fn Draft.choose_item(edit self, size: Size) {
 fn Draft.start_file(edit self) {
   @files.push(File { name: "f{@files.size.zero_pad(3)}.go", contents: [] })
   @write("package drawn")
+
+  // Only unsafe can be imported with no installation of Go.
+  while @rng.below(4) == 0 {
+    @write([`import _ "unsafe"`, "import (_ `unsafe`)"][@rng.below(2)])
+    @blank_imports.push(BlankImport { path: "unsafe", place: @place() })
+  }
 }
 
 fn Draft.write(edit self, line: Str) { @files[@files.size - 1].contents.extend("{line}\n") }

@@ -133,6 +133,7 @@ fn nameless_source(
     direct_uses: [],
     bonds,
     name_groups,
+    blank_imports: [],
     skipped_files: [],
   }
 }

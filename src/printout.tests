@@ -55,6 +55,11 @@ pub fn check_plan(problem: Problem, printed: Str) -> Int {
     )
   }
 
+  blanks = problem.code.blank_imports.map(it => "{it.path} ({it.place})")
+  if not blanks.is_empty() {
+    ending.push("Not placed, as imported only for their effects: {blanks.join(", ")}")
+  }
+
   expect summary.map(line => copy line) == ending
   count
 }

@@ -42,6 +42,10 @@ pub data PrivateName { name: Text, place: Text, declaration: Size, fields: List<
 pub data NameGroup { names: List<PrivateName>, mentions: List<Size> }
   where names.size > 0, mentions.size > 0, names.all(name => mentions.has(name.declaration))
 
+// An import such as `_ "image/png"`. No declaration uses it, so nothing says which package needs
+// it.
+pub data BlankImport { path: Text, place: Text }
+
 // A declaration is known everywhere by its index in `declarations`.
 pub data Source {
   package_name: Text,
@@ -50,6 +54,7 @@ pub data Source {
   direct_uses: List<DirectUse>,
   bonds: List<Bond>,
   name_groups: List<NameGroup>,
+  blank_imports: List<BlankImport>,
   // The files that the Go compiler wouldn't build here, such as tests.
   skipped_files: List<Text>,
 }
