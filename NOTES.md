@@ -4,7 +4,6 @@
 - **Which calls make a blank variable start-up code?** Here it's any that's written in its value, so
   `var _ Payer = new(Card)` counts, and so do `var _ = func() { f() }`, which never runs, and the `_`
   of `var a, _ = f()`. Leaving out the first two would save some needless warnings.
-- **Should a plan mention blank imports?** `import _ "image/png"` is given to no package.
 - **Does an embedded field belong in the warning about encoders?** With `type Account struct{ token }`,
   the make-public line names only the type `token`, but the field becomes public too, and may start to
   appear in JSON. So by rule 8 it's listed, as `Account.token`, at its type's place in the order.
@@ -58,7 +57,8 @@
 - The warnings end the listing of the package that holds the start-up code, in the order of its
   declarations and then by the other package's name.
 - After the count of private names, one line lists the fields that become public, in the order of the
-  make-public lines. It's omitted if there are none.
+  make-public lines. The next lists every blank import in the files that were read, by file name and
+  then position. Each is omitted if it would list nothing.
 - A package named `main` is never imported. A command's `func main` is pinned there, unless a pin puts
   it elsewhere.
 - A pin applies to every declaration with that name or place, so `init` means all of them. Pinning one

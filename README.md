@@ -91,6 +91,9 @@ warnings are needless. And they miss these:
 its end, whatever their tags. That includes an embedded field, such as `Account.token`, which becomes
 public when its type `token` does.
 
+**A blank import,** such as `import _ "image/png"`, is given to no package. The plan lists each one as
+"Not placed", for you to copy to the packages that need it.
+
 ## How it works
 Go's go/parser and go/types find what refers to what (src/gopackage). The rest is Stet. It binds
 inseparable declarations into units, stacks the packages in an order that the pins allow, and puts

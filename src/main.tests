@@ -439,6 +439,33 @@ test "fields come in the order of the make-public lines, and an embedded one at 
   expect_plan([("a.go", code)], "web=Form,Show billing=Card,Account", listing)
 }
 
+test "a plan ends with the fields, the blank imports that were read and the files that weren't"
+    with scenarios {
+  files = [
+    ("b.go", `package shop; import (u "unsafe"; _ "unsafe"); var Size = u.Sizeof(Card{}.number)`),
+    ("a.go", `package shop; import _ "unsafe"; type Card struct{ number int }`),
+    ("a_test.go", `package shop; import _ "embed"`),
+    ("a.s", "not Go"),
+  ]
+  listing = """
+    package billing
+      type Card (a.go:1, pinned)
+      make public: Card.number (a.go:1), for web
+
+    package web
+      imports billing
+      var Size (b.go:1, pinned)
+
+    Divided the 2 declarations of shop into 2 packages.
+    1 private name must become public.
+    Once public, these fields are seen by JSON and other encoders: Card.number
+    Not placed, as imported only for their effects: unsafe (a.go:1), unsafe (b.go:1)
+    Left out, as tests or not built on this system: a_test.go
+
+    """
+  expect_plan(files, "billing=Card web=Size", listing)
+}
+
 // `exposed` is none for a refusal.
 data DrawnRun { problem: Problem, printed: Text, exposed: Int? }
 
@@ -476,11 +503,11 @@ test "a drawn package is truly divided in more, or truly refused" (seed: u32) wi
 
 test "drawn packages reach every kind of line" with scenarios {
   with_tool(() => {
-    runs = List.filled_by(200, seed => run_drawn(u32(seed), 24, 4))
-    expect runs.count(ran => ran.exposed is not none) >= 100
+    runs = List.filled_by(400, seed => run_drawn(u32(seed), 24, 4))
+    expect runs.count(ran => ran.exposed is not none) >= 200
 
     lines = runs.flat_map(ran => ran.printed.lines().map(line => copy line))
-    expect lines.count(line => line.cut_text(", for ").1?.contains(", ") else false) >= 20
+    expect lines.count(line => line.cut_text(", for ").1?.contains(", ") else false) >= 40
     expect lines.count(line => line.starts_with("  check start-up: init ")) >= 10
     expect lines.count(line => line.starts_with("  check start-up: _ ")) >= 10
     for phrase in ["force a circle", "can import main", "its type", "one list", "const group"] {

@@ -114,6 +114,11 @@ fn summarize(plan: Plan) -> List<Text> {
   ]
   fields = plan.exposed_fields()
   if not fields.is_empty() { lines.push(describe_fields(fields)) }
+  if not code.blank_imports.is_empty() {
+    imports = code.blank_imports.map(it => "{it.path} ({it.place})")
+    lines.push("Not placed, as imported only for their effects: {imports.join(", ")}")
+  }
+
   if not code.skipped_files.is_empty() {
     lines.push("Left out, as tests or not built on this system: {code.skipped_files.join(", ")}")
   }

@@ -39,6 +39,9 @@ func ReadWithLibrary(files []File, goroot string) (Source, error) {
 			names := mapped(g.Names, func(n gopackage.PrivateName) PrivateName { return PrivateName(n) })
 			return NameGroup{Names: names, Mentions: g.Mentions}
 		}),
+		BlankImports: mapped(p.BlankImports, func(i gopackage.BlankImport) BlankImport {
+			return BlankImport(i)
+		}),
 		SkippedFiles: p.SkippedFiles,
 	}, nil
 }

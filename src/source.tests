@@ -329,6 +329,7 @@ test "a drawn package is read as it was written" (seed: u32) {
   expect Set.of(code.direct_uses) == Set.of(drawn.truth.direct_uses)
   expect Set.of(code.bonds) == Set.of(drawn.truth.bonds)
   expect code.name_groups == drawn.truth.name_groups
+  expect code.blank_imports == drawn.truth.blank_imports
 }
 
 fn read_importing(code: Str) -> Source {

@@ -12,6 +12,20 @@ import (
 	"path/filepath"
 )
 
+// A BlankImport is a package that's imported only for its effects.
+type BlankImport struct {
+	Path, Place string
+}
+
+func (p *Package) findBlankImports(file *ast.File) {
+	for _, spec := range file.Imports {
+		if spec.Name != nil && spec.Name.Name == "_" {
+			path := p.info.PkgNameOf(spec).Imported().Path()
+			p.BlankImports = append(p.BlankImports, BlankImport{path, p.place(spec.Pos())})
+		}
+	}
+}
+
 // standardLibrary type-checks packages from the source in a Go installation. go/importer would do
 // that only for the installation that built this program, and may run the go command.
 //

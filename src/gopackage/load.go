@@ -28,6 +28,7 @@ type Package struct {
 	DirectUses   []DirectUse
 	Bonds        []Bond
 	NameGroups   []NameGroup
+	BlankImports []BlankImport
 	SkippedFiles []string
 
 	fileSet       *token.FileSet
@@ -49,6 +50,7 @@ func Load(files []File, goroot string) (*Package, []string) {
 	}
 	for _, file := range syntax {
 		p.declareAll(file)
+		p.findBlankImports(file)
 	}
 	p.bindMethods()
 	p.findReferences()
