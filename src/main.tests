@@ -364,28 +364,26 @@ test "each piece of start-up code gets one warning for each package that it lead
   expect_plan([("shop.go", shop)], "money=Scale billing=Fee,Discount web=Setup,limit", listing)
 }
 
+const card = """
+  package shop
+
+  type Card struct \{
+    Holder string
+    number string
+    code   string
+  }
+
+  func (c Card) valid() bool \{ return c.code != "" }
+
+  func Mask(c Card) string \{
+    if !c.valid() \{
+      return ""
+    }
+    return c.number[:4]
+  }
+  """
+
 test "a field that becomes public gets a warning, and a method doesn't" with scenarios {
-  card = """
-    package shop
-
-    type Card struct \{
-      Holder string
-      number string
-      code   string
-    }
-
-    func (c Card) valid() bool \{ return c.code != "" }
-
-    func Mask(c Card) string \{
-      if !c.valid() \{
-        return ""
-      }
-      return c.number[:4]
-    }
-    """
-  card_test = """
-    package shop
-    """
   listing = """
     package billing
       type Card (card.go:3, pinned)
@@ -403,7 +401,11 @@ test "a field that becomes public gets a warning, and a method doesn't" with sce
     Left out, as tests or not built on this system: card_test.go
 
     """
-  expect_plan([("card.go", card), ("card_test.go", card_test)], "billing=Card web=Mask", listing)
+  expect_plan(
+    [("card.go", card), ("card_test.go", "package shop")],
+    "billing=Card web=Mask",
+    listing,
+  )
 }
 
 test "fields come in the order of the make-public lines, and an embedded one at its type's"
@@ -464,6 +466,15 @@ test "a plan ends with the fields, the blank imports that were read and the file
 
     """
   expect_plan(files, "billing=Card web=Size", listing)
+}
+
+test "a package's name that Go wouldn't accept is refused" with scenarios {
+  (pins, name) = each(("billing=Card my-web=Mask", "my-web"), ("func=Card web=Mask", "func"))
+  with_tool(() => {
+    scenarios.write_file("given/card.go", card)
+    expect run_command("given {pins}")
+      == refusal("Go doesn't accept \"{name}\" as a package's name")
+  })
 }
 
 // `exposed` is none for a refusal.
