@@ -7,8 +7,6 @@
 - **Does an embedded field belong in the warning about encoders?** With `type Account struct{ token }`,
   the make-public line names only the type `token`, but the field becomes public too, and may start to
   appear in JSON. So by rule 8 it's listed, as `Account.token`, at its type's place in the order.
-- **Does a new package's name have to be one that Go accepts?** Here it's any label, so a path such as
-  `internal/billing` works, but so do `func` and `a, b`. The alternative is to refuse those.
 
 ## Rules that must always hold
 1. Every declaration lands in exactly one package.
@@ -59,6 +57,8 @@
 - After the count of private names, one line lists the fields that become public, in the order of the
   make-public lines. The next lists every blank import in the files that were read, by file name and
   then position. Each is omitted if it would list nothing.
+- A new package's name has to be one that Go accepts after `package`. Any other is a bad argument, and
+  is quoted on standard error. Spaces around it don't count.
 - A package named `main` is never imported. A command's `func main` is pinned there, unless a pin puts
   it elsewhere.
 - A pin applies to every declaration with that name or place, so `init` means all of them. Pinning one

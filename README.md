@@ -11,6 +11,7 @@ the folder tmp/main.foreign, which has to stay beside it.
     tmp/main [--goroot DIR] FOLDER PACKAGE=NAME,NAME... PACKAGE=NAME...
 
 - Name at least two packages. The part that stays behind counts as one.
+- A PACKAGE is a name that Go accepts after `package`, so not a keyword, `_` or a path.
 - A NAME is a declaration (`Invoice`), a method (`Invoice.Add`) or a place (`billing.go:15`).
 - The package has to be self-contained. It may import the standard library if you pass
   `--goroot "$(go env GOROOT)"`.

@@ -75,6 +75,7 @@ fn run(options: Options) -> u8 {
   }
 
   code = read_source(options)
+  pins.refuse_bad_package_names(options.pins) catch e { fail Failure.bad_input([e.message()]) }
   problem = Problem.from_arguments(code, options.pins) catch e {
     fail Failure.bad_input([e.message()])
   }

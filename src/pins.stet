@@ -1,6 +1,6 @@
 // The engineers' wishes, checked against the source. Each argument, such as
 // `billing=Invoice,Charge`, names a new package and some declarations that have to be in it.
-import ./source { Declaration, Source }
+import ./source { Declaration, GoReader, Source }
 
 pub data Pin { declaration: Size, package: Size }
 
@@ -22,6 +22,7 @@ pub fn Problem.main_package(self) -> Size? { @packages.find_where(name => name =
 
 pub type BadPin =
   | malformed(argument: Text)
+  | bad_package_name(name: Text)
   | unknown(name: Text)
   | pinned_twice(name: Text, first: Text, second: Text)
   | too_few_packages
@@ -29,10 +30,22 @@ pub type BadPin =
 pub fn BadPin.message(self) -> Text {
   match self {
     :malformed(argument) => "expected PACKAGE=NAME,NAME... but got \"{argument}\""
+    :bad_package_name(name) => "Go doesn't accept \"{name}\" as a package's name"
     :unknown(name) => "nothing is declared as or at \"{name}\""
     :pinned_twice(name, first, second) => "{name} is pinned to both {first} and {second}"
     :too_few_packages =>
       "pin declarations to at least two packages (the part that stays behind counts as one)"
+  }
+}
+
+// This asks Go, so it's apart from `from_arguments`, which claims call. That refuses an argument
+// with no name at all.
+pub fn refuse_bad_package_names(arguments: [Text]) {
+  for argument in arguments {
+    (name, some(_)) = argument.cut('=') else continue
+    if not name.is_blank() and not GoReader.is_package_name(name.trim()) {
+      fail BadPin.bad_package_name(name.trim())
+    }
   }
 }
 

@@ -2,6 +2,7 @@
 package main
 
 import (
+	"go/token"
 	"strings"
 
 	"untangle/src/gopackage"
@@ -44,6 +45,10 @@ func ReadWithLibrary(files []File, goroot string) (Source, error) {
 		}),
 		SkippedFiles: p.SkippedFiles,
 	}, nil
+}
+
+func IsPackageName(name string) bool {
+	return token.IsIdentifier(name) && name != "_"
 }
 
 func mapped[From, To any](items []From, convert func(From) To) []To {

@@ -71,4 +71,7 @@ pub port GoReader {
 
   // The same, for files that import the standard library of the Go installation in `goroot`.
   read_with_library(files: [File], goroot: grants.Readable) readonly -> Source fails Invalid
+
+  // Whether Go accepts the name after `package`.
+  is_package_name(name: Str) readonly -> Bool
 }
