@@ -78,7 +78,8 @@ Billing then starts up before that code runs, and never runs it if it's used alo
 code yourself, pin it by its place.
 
 These rules are guesses. They can't tell reading a variable from setting it, so some moves and
-warnings are needless. And they miss these:
+warnings are needless. An `init` that reads `Rates` and also registers handlers may still take those
+to billing, unless you pin it or split it in two. And the rules miss these:
 - A named variable whose value has side effects, such as `var ok = register()`, isn't start-up code.
   Nor is `var _ = <-ready`, which has no call. Neither joins anything or gets a warning.
 - A function or a pointer that other code stores as it runs isn't followed, and nor is the method
@@ -103,7 +104,8 @@ best set of units into one package, or shifting a package to another place in th
 
 It plans net/http in under 2 seconds, and 50,000 declarations in 8 packages in about 20. The time
 grows with the square of the number of packages. It's also slow on many thousands of interfaces that
-differ only in the signatures of their methods.
+differ only in the signatures of their methods. Go's own type checker can take over ten minutes on
+50,000 functions that each lead to most of the others.
 
 ## What's proved, checked and tested
 The proofs and checks start from the declarations, references, bonds and private names that the Go
@@ -137,8 +139,9 @@ The proofs stop where a list or a name is turned into the words of a line.
   satisfying the same interfaces (generic ones aside). Each field that was exported has to be in the
   warning. The new code isn't run, so nothing checks the order in which variables and `init` functions
   start up, or what else reflection sees.
-- **The wording,** including the totals and all of a refusal's text. Random packages of up to 60
-  declarations go from Go source through the command, and every line that it prints is checked.
+- **The wording,** including the totals, the lines about blank imports and files left out, and all of a
+  refusal's text. Random packages of up to 60 declarations go from Go source through the command, and
+  every line that it prints is checked.
 - **That pins with no conflict get a plan,** and not a crash. This is tried on random packages of up
   to 300 declarations, with up to 12 new packages, and on one of 50,000.
 - **How few names are exposed.** On random packages of up to 12 declarations, a search of every
