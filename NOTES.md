@@ -1,24 +1,25 @@
 # Notes
 
 ## Open questions about the spec
-- **Which calls make a blank variable start-up code?** Here it's any that's written in its value, so
-  `var _ Payer = new(Card)` counts, and so do `var _ = func() { f() }`, which never runs, and the `_`
-  of `var a, _ = f()`. Leaving out the first two would save some needless warnings.
-- **Does an embedded field belong in the warning about encoders?** With `type Account struct{ token }`,
-  the make-public line names only the type `token`, but the field becomes public too, and may start to
-  appear in JSON. So by rule 8 it's listed, as `Account.token`, at its type's place in the order.
+- **Should `--share` look harder for a way to hide a name outside the shared packages?** With three or
+  more packages, the search tries the lowest first. So code that hides a name by coming together may
+  do so in billing, though a middle package would have done as well. It's always been so, and the
+  ticket keeps the old rules, so that code is only marked extra. A pin takes it back.
 
 ## Rules that must always hold
 1. Every declaration lands in exactly one package.
 2. A method stays with its type.
 3. The proposed packages never import each other in a circle.
 4. Every pin is honored, or there's no plan.
-5. Pins are refused only if no division could honor them, and I'm shown the references that stop it.
+5. Pins are refused only if no division could honor them within these rules, and I'm shown the
+   references that stop it.
 6. No name that must become public is missing from the list, and none is listed unless the division
    parts it from something that uses it or has to match it.
 7. If a plan parts start-up code from a variable that it leads to, the plan warns me about that
    variable's package.
 8. No field becomes public without my being warned.
+9. A shared package never imports one that isn't shared, and nothing that it needs is marked extra.
+10. Once I remove the listed references, no shared pin leads to an outside pin, and no fewer would do.
 
 ## Other rules
 - Size plays no part. A package with one pin may get little else, and more pins are the way to steer it.
@@ -38,6 +39,8 @@
   otherwise start to satisfy an interface.
 - The list doesn't suggest new spellings, and a capitalized name that's already taken gets no warning.
 - *Start-up code* is an `init`, or a `var _ = …` whose value has a call. A conversion isn't a call.
+  Any call that's written in the value counts, as in `var _ Payer = new(Card)`, `var _ = func() { f() }`
+  and the `_` of `var a, _ = f()`.
 - It isn't inseparable from its variables, so pins may part them.
 - It joins the variables that it names, or that are named in the functions and methods that it
   calls by name, at any depth. A function that's only passed or stored isn't followed, whether it's
@@ -57,14 +60,41 @@
 - After the count of private names, one line lists the fields that become public, in the order of the
   make-public lines. The next lists every blank import in the files that were read, by file name and
   then position. Each is omitted if it would list nothing.
+- An embedded field becomes public with its type. With `type Account struct{ token }`, the make-public
+  line names only `token`, and the fields list `Account.token`, at its type's place in the order.
 - A new package's name has to be one that Go accepts after `package`. Any other is a bad argument, and
   is quoted on standard error. Spaces around it don't count.
 - A package named `main` is never imported. A command's `func main` is pinned there, unless a pin puts
   it elsewhere.
 - A pin applies to every declaration with that name or place, so `init` means all of them. Pinning one
   declaration to two packages is a bad argument.
-- A refusal shows one conflict. There may be others behind it.
+- A refusal shows one conflict, or one list of references to cut. There may be other conflicts behind it.
 - Tests, and files that aren't built on this system, are left out and named. Assembly files, subfolders
   and files that begin with `.` or `_` are ignored. None of these stops a plan.
 - A Go file that's a link to outside its folder is refused, though Go would follow it.
 - Source that Go's type checker rejects is refused, with Go's messages.
+
+## Other rules for `--share`
+- It may be repeated, and the names add up. Spaces around a name and repeated names don't count.
+- Sharing every package is a bad argument. So is a name that's empty, is `main` or isn't one of the
+  pins' packages, and that's quoted on standard error. A command's `main` counts as a package, so all
+  of its others can be shared.
+- A *shared pin* is a declaration that's pinned to a shared package. An *outside pin* is any other
+  that's pinned, including a command's `func main`. One declaration *leads to* another by any chain of
+  references and bonds.
+- The shared packages are listed before all others. Within that limit, the rules above apply.
+- A declaration in a shared package is *needed* if it's a shared pin, is start-up code in a shared
+  package, or one of those leads to it. Each other one is marked extra.
+- The line after "Divided" names the shared packages, sorted, and counts their declarations and the
+  extra ones. Its numbers are written as that line's are, as in "1,200 extra".
+- If a shared pin leads to an outside pin, the refusal lists the references to cut, even if the pins
+  have another conflict too. A reference is one declaration naming another, however often, and is shown
+  at its first place. A bond can't be cut.
+- Of the sets that are equally small, it's the one that leaves the shared pins leading to the most
+  declarations.
+- They're listed in the order of the referring declarations, by file name and then position, and then
+  by the other's name, with capitals first.
+- Each has a chain from a shared pin to an outside pin. It crosses that reference and no other listed
+  one, and is any shortest chain that does.
+- If bonds alone tie a shared pin to an outside pin, or none leads to one, any refusal is the same as
+  without the option.
