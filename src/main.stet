@@ -1,4 +1,4 @@
-// untangle [--goroot DIR] FOLDER PACKAGE=NAME,NAME...
+// untangle [--goroot DIR] [--share PACKAGE,PACKAGE...] FOLDER PACKAGE=NAME,NAME...
 //
 // Proposes how to divide the Go package in a folder among the packages that the pins name.
 import cli
@@ -16,9 +16,12 @@ data Options {
   folder: cli.File,   // the folder that holds the package's Go files
   pins: List<Text>,   // a new package and what has to be in it, as in billing=Invoice,Charge
   goroot: cli.File?,  // where Go is installed, if the package imports its standard library
+  share: List<Text>,  // packages to hand over without the others, as in billing,money
 }
 
-Options is cli.Cli { folder as "FOLDER", pins as "PIN", goroot as "--goroot DIR" }
+Options is cli.Cli {
+  folder as "FOLDER", pins as "PIN", goroot as "--goroot DIR", share as "--share PACKAGES"
+}
 
 // The ways that a run can fail. Each one holds the lines to show to the user.
 type Failure = bad_input(List<Text>) | output_lost(Text)
@@ -64,19 +67,20 @@ fn run(options: Options) -> u8 {
   claim if succeeds {
     any read_source(_) returned code {
       any planner.solve(problem) returned outcome {
-        problem == Problem.from_arguments(code, options.pins) and match outcome {
-          :divided(plan) =>
-            result == 0 and io.printed() == to_text(report.describe_plan(plan)).bytes
-          :refused(conflict) =>
-            result == 1 and io.printed() == to_text(report.explain_conflict(conflict)).bytes
-        }
+        problem == Problem.from_arguments(code, options.pins).sharing(options.share)
+          and match outcome {
+            :divided(plan) =>
+              result == 0 and io.printed() == to_text(report.describe_plan(plan)).bytes
+            :refused(conflict) =>
+              result == 1 and io.printed() == to_text(report.explain_conflict(conflict)).bytes
+          }
       }
     }
   }
 
   code = read_source(options)
   pins.refuse_bad_package_names(options.pins) catch e { fail Failure.bad_input([e.message()]) }
-  problem = Problem.from_arguments(code, options.pins) catch e {
+  problem = Problem.from_arguments(code, options.pins).sharing(options.share) catch e {
     fail Failure.bad_input([e.message()])
   }
 

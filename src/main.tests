@@ -477,6 +477,20 @@ test "a package's name that Go wouldn't accept is refused" with scenarios {
   })
 }
 
+test "only some of the pins' packages can be shared, and never main" with scenarios {
+  with_tool(() => {
+    expect run_command("--share biling shop billing=Invoice shop=Latest")
+      == refusal(`can't share "biling", as it isn't one of the pins' packages`)
+    expect run_command("--share= shop billing=Invoice shop=Latest")
+      == refusal(`can't share "", as it isn't one of the pins' packages`)
+    expect run_command("--share billing,shop shop billing=Invoice shop=Latest")
+      == refusal("can't share every package, as at least one has to stay behind")
+    expect run_command("--share main tool billing=pay")
+      == refusal(`can't share "main", as no package can import it`)
+    expect run_command("--share billing tool billing=pay").exit_code == 0
+  })
+}
+
 // `exposed` is none for a refusal.
 data DrawnRun { problem: Problem, printed: Text, exposed: Int? }
 

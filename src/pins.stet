@@ -4,9 +4,11 @@ import ./source { Declaration, GoReader, Source }
 
 pub data Pin { declaration: Size, package: Size }
 
-// A package is known everywhere by its index in `packages`.
-pub data Problem { code: Source, packages: List<Text>, pins: List<Pin> }
+// A package is known everywhere by its index in `packages`. Those in `shared` are to be handed over
+// without the others.
+pub data Problem { code: Source, packages: List<Text>, pins: List<Pin>, shared: List<Size> = [] }
   where pins.all(pin => pin.declaration < code.declarations.size and pin.package < packages.size),
+    shared.all(package => package < packages.size),
     packages.size >= 2,
     every j in 0..packages.size {
       every i in 0..j { packages[i] != packages[j] }
@@ -26,6 +28,9 @@ pub type BadPin =
   | unknown(name: Text)
   | pinned_twice(name: Text, first: Text, second: Text)
   | too_few_packages
+  | unknown_shared(name: Text)
+  | main_shared
+  | everything_shared
 
 pub fn BadPin.message(self) -> Text {
   match self {
@@ -35,6 +40,9 @@ pub fn BadPin.message(self) -> Text {
     :pinned_twice(name, first, second) => "{name} is pinned to both {first} and {second}"
     :too_few_packages =>
       "pin declarations to at least two packages (the part that stays behind counts as one)"
+    :unknown_shared(name) => "can't share \"{name}\", as it isn't one of the pins' packages"
+    :main_shared => "can't share \"main\", as no package can import it"
+    :everything_shared => "can't share every package, as at least one has to stay behind"
   }
 }
 
@@ -201,4 +209,29 @@ fn refuse_double_pins(code: Source, packages: [Text], pins: [Pin]) {
       fail BadPin.pinned_twice(name, packages[first], packages[pin.package])
     }
   }
+}
+
+// Each argument, such as `billing,money`, names some packages to share.
+pub fn Problem.sharing(take self, arguments: [Text]) -> Problem {
+  claim if succeeds { result == Problem { ..old self, shared: result.shared } }
+  claim if succeeds {
+    every package, name in result.packages {
+      result.shared.has(package) == any argument in arguments {
+        any part in argument.bytes.parts(',') { part.trim() == name.bytes }
+      }
+    }
+  }
+
+  var shared = List<Size>()
+  for argument in arguments {
+    for name in argument.split(',').list() { shared.push_unique(@package_to_share(name.trim())) }
+  }
+
+  if shared.size == @packages.size { fail BadPin.everything_shared }
+  Problem { ..self, shared }
+}
+
+fn Problem.package_to_share(self, name: Str) -> Size {
+  if name == "main" { fail BadPin.main_shared }
+  @packages.find_where(other => other == name) else fail BadPin.unknown_shared(name)
 }

@@ -33,3 +33,22 @@ test "any other name is accepted, however unusual" {
   name = each("main", "init", "int", "nil", "Func", "_a", "__", "v2", "café", "請求", " spaced ")
   refuse_bad_package_names(["{name}=t"])
 }
+
+fn shared(arguments: [Text]) -> List<Text> {
+  problem = Problem.from_arguments(go("var A, B, C int"), ["a=A", "b=B", "c=C"]).sharing(arguments)
+  problem.shared.map(package => problem.packages[package])
+}
+
+test "shared names add up, and neither spaces nor repeats count" {
+  expect shared([]) == []
+  expect shared(["c", "a"]) == ["c", "a"]
+  expect shared([" b , b", "b,a ", "a"]) == ["b", "a"]
+}
+
+test "mistakes in the shared names are refused" {
+  expect shared([each("", " ", "a,", ",a", "a,,b")]) fails BadPin.unknown_shared("")
+  expect shared(["a", " A"]) fails BadPin.unknown_shared("A")
+  expect shared(["a,b,c,d"]) fails BadPin.unknown_shared("d")
+  expect shared(["a, main"]) fails BadPin.main_shared
+  expect shared(["c,a", "a,b"]) fails BadPin.everything_shared
+}
