@@ -71,6 +71,8 @@ fn run(options: Options) -> u8 {
           and match outcome {
             :divided(plan) =>
               result == 0 and io.printed() == to_text(report.describe_plan(plan)).bytes
+            :entangled(cuts) =>
+              result == 1 and io.printed() == to_text(report.explain_cuts(cuts)).bytes
             :refused(conflict) =>
               result == 1 and io.printed() == to_text(report.explain_conflict(conflict)).bytes
           }
@@ -88,6 +90,10 @@ fn run(options: Options) -> u8 {
     :divided(plan) => {
       print_lines(report.describe_plan(plan))
       0
+    }
+    :entangled(cuts) => {
+      print_lines(report.explain_cuts(cuts))
+      1
     }
     :refused(conflict) => {
       print_lines(report.explain_conflict(conflict))

@@ -173,12 +173,16 @@ test "a Go error of several lines is shown as several lines" with scenarios {
   })
 }
 
-// Runs the command on a package with these files, and expects this plan and no complaint.
-fn expect_plan(files: [(Str, Str)], pins: Str, listing: Str) {
+// Runs the command on a package with these files, and expects this output and no complaint.
+fn expect_output(files: [(Str, Str)], arguments: Str, exit_code: u8, stdout: Str) {
   with_tool(() => {
     for (name, code) in files { scenarios.write_file("given/{name}", code) }
-    expect run_command("given {pins}") == CommandResult { stdout: listing }
+    expect run_command("given {arguments}") == CommandResult { exit_code, stdout }
   })
+}
+
+fn expect_plan(files: [(Str, Str)], arguments: Str, listing: Str) {
+  expect_output(files, arguments, 0, listing)
 }
 
 test "an init that registers handlers stays with them, whatever they read" with scenarios {
@@ -488,6 +492,131 @@ test "only some of the pins' packages can be shared, and never main" with scenar
     expect run_command("--share main tool billing=pay")
       == refusal(`can't share "main", as no package can import it`)
     expect run_command("--share billing tool billing=pay").exit_code == 0
+  })
+}
+
+fn expect_mailing_refused(arguments: Str, explanation: Str) {
+  billing = """
+    package shop
+
+    type Invoice struct\{ ID int }
+
+    func (i Invoice) Send() \{ notify(i.ID) }
+    """
+  mail = """
+    package shop
+
+    var sent int
+
+    func notify(id int) \{ sent++; App.Outbox = append(App.Outbox, id) }
+    """
+  shop = """
+    package shop
+
+    var App struct\{ Outbox []int }
+    """
+  files = [("billing.go", billing), ("mail.go", mail), ("shop.go", shop)]
+  expect_output(files, arguments, 1, explanation)
+}
+
+test "if shared code needs the rest, the refusal says what to cut" with scenarios {
+  explanation = """
+    The pins can't be honored, as shared code needs the rest: 1 reference to cut
+
+    cut notify -> App (mail.go:5), because
+      Invoice is pinned to billing
+      Invoice is bound to Invoice.Send (billing.go:5), as a method stays with its type
+      Invoice.Send refers to notify (billing.go:5)
+      notify refers to App (mail.go:5)
+      App is pinned to shop
+
+    """
+  expect_mailing_refused("--share billing billing=Invoice shop=App", explanation)
+}
+
+test "if bonds alone tie shared code to the rest, the refusal is the old one" with scenarios {
+  explanation = """
+    The pins can't be honored, as they force a circle: billing -> shop -> billing
+
+    billing depends on shop, because
+      Invoice is pinned to billing
+      Invoice is bound to Invoice.Send (billing.go:5), as a method stays with its type
+      Invoice.Send is pinned to shop
+
+    shop depends on billing, because
+      Invoice.Send is pinned to shop
+      Invoice.Send refers to Invoice (billing.go:5)
+      Invoice is pinned to billing
+
+    """
+  expect_mailing_refused("--share billing billing=Invoice shop=Invoice.Send", explanation)
+}
+
+test "every reference to cut is listed, even if the pins force a circle too" with scenarios {
+  billing = """
+    package shop
+
+    func Charge(n int) int \{ return tax(n) + fee(n) }
+
+    func tax(n int) int \{ audit(); return n / 5 }
+
+    func fee(n int) int \{ return n / 100 }
+
+    func Refund(n int) int \{
+      audit()
+      return -n - Discount - Discount
+    }
+
+    func Quote(n int) int \{ return tax(n) }
+    """
+  shop = """
+    package shop
+
+    var Discount int
+    var Visits, Errors int
+    var Log []string
+
+    func audit() \{ record() }
+
+    func record() \{ Log = nil; flush(); Visits++ }
+
+    func flush() \{ Log = nil }
+
+    func Serve() int \{ return Charge(1) }
+    """
+  explanation = """
+    The pins can't be honored, as shared code needs the rest: 2 references to cut
+
+    cut Refund -> Discount (billing.go:11), because
+      Refund is pinned to billing
+      Refund refers to Discount (billing.go:11)
+      Discount is pinned to shop
+
+    cut audit -> record (shop.go:7), because
+      Refund is pinned to billing
+      Refund refers to audit (billing.go:10)
+      audit refers to record (shop.go:7)
+      record refers to Log (shop.go:9)
+      Log is pinned to shop
+
+    """
+  arguments = "--share billing billing=Charge,Refund,Quote shop=Serve,Discount,Errors,Log"
+  expect_output([("billing.go", billing), ("shop.go", shop)], arguments, 1, explanation)
+}
+
+test "a command's main function is an outside pin" with scenarios {
+  explanation = """
+    The pins can't be honored, as shared code needs the rest: 1 reference to cut
+
+    cut again -> main (a.go:4), because
+      again is pinned to billing
+      again refers to main (a.go:4)
+      main is pinned to main
+
+    """
+  with_tool(() => {
+    expect run_command("--share billing tool billing=again")
+      == CommandResult { exit_code: 1, stdout: explanation }
   })
 }
 

@@ -19,6 +19,16 @@ pub fn Problem.pinned_to(self, package: Int) -> List<Int> {
   @pins.filter(pin => pin.package == package).map(pin => Int(pin.declaration))
 }
 
+// The declarations that are pinned to a shared package.
+pub fn Problem.shared_pins(self) -> List<Int> {
+  @pins.filter(pin => @shared.has(pin.package)).map(pin => Int(pin.declaration))
+}
+
+// The declarations that are pinned to any other.
+pub fn Problem.outside_pins(self) -> List<Int> {
+  @pins.filter(pin => not @shared.has(pin.package)).map(pin => Int(pin.declaration))
+}
+
 // The package named main, which Go doesn't let any other import.
 pub fn Problem.main_package(self) -> Size? { @packages.find_where(name => name == "main") }
 

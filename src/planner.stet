@@ -1,5 +1,6 @@
 // From the pins to a plan, or to the reason that there's none.
 import ./conflict { Conflict }
+import ./cuts { Cuts }
 import ./division { Division }
 import ./moves
 import ./needs { Needs }
@@ -7,15 +8,17 @@ import ./pins { Problem }
 import ./plan { Plan }
 import ./units { Units }
 
-pub type Outcome = divided(Plan) | refused(Conflict)
+pub type Outcome = divided(Plan) | entangled(Cuts) | refused(Conflict)
 
 pub fn solve(problem: Problem) -> Outcome {
   claim match result {
     :divided(plan) => plan.problem == problem
+    :entangled(cuts) => cuts.problem == problem
     :refused(conflict) => conflict.problem == problem
   }
 
   needs = Needs.of(problem.code)
+  if Cuts.find(problem, needs) is some(cuts) { return :entangled(cuts) }
   if Conflict.find(problem, needs) is some(conflict) { return :refused(conflict) }
 
   units = Units.bind(problem, needs)

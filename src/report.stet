@@ -1,5 +1,6 @@
 // What the user reads. Each function returns lines of text.
-import ./conflict { Conflict }
+import ./conflict { Chain, Conflict }
+import ./cuts { Cuts }
 import ./needs { Need }
 import ./pins { Pin, Problem }
 import ./plan { Export, Plan }
@@ -128,7 +129,6 @@ fn summarize(plan: Plan) -> List<Text> {
 
 pub fn explain_conflict(conflict: Conflict) -> List<Text> {
   packages = conflict.problem.packages
-  code = conflict.problem.code
   chains = conflict.obstacle.chains()
   route = chains.map(chain => packages[chain.start.package])
   reason: Text = match conflict.obstacle {
@@ -138,16 +138,40 @@ pub fn explain_conflict(conflict: Conflict) -> List<Text> {
 
   var lines: List<Text> = ["The pins can't be honored, as {reason}"]
   for chain in chains {
-    user = packages[chain.start.package]
-    used = packages[chain.end.package]
     lines.push("")
-    lines.push("{user} depends on {used}, because")
-    lines.push("  {code.declarations[chain.start.declaration].name} is pinned to {user}")
-    for step in chain.steps { lines.push("  {explain_need(code, step)}") }
-    lines.push("  {code.declarations[chain.end.declaration].name} is pinned to {used}")
+    lines.push("{packages[chain.start.package]} depends on {packages[chain.end.package]}, because")
+    lines.append(explain_chain(conflict.problem, chain))
   }
 
   lines
+}
+
+pub fn explain_cuts(cuts: Cuts) -> List<Text> {
+  code = cuts.problem.code
+  count = cuts.list.size.with_noun("reference", "references")
+  var lines: List<Text> = [
+    "The pins can't be honored, as shared code needs the rest: {count} to cut",
+  ]
+  for cut in cuts.list {
+    reference = code.references[cut.reference]
+    from = code.declarations[reference.from]
+    to = code.declarations[reference.to]
+    lines.push("")
+    lines.push("cut {from.name} -> {to.name} ({reference.place}), because")
+    lines.append(explain_chain(cuts.problem, cut.chain))
+  }
+
+  lines
+}
+
+fn explain_chain(problem: Problem, chain: Chain) -> List<Text> {
+  var lines: List<Text> = ["  {explain_pin(problem, chain.start)}"]
+  for step in chain.steps { lines.push("  {explain_need(problem.code, step)}") }
+  lines + ["  {explain_pin(problem, chain.end)}"]
+}
+
+fn explain_pin(problem: Problem, pin: Pin) -> Text {
+  "{problem.code.declarations[pin.declaration].name} is pinned to {problem.packages[pin.package]}"
 }
 
 fn explain_need(code: Source, need: Need) -> Text {

@@ -1,0 +1,55 @@
+import ./helpers { pinned_go }
+
+// The package x is shared. This gives each chain, with a bar where it's cut, as in "a b | c".
+fn cuts_for(code: Str, pins: Str) -> List<Text> {
+  problem = pinned_go(code, pins).sharing(["x"])
+  cuts = Cuts.find(problem, Needs.of(problem.code)) else return []
+  names = problem.code.declarations.map(it => it.name)
+  cuts.list.map(cut => {
+    var words: List<Text> = [names[cut.chain.start.declaration]]
+    for step in cut.chain.steps {
+      if step.cause == :reference(cut.reference) { words.push("|") }
+      words.push(names[step.to])
+    }
+
+    words.join(" ")
+  })
+}
+
+test "there's nothing to cut unless a shared pin leads to an outside pin" {
+  expect cuts_for("var a = c; var b = a + c; var c int", "x=a y=b") == []
+}
+
+test "one cut where the ways meet is better than one on each" {
+  expect cuts_for("var a = c; var b = c; var c = d; var d = e + f; var e, f int", "x=a,b y=e,f")
+    == ["a c | d e"]
+}
+
+test "of equally small sets, the one that leaves the most to share is taken" {
+  expect cuts_for("var a = b; var b = c; var c = d; var d int", "x=a y=d") == ["a b c | d"]
+}
+
+test "a name that's used many times is one reference" {
+  expect cuts_for("var a = b + b + b; var b = c + d; var c int; var d int", "x=a y=c,d")
+    == ["a | b c"]
+}
+
+test "a bond isn't cut, even where that would be cheaper" {
+  expect cuts_for(`type t int; func (t) m() { a(); b() }; func a() {}; func b() {}`, "x=t y=a,b")
+    == ["t t.m | a", "t t.m | b"]
+}
+
+test "no cut helps if bonds alone tie the pins, whatever else could be cut" {
+  expect cuts_for("var a, b, c = d, 0, 0; var d int", "x=b y=c,d") == []
+}
+
+test "cuts go by where the referring declaration is, and then by the other's name" {
+  expect cuts_for("var z = c + b + B; var a = b; var c int; var b int; var B int", "x=a,z y=b,c,B")
+    == ["z | B", "z | b", "z | c", "a | b"]
+}
+
+test "a chain goes the long way, rather than cross another cut" {
+  code = `func a() { b(); c() }; func b() { a(); d(); f() }; func c() {}; `
+    + `var d = e; var e = c; var f = g; var g = h; var h = c`
+  expect cuts_for(code, "x=a y=c") == ["a | b d e c", "a | c"]
+}
