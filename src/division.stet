@@ -11,6 +11,7 @@ pub data Division { stack: List<Size>, layer_of: List<Size> }
 pub fn Division.fit(units: Units, stack: [Size], wish: fn(Size) -> Size) -> Division? {
   if units.top_package is some(top) and stack.last() != top { return none }
   layers = layers_of(stack)
+  if units.shared.any(package => layers[package] >= units.shared.size) { return none }
 
   // A unit can't be below any pinned unit that it needs, directly or not.
   var floors = List<Size>()

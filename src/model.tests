@@ -99,6 +99,16 @@ pub fn solved_problem(seed: u32, package_count: Size, size: Size) -> (Problem, L
   (problem, homes)
 }
 
+// Shares at least one package, but not all of them, and never main.
+pub fn with_sharing(problem: Problem, seed: u32) -> Problem {
+  var rng = random.new(seed)
+  var shared = List.filled_by(problem.packages.size, package => Size(package))
+  shared.retain(package => problem.packages[package] != "main")
+  rng.shuffle(edit shared)
+  shared.truncate(1 + rng.below(problem.packages.size - 1))
+  Problem { ..problem, shared }
+}
+
 fn random_names(edit rng: random.Rng, references: [Reference], size: Size) -> List<NameGroup> {
   var name_groups = List<NameGroup>()
   for declaration in 0..size {
@@ -143,6 +153,9 @@ pub fn is_allowed(problem: Problem, homes: [Size]) -> Bool {
     and problem.code.bonds.all(bond => homes[bond.first] == homes[bond.second])
     and problem.code.references.all(r => {
       homes[r.from] == homes[r.to] or problem.packages[homes[r.to]] != "main"
+    })
+    and problem.code.references.all(r => {
+      problem.shared.has(homes[r.to]) or not problem.shared.has(homes[r.from])
     })
     and not has_circle(problem, homes)
 }

@@ -27,10 +27,19 @@ pub spec fn has_main_on_top(problem: Problem, layout: Layout) -> Bool {
   }
 }
 
+pub spec fn has_shared_at_bottom(problem: Problem, layout: Layout) -> Bool {
+  every shared in problem.shared {
+    every other, layer in layout.layers {
+      problem.shared.has(other) or (shared < layout.layers.size and layout.layers[shared] < layer)
+    }
+  }
+}
+
 pub spec fn obeys_rules(problem: Problem, layout: Layout) -> Bool {
   homes = layout.homes
   places_everything(problem, layout)
     and has_main_on_top(problem, layout)
+    and has_shared_at_bottom(problem, layout)
     and (every pin in problem.pins { homes[pin.declaration] == pin.package })
     and (every bond in problem.code.bonds { homes[bond.first] == homes[bond.second] })
     and every r in problem.code.references { may_use(layout, homes[r.from], homes[r.to]) }
@@ -52,6 +61,11 @@ pub fn Plan.checked(problem: Problem, layout: Layout) -> Plan? {
   if homes.any(home => home >= layers.size) { return none }
   if problem.main_package() is some(main) and layers.any(layer => layer > layers[main]) {
     return none
+  }
+
+  for other, layer in layers {
+    if problem.shared.has(other) { continue }
+    if problem.shared.any(shared => layers[shared] >= layer) { return none }
   }
 
   if problem.pins.any(pin => homes[pin.declaration] != pin.package) { return none }
@@ -91,7 +105,13 @@ pub proof fn main_is_never_imported(plan: Plan, user: Size, used: Size) {
   claim if plan.needs_import(user, used) { plan.problem.packages[used] != "main" }
 }
 
-// Each package once, after all those that it imports.
+// What's handed over has to compile without the rest.
+pub proof fn shared_imports_only_shared(plan: Plan, user: Size, used: Size) {
+  require plan.problem.shared.has(user), plan.needs_import(user, used)
+  claim plan.problem.shared.has(used)
+}
+
+// Each package once, after all those that it imports, with the shared ones first.
 pub fn Plan.bottom_up(self) -> List<Size> {
   claim result.size == @problem.packages.size
   claim every package in 0..@problem.packages.size { result.has(package) }
@@ -99,6 +119,12 @@ pub fn Plan.bottom_up(self) -> List<Size> {
   claim every i, user in result {
     every j, used in result {
       if @needs_import(user, used) { j < i }
+    }
+  }
+
+  claim every i, other in result {
+    every j, shared in result {
+      if @problem.shared.has(shared) and not @problem.shared.has(other) { j < i }
     }
   }
 

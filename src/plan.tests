@@ -16,6 +16,13 @@ test "a layout that obeys the rules becomes a plan" {
   expect is_accepted([0, 0, 0, 1], [0, 1])
 }
 
+test "a shared package has to be below the others, even if it imports none" {
+  problem = pinned_go("var A int; var B int", "x=A y=B").sharing(["x"])
+  expect Plan.checked(problem, Layout { homes: [0, 1], layers: [0, 1] }) is not none
+  expect Plan.checked(problem, Layout { homes: [0, 1], layers: [1, 0] }) is none
+  expect Plan.checked(problem, Layout { homes: [0, 1], layers: [0, 0] }) is none
+}
+
 test "a layout that breaks any rule is rejected" {
   expect not is_accepted([0, 0, 1], [0, 1])     // A declaration has no home.
   expect not is_accepted([0, 0, 2, 1], [0, 1])  // There's no such package.

@@ -29,10 +29,10 @@ pub fn solve(problem: Problem) -> Outcome {
 // Everything starts as high as it can, so the lower packages, which are the ones that others share,
 // get only what their pins need. Where the pins leave a choice, packages named earlier are lower.
 fn first_division(problem: Problem, needs: Needs, units: Units) -> Division {
-  order = needs.between_packages(problem).reverse_toposort() catch _ {
-    panic("pins with no conflict form no circle")
-  }
-
+  // The shared packages come out first, since with nothing to cut, they need none of the others.
+  packages = List.filled_by(problem.packages.size, package => package)
+  shared_first = packages.sorted_by(package => not problem.shared.has(package))
+  order = needs.between_packages(problem).postorder(shared_first)
   stack = order.map(package => Size(package)).sorted_by(package => units.top_package == package)
   Division.fit(units, stack, _ => stack.size - 1) else panic("the stack follows the pins")
 }

@@ -279,3 +279,72 @@ test "with no names to hide, a lower package gets only what its pins and their v
     }
   }
 }
+
+// Gives the packages from the bottom up, as in "y: c; x: a b".
+fn divided_sharing(code: Str, pins: Str, shared: Str) -> Text {
+  :divided(plan) = solve(pinned_go(code, pins).sharing([shared])) else panic("they were refused")
+  plan.bottom_up()
+    .map(package => {
+      names = plan.contents(package).map(index => plan.problem.code.declarations[index].name)
+      "{plan.problem.packages[package]}: {names.join(" ")}"
+    })
+    .join("; ")
+}
+
+test "a shared package stays at the bottom, even if that exposes a name" {
+  code = "var A = Use; var Use = rate; var B = rate; var rate int"
+  expect divided_sharing(code, each("x=A y=B", "y=B x=A"), "x") == "x: A Use rate; y: B"
+  expect divided_sharing(code, each("x=A y=B", "y=B x=A"), "y") == "y: Use B rate; x: A"
+}
+
+test "among shared packages, the pins choose the order, and not the option or the others' needs" {
+  code = "var A int; var B int; var Top = B"
+  expect divided_sharing(code, "top=Top x=A y=B", "y,x") == "x: A; y: B; top: Top"
+}
+
+test "imports are still turned around among shared packages, and among the others" {
+  code = "var A = Use; var Use = rate; var B = rate; var rate int; var C int"
+  expect divided_sharing(code, "z=C x=A y=B", "x,y") == "y: Use B rate; x: A; z: C"
+  expect divided_sharing(code, "x=A y=B z=C", "z") == "z: C; y: Use B rate; x: A"
+}
+
+test "with sharing, there's a valid plan whenever some division allows it" (seed: u32) {
+  var problem = model.random_problem(seed, each(2, 3, 4), 6)
+  problem.packages[0] = each("p0", "main")
+  expect compare_with_model(model.with_sharing(problem, seed)) >= 0
+}
+
+test "with one of two packages shared, no division exposes fewer names" (seed: u32) {
+  expect compare_with_model(model.with_sharing(model.random_problem(seed, 2, 9), seed)) == 0
+}
+
+test "with sharing among more packages, the search nearly always finds the best division" {
+  package_count = each(3, 4)
+  var misses = 0
+  for seed in 0..200 {
+    problem = model.with_sharing(model.random_problem(u32(seed), package_count, 7), u32(seed))
+    if compare_with_model(problem) > 0 { misses += 1 }
+  }
+
+  expect misses <= 2
+}
+
+test "the lowest packages of a large division can always be shared" (seed: u32) {
+  (size, package_count) = each((60, 12), (300, 6))
+  (solved, solution) = model.solved_problem(seed, package_count, size)
+  problem = solved.sharing(List.filled_by(1 + seed % 5, layer => "p{layer}"))
+  expect model.is_allowed(problem, solution)
+
+  :divided(plan) = solve(problem) else panic("the pins were refused")
+  expect model.is_allowed(problem, plan.layout.homes)
+}
+
+test "with sharing, start-up code still joins the variables that it can" {
+  package_count = each(2, 3)
+  for seed in 0..500 {
+    problem = model.problem_with_startup(u32(seed), package_count, 8)
+    if solve(model.with_sharing(problem, u32(seed))) is :divided(plan) {
+      expect_no_startup_left_behind(plan)
+    }
+  }
+}

@@ -21,6 +21,8 @@ pub data Units {
   setups: Setups,
   // The package that nothing may import, if there is one.
   top_package: Size?,
+  // The packages that have to be below all the others.
+  shared: List<Size>,
 }
 
 // The pins mustn't have a Conflict, so that no unit is pinned to two packages.
@@ -53,5 +55,12 @@ pub fn Units.bind(problem: Problem, needs: Needs) -> Units {
   }
 
   setups = Setups.of(problem.code)
-  Units { list, of_declaration, secrets, setups, top_package: problem.main_package() }
+  Units {
+    list,
+    of_declaration,
+    secrets,
+    setups,
+    top_package: problem.main_package(),
+    shared: problem.shared,
+  }
 }
