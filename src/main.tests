@@ -495,6 +495,148 @@ test "only some of the pins' packages can be shared, and never main" with scenar
   })
 }
 
+test "a shared package gets what it needs, even if that exposes more names" with scenarios {
+  billing = """
+    package shop
+
+    func Charge(n int) int \{ return Round(n) }
+    """
+  shop = """
+    package shop
+
+    var step = 5
+    var bias = 2
+
+    func Round(n int) int \{ return (n + bias) / step * step }
+
+    func Serve() \{ step, bias = 10, 5 }
+    """
+  listing = """
+    package billing
+      func Charge (billing.go:3, pinned)
+      var step (shop.go:3)
+      var bias (shop.go:4)
+      func Round (shop.go:6)
+      make public: step (shop.go:3), for shop
+      make public: bias (shop.go:4), for shop
+
+    package shop
+      imports billing
+      func Serve (shop.go:8, pinned)
+
+    Divided the 5 declarations of shop into 2 packages.
+    Shared in billing: 4 declarations, 0 extra.
+    2 private names must become public.
+
+    """
+  arguments = "--share billing billing=Charge shop=Serve"
+  expect_plan([("billing.go", billing), ("shop.go", shop)], arguments, listing)
+}
+
+test "shared code that isn't needed is marked extra" with scenarios {
+  billing = """
+    package shop
+
+    type Invoice struct\{ total int }
+
+    var Rate int
+
+    func (i *Invoice) Tax() int \{ return i.total * Rate / 100 }
+
+    func init() \{ Rate = standard() }
+
+    func Refund(i *Invoice) \{ i.total = Zero }
+
+    func standard() int \{ return 20 }
+
+    const Zero = 0
+    """
+  shop = """
+    package shop
+
+    var Country = "uk"
+
+    func init() \{
+      if Country == "ie" \{
+        Rate = 23
+      }
+    }
+
+    func Cancel(i *Invoice) \{ Refund(i) }
+    """
+  listing = """
+    package billing
+      type Invoice (billing.go:3, pinned)
+      var Rate (billing.go:5)
+      method Invoice.Tax (billing.go:7)
+      func init (billing.go:9)
+      func Refund (billing.go:11, extra)
+      func standard (billing.go:13)
+      const Zero (billing.go:15, extra)
+
+    package shop
+      imports billing
+      var Country (shop.go:3, pinned)
+      func init (shop.go:5)
+      func Cancel (shop.go:11, pinned)
+      check start-up: init (shop.go:5) may set Rate, but billing starts without it
+
+    Divided the 10 declarations of shop into 2 packages.
+    Shared in billing: 7 declarations, 2 extra.
+    0 private names must become public.
+
+    """
+  arguments = "--share billing billing=Invoice shop=Cancel,Country"
+  expect_plan([("billing.go", billing), ("shop.go", shop)], arguments, listing)
+}
+
+test "several shared packages come first, and are counted together" with scenarios {
+  shop = """
+    package shop
+
+    type Cents int
+
+    type Line struct\{ Price Cents }
+
+    type Invoice struct\{ Lines []Line }
+
+    func Serve() string \{ return Banner }
+
+    const Banner = "shop"
+    """
+  listing = """
+    package money
+      type Cents (shop.go:3, pinned)
+
+    package billing
+      imports money
+      type Line (shop.go:5)
+      type Invoice (shop.go:7, pinned)
+
+    package shop
+      func Serve (shop.go:9, pinned)
+      const Banner (shop.go:11)
+
+    Divided the 5 declarations of shop into 3 packages.
+    Shared in billing, money: 3 declarations, 0 extra.
+    0 private names must become public.
+
+    """
+  arguments = "--share money --share billing,money shop=Serve billing=Invoice money=Cents"
+  expect_plan([("shop.go", shop)], arguments, listing)
+}
+
+test "shared declarations are counted in the words of the line above" with scenarios {
+  users = List.filled_by(1200, i => "var V{i} = rate\n").join("")
+  with_tool(() => {
+    scenarios.write_file("given/a.go", "package p\nvar rate int\nvar Top int\n{users}")
+    expect run_command("--share x given x=rate y=Top").stdout
+      .contains("\nShared in x: 1,201 declarations, 1,200 extra.\n")
+    expect run_command("--share y given x=rate y=Top").stdout
+      .contains("\nShared in y: 1 declaration, 0 extra.\n")
+  })
+}
+
 fn expect_mailing_refused(arguments: Str, explanation: Str) {
   billing = """
     package shop

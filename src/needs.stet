@@ -9,6 +9,19 @@ pub type Cause = reference(Size) | bond(Size)
 
 pub data Need { from: Size, to: Size, cause: Cause }
 
+spec fn is_step(code: Source, from: Size, to: Size) -> Bool {
+  (any r in code.references { r.from == from and r.to == to })
+    or (any bond in code.bonds { bond.first == from and bond.second == to })
+    or (any bond in code.bonds { bond.second == from and bond.first == to })
+}
+
+// Each declaration on the route refers to the next, or is bound to it.
+pub spec fn is_route(code: Source, route: [Size]) -> Bool {
+  route.size > 0
+    and (every declaration in route { declaration < code.declarations.size })
+    and every i in 1..route.size { is_step(code, route[i - 1], route[i]) }
+}
+
 // Edge number n of the network is `list[n]`.
 pub data Needs { list: List<Need>, network: Network }
 

@@ -146,6 +146,21 @@ pub fn Plan.contents(self, package: Size) -> List<Size> {
   contents
 }
 
+// The declarations in all the shared packages.
+pub fn Plan.shared_contents(self) -> List<Size> {
+  claim every declaration in result { declaration < @layout.homes.size }
+  claim every declaration, home in @layout.homes {
+    result.has(declaration) == @problem.shared.has(home)
+  }
+
+  var contents = List<Size>()
+  for declaration, home in @layout.homes {
+    if @problem.shared.has(home) { contents.push(declaration) }
+  }
+
+  contents
+}
+
 spec fn has_no_repeats(packages: [Size]) -> Bool {
   every j in 0..packages.size {
     every i in 0..j { packages[i] != packages[j] }

@@ -1,6 +1,7 @@
 // What the user reads. Each function returns lines of text.
 import ./conflict { Chain, Conflict }
 import ./cuts { Cuts }
+import ./extras { find_extras }
 import ./needs { Need }
 import ./pins { Pin, Problem }
 import ./plan { Export, Plan }
@@ -10,25 +11,35 @@ import ./warnings { Warning, find_warnings }
 // The claims here say which lines there are. The wording of each is left to the tests.
 pub fn describe_plan(plan: Plan) -> List<Text> {
   claim result
-    == plan.bottom_up().flat_map(package => describe_package(plan, package, find_warnings(plan)))
-      + summarize(plan)
+    == plan.bottom_up().flat_map(package => {
+      describe_package(plan, package, find_extras(plan), find_warnings(plan))
+    }) + summarize(plan, find_extras(plan))
 
+  extras = find_extras(plan)
   warnings = find_warnings(plan)
   var lines = List<Text>()
-  for package in plan.bottom_up() { lines.append(describe_package(plan, package, warnings)) }
-  lines + summarize(plan)
+  for package in plan.bottom_up() {
+    lines.append(describe_package(plan, package, extras, warnings))
+  }
+
+  lines + summarize(plan, extras)
 }
 
-fn describe_package(plan: Plan, package: Size, warnings: [Warning]) -> List<Text> {
+fn describe_package(
+  plan: Plan,
+  package: Size,
+  extras: Set<Size>,
+  warnings: [Warning],
+) -> List<Text> {
   claim result
     == describe_heading(plan.problem, package, plan.imports(package))
-      + describe_contents(plan, package)
+      + describe_contents(plan, package, extras)
       + plan.problem.code.name_groups.flat_map(group => describe_exports(plan, group, package))
       + describe_warnings(plan, package, warnings)
       + [""]
 
   var lines = describe_heading(plan.problem, package, plan.imports(package))
-  lines.append(describe_contents(plan, package))
+  lines.append(describe_contents(plan, package, extras))
   for group in plan.problem.code.name_groups {
     lines.append(describe_exports(plan, group, package))
   }
@@ -36,16 +47,21 @@ fn describe_package(plan: Plan, package: Size, warnings: [Warning]) -> List<Text
   lines + describe_warnings(plan, package, warnings) + [""]
 }
 
-fn describe_contents(plan: Plan, package: Size) -> List<Text> {
+fn describe_contents(plan: Plan, package: Size, extras: Set<Size>) -> List<Text> {
   claim result.size == plan.contents(package).size
   claim every i, index in plan.contents(package) {
     is_pinned = plan.problem.pins.has(Pin { declaration: index, package })
-    result[i] == describe_declaration(plan.problem.code.declarations[index], is_pinned)
+    result[i]
+      == describe_declaration(plan.problem.code.declarations[index], is_pinned, extras.has(index))
   }
 
   pinned = Set.of(plan.problem.pinned_to(package))
   plan.contents(package).map(index => {
-    describe_declaration(plan.problem.code.declarations[index], pinned.has(index))
+    describe_declaration(
+      plan.problem.code.declarations[index],
+      pinned.has(index),
+      extras.has(index),
+    )
   })
 }
 
@@ -78,8 +94,8 @@ fn describe_heading(problem: Problem, package: Size, imports: [Size]) -> List<Te
   lines
 }
 
-fn describe_declaration(declaration: Declaration, is_pinned: Bool) -> Text {
-  mark = if is_pinned { ", pinned" } else { "" }
+fn describe_declaration(declaration: Declaration, is_pinned: Bool, is_extra: Bool) -> Text {
+  mark = if is_pinned { ", pinned" } else if is_extra { ", extra" } else { "" }
   "  {declaration.kind.keyword} {declaration.name} ({declaration.place}{mark})"
 }
 
@@ -103,7 +119,13 @@ fn describe_fields(fields: [Text]) -> Text {
   "Once public, these fields are seen by JSON and other encoders: {fields.join(", ")}"
 }
 
-fn summarize(plan: Plan) -> List<Text> {
+fn describe_sharing(plan: Plan, extras: Set<Size>) -> Text {
+  packages = name_packages(plan.problem, plan.problem.shared)
+  declarations = plan.shared_contents().size.with_noun("declaration", "declarations")
+  "Shared in {packages}: {declarations}, {extras.size.with_commas()} extra."
+}
+
+fn summarize(plan: Plan, extras: Set<Size>) -> List<Text> {
   claim plan.exposed_fields().is_empty() or result.has(describe_fields(plan.exposed_fields()))
 
   code = plan.problem.code
@@ -111,8 +133,9 @@ fn summarize(plan: Plan) -> List<Text> {
   names = plan.exposed().sum(group => group.names.size).with_noun("private name", "private names")
   var lines: List<Text> = [
     "Divided the {declarations} of {code.package_name} into {plan.problem.packages.size} packages.",
-    "{names} must become public.",
   ]
+  if not plan.problem.shared.is_empty() { lines.push(describe_sharing(plan, extras)) }
+  lines.push("{names} must become public.")
   fields = plan.exposed_fields()
   if not fields.is_empty() { lines.push(describe_fields(fields)) }
   if not code.blank_imports.is_empty() {

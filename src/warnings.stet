@@ -1,24 +1,11 @@
 // Where a plan parts start-up code from a variable that it may set. This casts a wider net than
 // joining does, and follows every reference and bond, whether or not anything is called.
-import ./needs { Needs }
+import ./needs { Needs, is_route }
 import ./plan { Plan }
 import ./source { Source }
 
 // `variable` is the first in `package` that the start-up code leads to.
 pub data Warning { startup: Size, package: Size, variable: Size }
-
-spec fn is_step(code: Source, from: Size, to: Size) -> Bool {
-  (any r in code.references { r.from == from and r.to == to })
-    or (any bond in code.bonds { bond.first == from and bond.second == to })
-    or (any bond in code.bonds { bond.second == from and bond.first == to })
-}
-
-// Each declaration on the route refers to the next, or is bound to it.
-spec fn is_route(code: Source, route: [Size]) -> Bool {
-  route.size > 0
-    and (every declaration in route { declaration < code.declarations.size })
-    and every i in 1..route.size { is_step(code, route[i - 1], route[i]) }
-}
 
 // The route leads from start-up code outside the package to a named variable inside it.
 spec fn is_risk(plan: Plan, route: [Size], package: Size) -> Bool {

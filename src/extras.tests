@@ -1,0 +1,40 @@
+import ./helpers { pinned_go }
+import ./planner
+
+// The package x is shared.
+fn extras(code: Str, pins: Str) -> List<Text> {
+  problem = pinned_go(code, pins).sharing(["x"])
+  :divided(plan) = planner.solve(problem) else panic("the pins were refused")
+  find_extras(plan).map(index => problem.code.declarations[index].name)
+}
+
+test "code that's drawn in to hide a name is extra, and so is what only it needs" {
+  code = "var Low = rate; var rate int; var Use = rate + C; var C int; var Top = Use; var Rest int"
+  expect extras(code, "x=Low y=Top") == ["Use", "C"]
+  expect extras(code, "x=Low,C y=Top") == ["Use"]
+  expect extras(code, "x=Low y=Top,C") == []
+}
+
+test "what's bound to needed code is needed, along with all that it leads to" {
+  code = `type T int; func (T) M() { _ = B }; const (A = iota; B); var Top int`
+  expect extras(code, each("x=T y=Top", "x=T.M y=Top")) == []
+}
+
+test "start-up code in a shared package is needed, though no pin leads to it" {
+  startup = each(`func init() { Load() }`, `var _ = Load()`)
+  code = `var Rate int; func Load() int { Rate = 1; return 0 }; var Top int; ` + startup
+  expect extras(code, "x=Rate y=Top") == []
+}
+
+test "start-up code that stays behind makes nothing needed" {
+  code = `var Low = rate; var rate int; func Load() { rate = 1 }; func init() { Load() }`
+  expect extras(code, "x=Low y=init") == ["Load"]
+}
+
+test "a search that misses a start, a reference or a bond is rejected" {
+  code = pinned_go("var A = B; var B, C int; var D int", "x=A y=D").code
+  expect misses_nothing(code, [0], [true, true, true, false])
+  expect not misses_nothing(code, [0, 3], [true, true, true, false])
+  expect not misses_nothing(code, [0], [true, false, false, false])
+  expect not misses_nothing(code, [0], [true, true, false, false])
+}
