@@ -1,4 +1,5 @@
 import ./helpers { pinned_go }
+import ./model
 
 // The package x is shared. This gives each chain, with a bar where it's cut, as in "a b | c".
 fn cuts_for(code: Str, pins: Str) -> List<Text> {
@@ -52,4 +53,17 @@ test "a chain goes the long way, rather than cross another cut" {
   code = `func a() { b(); c() }; func b() { a(); d(); f() }; func c() {}; `
     + `var d = e; var e = c; var f = g; var g = h; var h = c`
   expect cuts_for(code, "x=a y=c") == ["a | b d e c", "a | c"]
+}
+
+test "a search of every set finds the same references to cut" {
+  (size, package_count) = each((8, 2), (14, 3), (18, 5))
+  var with_several = 0
+  for seed in 0..1000 {
+    problem = model.with_sharing(model.random_problem(u32(seed), package_count, size), u32(seed))
+    list = Cuts.find(problem, Needs.of(problem.code))?.list else []
+    expect list.map(cut => cut.reference).sorted() == (model.best_cuts(problem) else [])
+    if list.size > 1 { with_several += 1 }
+  }
+
+  expect with_several >= 50
 }

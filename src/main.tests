@@ -766,14 +766,16 @@ test "a command's main function is an outside pin" with scenarios {
 data DrawnRun { problem: Problem, printed: Text, exposed: Int? }
 
 // Runs the command on a drawn package, and checks every line that it prints.
-fn run_drawn(seed: u32, size: Size, package_count: Size) -> DrawnRun {
+fn run_drawn(seed: u32, size: Size, package_count: Size, shares: Bool = false) -> DrawnRun {
   drawn = drawing.draw(seed, size)
-  (problem, arguments) = drawn.pin(seed, package_count)
+  (pinned, pins) = drawn.pin(seed, package_count)
+  problem = if shares { model.with_sharing(pinned, seed) } else { pinned }
+  options = problem.shared.map(package => "--share {problem.packages[package]} ").join("")
   for file in drawn.files {
     scenarios.write_file("drawn{seed}/{file.name}", file.contents)
   }
 
-  ran = run_command("drawn{seed} {arguments}")
+  ran = run_command("{options}drawn{seed} {pins}")
   expect ran.stderr == ""
   if ran.exit_code == 0 {
     exposed = printout.check_plan(problem, ran.stdout)
@@ -782,6 +784,10 @@ fn run_drawn(seed: u32, size: Size, package_count: Size) -> DrawnRun {
 
   expect ran.exit_code == 1
   printout.check_refusal(problem, ran.stdout)
+  if shares and not ran.stdout.contains("to cut\n") {
+    expect ran == run_command("drawn{seed} {pins}")
+  }
+
   DrawnRun { problem, printed: ran.stdout, exposed: none }
 }
 
@@ -809,5 +815,26 @@ test "drawn packages reach every kind of line" with scenarios {
     for phrase in ["force a circle", "can import main", "its type", "one list", "const group"] {
       expect lines.any(line => line.contains(phrase))
     }
+  })
+}
+
+test "one of two drawn packages is shared as well as it can be, or truly refused" (seed: u32)
+    with scenarios {
+  with_tool(() => {
+    ran = run_drawn(seed, 12, 2, shares: true)
+    expect ran.exposed == model.least_exposure(ran.problem)
+  })
+}
+
+test "some of several drawn packages are truly shared, or truly refused" (seed: u32)
+    with scenarios {
+  with_tool(() => { _ = run_drawn(seed, each(12, 60), each(3, 5), shares: true) })
+}
+
+test "drawn packages that are shared reach every kind of answer" with scenarios {
+  with_tool(() => {
+    runs = List.filled_by(400, seed => run_drawn(u32(seed), 24, 4, shares: true))
+    phrases = [", 0 extra.", ", extra)", "start-up", "1 reference to", "references to", "a circle"]
+    for phrase in phrases { expect runs.count(ran => ran.printed.contains(phrase)) >= 10 }
   })
 }

@@ -243,3 +243,54 @@ pub fn setups(code: Source) -> List<(Size, Size)> {
 
   found
 }
+
+pub fn pinned_where(problem: Problem, is_shared: Bool) -> List<Size> {
+  problem.pins.filter(pin => problem.shared.has(pin.package) == is_shared).map(it => it.declaration)
+}
+
+// A shortest way to all that the starts lead to, once some references are removed. Each step is a
+// reference's index, or none for a bond.
+pub fn ways_from(code: Source, starts: [Size], removed: [Size]) -> Map<Size, List<Size?>> {
+  var steps = List<(Size, Size, Size?)>()
+  for bond in code.bonds {
+    steps.push((bond.first, bond.second, none))
+    steps.push((bond.second, bond.first, none))
+  }
+
+  for index, r in code.references {
+    if not removed.has(index) { steps.push((r.from, r.to, index)) }
+  }
+
+  var ways = Map.of(starts, start => (start, List<Size?>()))
+  loop {
+    nearer = copy ways
+    for (from, to, step) in steps {
+      if nearer.has(from) and not ways.has(to) { ways[to] = nearer[from] + [step] }
+    }
+
+    if ways.size == nearer.size { return ways }
+  }
+}
+
+// The references to cut, in the order of the source, or none if no cut can help. Any way from a
+// shared pin to an outside pin has to lose one of its references, so this tries each.
+pub fn best_cuts(problem: Problem) -> List<Size>? {
+  var sets = Set.of([List<Size>()])
+  while not sets.is_empty() {
+    var enough = List<(Size, List<Size>)>(), larger = Set<List<Size>>()
+    for removed in sets {
+      ways = ways_from(problem.code, pinned_where(problem, true), removed)
+      match pinned_where(problem, false).filter_map(pin => ways.get(pin)).min_by(way => way.size) {
+        none => enough.push((ways.size, removed))
+        some(way) => for step in way {
+          if step is some(index) { larger.add((removed + [index]).sorted()) }
+        }
+      }
+    }
+
+    if enough.max_by(((led_to, _)) => led_to) is some((_, best)) { return best }
+    sets = larger
+  }
+
+  none
+}

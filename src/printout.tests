@@ -11,11 +11,17 @@ pub fn check_plan(problem: Problem, printed: Str) -> Int {
   expect order.sorted() == List.filled_by(problem.packages.size, package => Size(package))
 
   homes = List.filled_by(problem.code.declarations.size, declaration => {
-    line = declaration_line(problem, declaration)
-    order[sections.find_where(lines => lines.has(line)) else panic("this is missing: {line}")]
+    line = declaration_line(problem, declaration, false)
+    found = sections.find_where(lines => {
+      lines.has(line) or lines.has(declaration_line(problem, declaration, true))
+    })
+
+    order[found else panic("this is missing: {line}")]
   })
 
   expect model.is_allowed(problem, homes)
+  expect order[..problem.shared.size].sorted() == problem.shared.sorted()
+  extras = extras_in(problem, homes)
 
   var fields = List<Text>()
   for position, package in order {
@@ -25,7 +31,8 @@ pub fn check_plan(problem: Problem, printed: Str) -> Int {
     var expected: List<Text> = ["package {problem.packages[package]}"]
     if others(problem, imports, package) is some(names) { expected.push("  imports {names}") }
     for declaration, home in homes {
-      if home == package { expected.push(declaration_line(problem, declaration)) }
+      if home != package { continue }
+      expected.push(declaration_line(problem, declaration, extras.has(declaration)))
     }
 
     for group in problem.code.name_groups {
@@ -49,6 +56,13 @@ pub fn check_plan(problem: Problem, printed: Str) -> Int {
     "Divided the {homes.size} declarations of {problem.code.package_name} into {order.size} packages.",
     "{names} must become public.",
   ]
+  if not problem.shared.is_empty() {
+    packages = problem.shared.map(package => problem.packages[package]).sorted().join(", ")
+    total = homes.count(home => problem.shared.has(home))
+    declarations: Text = if total == 1 { "1 declaration" } else { "{total} declarations" }
+    ending.insert(1, "Shared in {packages}: {declarations}, {extras.size} extra.")
+  }
+
   if not fields.is_empty() {
     ending.push(
       "Once public, these fields are seen by JSON and other encoders: {fields.join(", ")}"
@@ -68,9 +82,18 @@ fn package_called(problem: Problem, name: Str) -> Size {
   problem.packages.find_where(other => other == name) else panic("there's no package {name}")
 }
 
-fn declaration_line(problem: Problem, index: Size) -> Text {
+fn extras_in(problem: Problem, homes: [Size]) -> List<Size> {
+  shared = List.filled_by(homes.size, it => Size(it)).filter(it => problem.shared.has(homes[it]))
+  startups = shared.filter(it => problem.code.declarations[it].is_startup)
+  needed = model.ways_from(problem.code, model.pinned_where(problem, true) + startups, [])
+  shared.filter(it => not needed.has(it))
+}
+
+fn declaration_line(problem: Problem, index: Size, is_extra: Bool) -> Text {
   declaration = problem.code.declarations[index]
-  mark = if problem.pins.any(pin => pin.declaration == index) { ", pinned" } else { "" }
+  var mark = ""
+  if problem.pins.any(pin => pin.declaration == index) { mark.add(", pinned") }
+  if is_extra { mark.add(", extra") }
   "  {declaration.kind.keyword} {declaration.name} ({declaration.place}{mark})"
 }
 
@@ -100,6 +123,10 @@ fn others(problem: Problem, packages: [Size], own: Size) -> Text? {
 
 pub fn check_refusal(problem: Problem, printed: Str) {
   sections = printed.split_text("\n\n").map(section => section.lines())
+  if model.best_cuts(problem) is some(cuts) and not cuts.is_empty() {
+    return check_cuts(problem, cuts, sections)
+  }
+
   hops = sections[1..].map(lines => check_chain(problem, lines))
   (first, last) = (hops[0], hops[hops.size - 1])
   if sections[0] == ["The pins can't be honored, as no package can import main"] {
@@ -113,6 +140,35 @@ pub fn check_refusal(problem: Problem, printed: Str) {
   for i in 1..hops.size { expect hops[i - 1].1 == hops[i].0 }
 }
 
+fn check_cuts(problem: Problem, cuts: [Size], sections: [List<Str>]) {
+  code = problem.code
+  count: Text = if cuts.size == 1 { "1 reference" } else { "{cuts.size} references" }
+  expect sections[0] == ["The pins can't be honored, as shared code needs the rest: {count} to cut"]
+  expect sections.size == 1 + cuts.size
+
+  references = cuts.map(index => code.references[index])
+  for position, r in references.sorted_by(it => (it.from, code.declarations[it.to].name)) {
+    lines = sections[1 + position]
+    (from, to) = (code.declarations[r.from].name, code.declarations[r.to].name)
+    expect lines[0] == "cut {from} -> {to} ({r.place}), because"
+    expect lines.has("  {from} refers to {to} ({r.place})")
+
+    // The chain has to be true even with all the other references gone.
+    var without_others = copy problem
+    without_others.code.references.retain(it => it == r or not references.has(it))
+    user = lines[1].cut_last(' ').1 else ""
+    used = lines[lines.size - 1].cut_last(' ').1 else ""
+    expect problem.shared.has(package_called(problem, user))
+    expect not problem.shared.has(package_called(problem, used))
+    check_steps(without_others, lines[1..], user, used)
+
+    way_in = model.ways_from(code, model.pinned_where(problem, true), cuts)[r.from].size
+    ways_on = model.ways_from(code, [r.to], cuts)
+    way_out = model.pinned_where(problem, false).filter_map(pin => ways_on.get(pin)?.size).min()
+    expect way_out == lines[2..lines.size - 1].size - way_in - 1
+  }
+}
+
 // Follows the steps from one package's pin to another's, and returns the two packages.
 fn check_chain(problem: Problem, lines: [Str]) -> (Text, Text) {
   [user, _, _, used, _] = lines[0].replace(",", "").words().map(word => copy word) else {
@@ -120,15 +176,18 @@ fn check_chain(problem: Problem, lines: [Str]) -> (Text, Text) {
   }
 
   expect lines[0] == "{user} depends on {used}, because" and user != used
+  check_steps(problem, lines[1..], user, used)
+  (user, used)
+}
 
+fn check_steps(problem: Problem, lines: [Str], user: Str, used: Str) {
   // Every init function has the same name, so a line may stand for several declarations.
-  var reached = pinned_by(problem, lines[1], user)
-  for line in lines[2..lines.size - 1] {
+  var reached = pinned_by(problem, lines[0], user)
+  for line in lines[1..lines.size - 1] {
     reached = reached.flat_map(from => steps_from(problem, from, line))
   }
 
   expect pinned_by(problem, lines[lines.size - 1], used).any(end => reached.has(end))
-  (user, used)
 }
 
 fn pinned_by(problem: Problem, line: Str, package: Str) -> List<Size> {
