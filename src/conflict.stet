@@ -38,7 +38,7 @@ fn is_in_source(code: Source, need: Need) -> Bool {
   }
 }
 
-fn is_chain(problem: Problem, chain: Chain) -> Bool {
+pub fn is_chain(problem: Problem, chain: Chain) -> Bool {
   steps = chain.steps
   problem.pins.has(chain.start)
     and problem.pins.has(chain.end)
@@ -81,11 +81,11 @@ pub proof fn refusal_is_justified(conflict: Conflict, layout: Layout) {
   }
 }
 
-spec fn descends(layout: Layout, user: Size, used: Size) -> Bool {
+pub spec fn descends(layout: Layout, user: Size, used: Size) -> Bool {
   user != used and may_use(layout, user, used)
 }
 
-proof fn chain_descends(problem: Problem, layout: Layout, chain: Chain) {
+pub proof fn chain_descends(problem: Problem, layout: Layout, chain: Chain) {
   require obeys_rules(problem, layout), is_chain(problem, chain)
   claim descends(layout, chain.start.package, chain.end.package)
 

@@ -55,6 +55,26 @@ test "a chain goes the long way, rather than cross another cut" {
   expect cuts_for(code, "x=a y=c") == ["a | b d e c", "a | c"]
 }
 
+test "a list is rejected if it's too short or too long, whatever reasons come with it" {
+  problem = pinned_go("var a = b; var b = c + d; var c int; var d int", "x=a y=c,d").sharing(["x"])
+  needs = Needs.of(problem.code)
+  pin_of = Map.of(problem.pins, pin => (pin.declaration, pin))
+  to_c = chain_of([needs.list[0], needs.list[1]], pin_of)
+  to_d = chain_of([needs.list[0], needs.list[2]], pin_of)
+  expect Cuts.checked(
+    problem,
+    [Cut { reference: 0, chain: to_c }],
+    [false, true, true, true],
+    [to_d],
+  ) is not none
+
+  is_outside = List.filled_by(4, _ => each(false, true))
+  last_two: List<Cut> = [Cut { reference: 1, chain: to_c }, Cut { reference: 2, chain: to_d }]
+  expect Cuts.checked(problem, last_two[..1], is_outside, [to_c]) is none
+  expect Cuts.checked(problem, last_two, is_outside, [to_c, to_d]) is none
+  expect Cuts.checked(problem, last_two, is_outside, [to_c]) is none
+}
+
 test "a search of every set finds the same references to cut" {
   (size, package_count) = each((8, 2), (14, 3), (18, 5))
   var with_several = 0
