@@ -175,7 +175,10 @@ fn with_shortest_chains(problem: Problem, needs: Needs, references: [Size]) -> L
     if need.cause is :reference(index) and listed.has(index) { uncuttable } else { u32(1) }
   })
 
+  // allow(slow-guard): it only looks at the pins, which are few.
   ways_in = needs.network.shortest_paths(problem.shared_pins(), costs)
+
+  // allow(slow-guard): it only looks at the pins, which are few.
   ways_out = needs.network.reversed().shortest_paths(problem.outside_pins(), costs)
   pin_of = Map.of(problem.pins, pin => (pin.declaration, pin))
   references.map(index => {

@@ -32,6 +32,8 @@ fn first_division(problem: Problem, needs: Needs, units: Units) -> Division {
   // The shared packages come out first, since with nothing to cut, they need none of the others.
   packages = List.filled_by(problem.packages.size, package => package)
   shared_first = packages.sorted_by(package => not problem.shared.has(package))
+
+  // allow(slow-guard): it only looks at the packages, which are few.
   order = needs.between_packages(problem).postorder(shared_first)
   stack = order.map(package => Size(package)).sorted_by(package => units.top_package == package)
   Division.fit(units, stack, _ => stack.size - 1) else panic("the stack follows the pins")

@@ -27,6 +27,27 @@ code=0
 test "$code" = 1
 grep -q 'they force a circle' refusal
 
+# If that package is shared, the last variable has three references, so no more need cutting.
+code=0
+timeout 30 "$PROGRAM" --share p0 large $pins "p0=v$((variables - 1))" > refusal || code=$?
+test "$code" = 1
+grep -q 'needs the rest: [123] references\{0,1\} to cut' refusal
+
+"$PROGRAM" --share p0,p1 large $pins > plan
+test "$(grep -c '^  var ' plan)" = "$variables"
+grep -q '^Shared in p0, p1: ' plan
+
+# Each method of one type has its own way outside, so there are very many cuts, with one hub.
+mkdir hub
+awk -v n="$((variables / 2))" 'BEGIN {
+  print "package hub\ntype T int\nvar App int"
+  for (i = 0; i < n; i++) printf "func (T) M%d() { f%d() }\nfunc f%d() { App++ }\n", i, i, i
+}' > hub/a.go
+code=0
+timeout 60 "$PROGRAM" --share low hub low=T high=App > refusal || code=$?
+test "$code" = 1
+test "$(grep -c '^cut f[0-9]* -> App ' refusal)" = "$((variables / 2))"
+
 # Each of many init functions sets as many variables, which makes far too many pairs to list.
 mkdir inits
 awk -v n="$((variables / 5))" 'BEGIN {

@@ -116,3 +116,8 @@ expect_each_name_is_needed dotted
 carry_out "$goroot/src/go/types" checker=Checker version=goVersion printing=ExprString
 carry_out "$goroot/src/net/http" client=Client,Transport server=Server,ServeMux header=Header,Cookie
 carry_out "$goroot/src/text/template/parse" lexer=lexer tree=Tree
+
+# The splitter allows only the imports that are listed, so this package compiles by itself.
+carry_out "$goroot/src/net/http" client=Client server=Server header=Header,Cookie --share header
+test "$(head -n 1 plan)" = 'package header'
+test "$(sed '/^$/q' plan | grep -c '^  imports ')" = 0
