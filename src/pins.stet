@@ -221,27 +221,57 @@ fn refuse_double_pins(code: Source, packages: [Text], pins: [Pin]) {
   }
 }
 
+// A list with commas has the package's name.
+spec fn lists_package(argument: Str, name: Str) -> Bool {
+  any part in argument.bytes.parts(',') { part.trim() == name.bytes }
+}
+
 // Each argument, such as `billing,money`, names some packages to share.
 pub fn Problem.sharing(take self, arguments: [Text]) -> Problem {
   claim if succeeds { result == Problem { ..old self, shared: result.shared } }
   claim if succeeds {
     every package, name in result.packages {
-      result.shared.has(package) == any argument in arguments {
-        any part in argument.bytes.parts(',') { part.trim() == name.bytes }
-      }
+      result.shared.has(package) == any argument in arguments { lists_package(argument, name) }
     }
   }
 
   var shared = List<Size>()
-  for argument in arguments {
-    for name in argument.split(',').list() { shared.push_unique(@package_to_share(name.trim())) }
+  for done, argument in arguments {
+    invariant every package, name in @packages {
+      shared.has(package) == any earlier in arguments[..done] { lists_package(earlier, name) }
+    }
+
+    add_packages(edit shared, @packages_to_share(argument))
   }
 
   if shared.size == @packages.size { fail BadPin.everything_shared }
   Problem { ..self, shared }
 }
 
+fn add_packages(edit shared: List<Size>, packages: [Size]) {
+  claim every package: Size {
+    shared.has(package) == ((old shared).has(package) or packages.has(package))
+  }
+
+  for package in packages { shared.push_unique(package) }
+}
+
+fn Problem.packages_to_share(self, argument: Str) -> List<Size> {
+  claim if succeeds {
+    every package, name in @packages { result.has(package) == lists_package(argument, name) }
+  }
+
+  var found = List<Size>()
+  for name in argument.split(',').list() { found.push(@package_to_share(name.trim())) }
+  found
+}
+
 fn Problem.package_to_share(self, name: Str) -> Size {
+  claim if succeeds {
+    result < @packages.size
+      and every package, other in @packages { (result == package) == (other == name) }
+  }
+
   if name == "main" { fail BadPin.main_shared }
   @packages.find_where(other => other == name) else fail BadPin.unknown_shared(name)
 }

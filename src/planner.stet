@@ -31,7 +31,7 @@ pub fn solve(problem: Problem) -> Outcome {
 fn first_division(problem: Problem, needs: Needs, units: Units) -> Division {
   // The shared packages come out first, since with nothing to cut, they need none of the others.
   packages = List.filled_by(problem.packages.size, package => package)
-  shared_first = packages.sorted_by(package => not problem.shared.has(package))
+  shared_first = packages.sorted_by(package => not problem.shared.has(Size(package)))
 
   // allow(slow-guard): it only looks at the packages, which are few.
   order = needs.between_packages(problem).postorder(shared_first)
