@@ -8,7 +8,7 @@ want, and it places the rest. It only reads your code.
 Build it with `stet build`, which needs Go 1.23 or later and a C compiler. That writes tmp/main, and
 the folder tmp/main.foreign, which has to stay beside it.
 
-    tmp/main [--goroot DIR] FOLDER PACKAGE=NAME,NAME... PACKAGE=NAME...
+    tmp/main [--goroot DIR] [--share PACKAGE,PACKAGE...] FOLDER PACKAGE=NAME,NAME... PACKAGE=NAME...
 
 - Name at least two packages. The part that stays behind counts as one.
 - A PACKAGE is a name that Go accepts after `package`, so not a keyword, `_` or a path.
@@ -65,6 +65,57 @@ web depends on billing, because
 It exits with 0 for a plan, even one with warnings, 1 for pins that can't be honored, 2 for bad
 arguments or source, and 3 if its output was lost.
 
+## Sharing packages without the rest
+`--share billing,money` names the packages to hand over. They import only each other, and are listed
+first. Hiding names can draw your own code into them, so whatever they don't need is marked extra. They
+need their pins, their start-up code, and all that those lead to by references and bonds. To keep extra
+code to yourself, pin it to a package that isn't shared.
+
+```
+$ tmp/main example --share billing billing=Invoice web=Checkout
+package billing
+  type cents (billing.go:4)
+  const taxPercent (billing.go:6)
+  type Invoice (billing.go:8, pinned)
+  method Invoice.Add (billing.go:13)
+  func tax (billing.go:15)
+  func Refund (billing.go:17, extra)
+  type Customer (customers.go:3)
+  func Block (customers.go:8, extra)
+  make public: Customer.blocked (customers.go:5), for web
+
+package web
+  imports billing
+  func Checkout (web.go:3, pinned)
+  func Cancel (web.go:12)
+  func page (web.go:17)
+
+Divided the 11 declarations of shop into 2 packages.
+Shared in billing: 8 declarations, 2 extra.
+1 private name must become public.
+Once public, these fields are seen by JSON and other encoders: Customer.blocked
+```
+
+If shared code leads to something that's pinned outside, you get the fewest references to remove so
+that it no longer does. Each comes with a chain that shows why.
+
+```
+$ tmp/main example --share billing billing=Invoice web=Checkout,Customer
+The pins can't be honored, as shared code needs the rest: 1 reference to cut
+
+cut Invoice -> Customer (billing.go:9), because
+  Invoice is pinned to billing
+  Invoice refers to Customer (billing.go:9)
+  Customer is pinned to web
+```
+
+Pinning more to billing steers the cuts elsewhere. If you'd rather not cut `audit -> record`, pin
+`record` to billing too, and the cuts move on to what it leads to. A bond, such as a method's to its
+type, can't be cut. So if bonds alone tie the pins, you get the same refusal as without the option.
+
+Extra code may still matter. The rest may use it, and `var ok = register()` is extra if nothing that's
+needed leads to it, whatever its side effects.
+
 ## Before you carry out a plan
 Code can compile after it's divided, and still do something else.
 
@@ -100,7 +151,8 @@ public when its type `token` does.
 Go's go/parser and go/types find what refers to what (src/gopackage). The rest is Stet. It binds
 inseparable declarations into units, stacks the packages in an order that the pins allow, and puts
 each unit as high as it can go. Then it makes local moves while they hide more names: gathering the
-best set of units into one package, or shifting a package to another place in the stack.
+best set of units into one package, or shifting a package to another place in the stack. Shared
+packages stay below the others throughout. The references to cut come from a maximum flow.
 
 It plans net/http in under 2 seconds, and 50,000 declarations in 8 packages in about 20. The time
 grows with the square of the number of packages. It's also slow on many thousands of interfaces that
@@ -115,16 +167,21 @@ telling what's start-up code and which fields go with a name.
 **Checked on every run,** by checks that are proved to be enough. The search isn't proved. If it broke
 one of these rules, the program would crash and print no plan.
 - In a plan, each declaration has exactly one package, bound declarations stay together, every pin is
-  honored, and imports only go down the stack.
+  honored, imports only go down the stack, and the shared packages are at its bottom.
 - A refusal's references and bonds are real, and with them no division could pass that check.
 - If a chain of references and bonds leads from start-up code to a named variable in another package,
   the plan has a warning about that code and that package.
+- Nothing that a shared package needs is marked extra.
+- Once the references to cut are removed, no shared pin leads to an outside pin, and no fewer would do.
 
 **Proved**
 - If the arguments are accepted, each declaration that they name is pinned to the package that they
   give it. Nothing else is pinned, except a command's `func main`.
-- A plan's imports never form a circle, and nothing imports `main`.
+  The shared packages are exactly those that `--share` names.
+- A plan's imports never form a circle, nothing imports `main`, and a shared package imports only
+  shared ones.
 - Each package is listed once, after those that it imports, with exactly its declarations and imports.
+  The shared ones come first, and only their declarations are marked extra.
 - A private name is listed just if the declarations that mention it, or a name that it has to match,
   are in different packages. The packages after "for" are exactly the others that mention them.
 - Every struct field that becomes public with a listed name is in the warning about encoders.
@@ -140,13 +197,16 @@ The proofs stop where a list or a name is turned into the words of a line.
   warning. The new code isn't run, so nothing checks the order in which variables and `init` functions
   start up, or what else reflection sees.
 - **The wording,** including the totals, the lines about blank imports and files left out, and all of a
-  refusal's text. Random packages of up to 60 declarations go from Go source through the command, and
-  every line that it prints is checked.
+  refusal's text. Random packages of up to 60 declarations go from Go source through the command, with
+  and without `--share`, and every line that it prints is checked.
 - **That pins with no conflict get a plan,** and not a crash. This is tried on random packages of up
   to 300 declarations, with up to 12 new packages, and on one of 50,000.
 - **How few names are exposed.** On random packages of up to 12 declarations, a search of every
   division finds none better for two packages. With 7 declarations, it finds a better one in at most
-  1% of cases for three or four.
+  1% of cases for three or four. The same goes for the divisions that `--share` allows.
+- **The rest of sharing:** that all the code that isn't needed is marked extra, that cuts are listed
+  whenever they'd help, which of the smallest sets is taken, its order, and that each chain is a shortest
+  one through just its own cut. Random packages of up to 60 declarations are compared with a slow search.
 - **That start-up code joins its variables where it can, and no others.** On random packages of 8
   declarations, no move that the rule in NOTES.md allows is left to make. On ones of 10 with no private
   names, a lower package gets only what its pins and the start-up code of their variables need.
