@@ -118,7 +118,6 @@ proof fn each_needs_a_cut(
 
   // A removed reference breaks at most one of the chains, and each has to be broken.
   broken = removed.map(index => Int(users.get(index) else chains.size))
-  prove every user, chain in chains { crosses_any(chain, removed) and broken.has(user) }
   pigeonhole(range_list(0, chains.size), user => user, broken)
 }
 

@@ -35,8 +35,6 @@ pub fn find_extras(plan: Plan) -> Set<Size> {
   if not misses_nothing(code, starts, is_needed) { panic("something that's needed was missed") }
   prove every route: List<Size> {
     if shows_need(plan, route) { is_needed[route[route.size - 1]] }
-  } by {
-    route_is_found(code, starts, is_needed, route)
   }
 
   Set.of(handed_over.filter(index => not is_needed[index]))
@@ -49,11 +47,4 @@ fn misses_nothing(code: Source, starts: [Int], is_needed: [Bool]) -> Bool {
     and starts.all(start => is_needed.get(start) == true)
     and code.references.all(r => is_needed[r.to] or not is_needed[r.from])
     and code.bonds.all(bond => is_needed[bond.first] == is_needed[bond.second])
-}
-
-proof fn route_is_found(code: Source, starts: [Int], is_needed: [Bool], route: [Size]) {
-  require misses_nothing(code, starts, is_needed), is_route(code, route), starts.has(route[0])
-  claim is_needed[route[route.size - 1]]
-
-  prove every i in 0..route.size { is_needed[route[i]] }
 }

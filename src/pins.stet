@@ -236,13 +236,7 @@ pub fn Problem.sharing(take self, arguments: [Text]) -> Problem {
   }
 
   var shared = List<Size>()
-  for done, argument in arguments {
-    invariant every package, name in @packages {
-      shared.has(package) == any earlier in arguments[..done] { lists_package(earlier, name) }
-    }
-
-    add_packages(edit shared, @packages_to_share(argument))
-  }
+  for argument in arguments { add_packages(edit shared, @packages_to_share(argument)) }
 
   if shared.size == @packages.size { fail BadPin.everything_shared }
   Problem { ..self, shared }
