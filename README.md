@@ -114,7 +114,8 @@ Pinning more to billing steers the cuts elsewhere. If you'd rather not cut `audi
 type, can't be cut. So if bonds alone tie the pins, you get the same refusal as without the option.
 
 Extra code may still matter. The rest may use it, and `var ok = register()` is extra if nothing that's
-needed leads to it, whatever its side effects.
+needed leads to it, whatever its side effects. The search doesn't try to keep extra code small, so with
+three or more packages, it may hide a name in a shared one where another would have done as well.
 
 ## Before you carry out a plan
 Code can compile after it's divided, and still do something else.
