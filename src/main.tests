@@ -762,6 +762,289 @@ test "a command's main function is an outside pin" with scenarios {
   })
 }
 
+const billing_shared = "--share billing billing=Charge orders=Order web=Serve"
+
+test "a name is hidden in the highest package that can hide it" with scenarios {
+  shop = """
+    package shop
+
+    func Charge(n int) int \{ return n }
+
+    func Order() int \{ return Charge(Price()) }
+
+    func Price() int \{ return margin }
+
+    func Discount() int \{ return margin / 2 }
+
+    const margin = 40
+
+    func Serve() int \{ return Order() + Discount() }
+    """
+  listing = """
+    package billing
+      func Charge (shop.go:3, pinned)
+
+    package orders
+      imports billing
+      func Order (shop.go:5, pinned)
+      func Price (shop.go:7)
+      func Discount (shop.go:9)
+      const margin (shop.go:11)
+
+    package web
+      imports orders
+      func Serve (shop.go:13, pinned)
+
+    Divided the 6 declarations of shop into 3 packages.
+    Shared in billing: 1 declaration, 0 extra.
+    0 private names must become public.
+
+    """
+  expect_plan([("shop.go", shop)], billing_shared, listing)
+}
+
+test "code that has no use for a lower package goes to the one that's listed last" with scenarios {
+  shop = """
+    package shop
+
+    func Serve() int \{ return limit }
+
+    const limit = 5
+
+    func Charge() int \{ return 2 }
+
+    func Checkout() int \{ return Charge() + limit }
+
+    func Banner() string \{ return "shop" }
+    """
+  listing = """
+    package billing
+      func Charge (shop.go:7, pinned)
+
+    package web
+      imports billing
+      func Serve (shop.go:3, pinned)
+      const limit (shop.go:5)
+      func Checkout (shop.go:9)
+      func Banner (shop.go:11)
+
+    Divided the 5 declarations of shop into 2 packages.
+    0 private names must become public.
+
+    """
+  expect_plan([("shop.go", shop)], "web=Serve billing=Charge", listing)
+}
+
+test "a type and the users of its field rise together, as far as a pin that needs them"
+    with scenarios {
+  shop = """
+    package shop
+
+    type Cents int
+
+    func Charge(n int) Cents \{ return Cents(n) }
+
+    type Cart struct\{ items int }
+
+    func (c Cart) Count() int \{ return c.items }
+
+    func Clear(c *Cart) \{ c.items = 0 }
+
+    func Order(c Cart) \{ Charge(c.Count()) }
+
+    func Serve(c Cart) \{ Order(c); Clear(&c) }
+    """
+  listing = """
+    package money
+      type Cents (shop.go:3, pinned)
+
+    package billing
+      imports money
+      func Charge (shop.go:5, pinned)
+
+    package orders
+      imports billing
+      type Cart (shop.go:7)
+      method Cart.Count (shop.go:9)
+      func Clear (shop.go:11)
+      func Order (shop.go:13, pinned)
+
+    package web
+      imports orders
+      func Serve (shop.go:15, pinned)
+
+    Divided the 7 declarations of shop into 4 packages.
+    0 private names must become public.
+
+    """
+  expect_plan([("shop.go", shop)], "money=Cents billing=Charge orders=Order web=Serve", listing)
+}
+
+test "our own code leaves a shared package, though code that it calls stays to hide a name"
+    with scenarios {
+  shop = """
+    package shop
+
+    func Charge(n int) int \{ return n + fee }
+
+    const fee = 2
+
+    func Refund(n int) int \{ return n - fee }
+
+    func Order() int \{ return Charge(Price()) }
+
+    func Price() int \{ return margin }
+
+    func Discount() int \{ return Refund(margin) }
+
+    const margin = 40
+
+    func Serve() int \{ return Order() + Discount() }
+    """
+  listing = """
+    package billing
+      func Charge (shop.go:3, pinned)
+      const fee (shop.go:5)
+      func Refund (shop.go:7, extra)
+
+    package orders
+      imports billing
+      func Order (shop.go:9, pinned)
+      func Price (shop.go:11)
+      func Discount (shop.go:13)
+      const margin (shop.go:15)
+
+    package web
+      imports orders
+      func Serve (shop.go:17, pinned)
+
+    Divided the 8 declarations of shop into 3 packages.
+    Shared in billing: 3 declarations, 1 extra.
+    0 private names must become public.
+
+    """
+  expect_plan([("shop.go", shop)], billing_shared, listing)
+}
+
+test "start-up code and its variable leave a shared package together" with scenarios {
+  shop = """
+    package shop
+
+    func Charge(n int) int \{ return n }
+
+    func Order() int \{ return Charge(Price()) }
+
+    func Price() int \{ return margin }
+
+    var margin int
+
+    func init() \{ margin = 40 }
+
+    func Serve() int \{ return Order() }
+    """
+  listing = """
+    package billing
+      func Charge (shop.go:3, pinned)
+
+    package orders
+      imports billing
+      func Order (shop.go:5, pinned)
+      func Price (shop.go:7)
+      var margin (shop.go:9)
+      func init (shop.go:11)
+
+    package web
+      imports orders
+      func Serve (shop.go:13, pinned)
+
+    Divided the 6 declarations of shop into 3 packages.
+    Shared in billing: 1 declaration, 0 extra.
+    0 private names must become public.
+
+    """
+  expect_plan([("shop.go", shop)], billing_shared, listing)
+}
+
+test "code stays shared if it shares a private name with start-up code that has to" with scenarios {
+  shop = """
+    package shop
+
+    func Charge(n int) int \{ return n * Rate }
+
+    var Rate int
+
+    func Order() int \{ return Charge(Price()) }
+
+    func Price() int \{ return margin }
+
+    const margin = 40
+
+    func init() \{ Rate = margin }
+
+    func Serve() int \{ return Order() }
+    """
+  listing = """
+    package billing
+      func Charge (shop.go:3, pinned)
+      var Rate (shop.go:5)
+      func Price (shop.go:9, extra)
+      const margin (shop.go:11)
+      func init (shop.go:13)
+
+    package orders
+      imports billing
+      func Order (shop.go:7, pinned)
+
+    package web
+      imports orders
+      func Serve (shop.go:15, pinned)
+
+    Divided the 7 declarations of shop into 3 packages.
+    Shared in billing: 5 declarations, 1 extra.
+    0 private names must become public.
+
+    """
+  expect_plan([("shop.go", shop)], billing_shared, listing)
+}
+
+test "code stays shared near a private name that it uses, though the name is exposed"
+    with scenarios {
+  shop = """
+    package shop
+
+    func Charge(n int) int \{ return n + fee }
+
+    const fee = 2
+
+    func Refund(n int) int \{ return n - fee }
+
+    func Order() int \{ return Charge(1) }
+
+    func Serve() int \{ return Order() + Refund(fee) }
+    """
+  listing = """
+    package billing
+      func Charge (shop.go:3, pinned)
+      const fee (shop.go:5)
+      func Refund (shop.go:7, extra)
+      make public: fee (shop.go:5), for web
+
+    package orders
+      imports billing
+      func Order (shop.go:9, pinned)
+
+    package web
+      imports billing, orders
+      func Serve (shop.go:11, pinned)
+
+    Divided the 5 declarations of shop into 3 packages.
+    Shared in billing: 3 declarations, 1 extra.
+    1 private name must become public.
+
+    """
+  expect_plan([("shop.go", shop)], billing_shared, listing)
+}
+
 // `exposed` is none for a refusal.
 data DrawnRun { problem: Problem, printed: Text, exposed: Int? }
 
