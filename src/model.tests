@@ -294,3 +294,41 @@ pub fn best_cuts(problem: Problem) -> List<Size>? {
 
   none
 }
+
+// Whether `after` keeps together all that a free lift has to, if it was together in `before`.
+pub fn parts_nothing(code: Source, before: [Size], after: [Size]) -> Bool {
+  var pairs = setups(code)
+  for group in code.name_groups {
+    if is_hidden(group, before) and not is_hidden(group, after) { return false }
+    for name in group.names {
+      for mention in group.mentions { pairs.push((mention, name.declaration)) }
+    }
+  }
+
+  pairs.all(((a, b)) => before[a] != before[b] or after[a] == after[b])
+}
+
+fn is_hidden(group: NameGroup, homes: [Size]) -> Bool {
+  group.mentions.all(mention => homes[mention] == homes[group.mentions[0]])
+}
+
+// Tries lifting every set of declarations into every package, and returns the homes after a lift
+// that's free. `layers` has each package's place in the listing.
+pub fn free_lift(problem: Problem, homes: [Size], layers: [Size]) -> List<Size>? {
+  for target, height in layers {
+    lower = List.filled_by(homes.size, it => Size(it)).filter(it => layers[homes[it]] < height)
+    for chosen in 1..1 << lower.size {
+      var lifted = copy homes
+      for bit, declaration in lower {
+        if (chosen >> bit) & 1 == 1 { lifted[declaration] = target }
+      }
+
+      is_free = problem.code.references.all(r => layers[lifted[r.from]] >= layers[lifted[r.to]])
+        and is_allowed(problem, lifted)
+        and parts_nothing(problem.code, homes, lifted)
+      if is_free { return lifted }
+    }
+  }
+
+  none
+}

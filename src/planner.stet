@@ -2,6 +2,7 @@
 import ./conflict { Conflict }
 import ./cuts { Cuts }
 import ./division { Division }
+import ./lifts { leaves_no_free_lift }
 import ./moves
 import ./needs { Needs }
 import ./pins { Problem }
@@ -12,7 +13,7 @@ pub type Outcome = divided(Plan) | entangled(Cuts) | refused(Conflict)
 
 pub fn solve(problem: Problem) -> Outcome {
   claim match result {
-    :divided(plan) => plan.problem == problem
+    :divided(plan) => plan.problem == problem and leaves_no_free_lift(plan)
     :entangled(cuts) => cuts.problem == problem
     :refused(conflict) => conflict.problem == problem
   }

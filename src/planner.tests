@@ -1,4 +1,5 @@
 import random
+import ./drawing
 import ./helpers { pinned_go }
 import ./model
 import ./source { Reference }
@@ -346,5 +347,29 @@ test "with sharing, start-up code still joins the variables that it can" {
     if solve(model.with_sharing(problem, u32(seed))) is :divided(plan) {
       expect_no_startup_left_behind(plan)
     }
+  }
+}
+
+fn expect_no_free_lift(problem: Problem) {
+  if solve(problem) is :divided(plan) {
+    expect model.free_lift(problem, plan.layout.homes, plan.layout.layers) == none
+  }
+}
+
+test "no code is left in a lower package when a free lift would take it higher" {
+  package_count = each(2, 3, 4)
+  for seed in 0..500 {
+    problem = model.problem_with_startup(u32(seed), package_count, 10)
+    expect_no_free_lift(problem)
+    expect_no_free_lift(model.with_sharing(problem, u32(seed)))
+  }
+}
+
+test "no free lift is left in a drawn package, whose names may have to match" {
+  package_count = each(2, 3, 4)
+  for seed in 0..500 {
+    (problem, _) = drawing.draw(u32(seed), 12).pin(u32(seed), package_count)
+    expect_no_free_lift(problem)
+    expect_no_free_lift(model.with_sharing(problem, u32(seed)))
   }
 }
