@@ -48,7 +48,7 @@ pub spec fn obeys_rules(problem: Problem, layout: Layout) -> Bool {
 pub type Plan { pub readonly problem: Problem, pub readonly layout: Layout }
   claim obeys_rules(@problem, @layout)
 
-pub fn Plan.checked(problem: Problem, layout: Layout) -> Plan? {
+pub fn Plan.checked(take problem: Problem, layout: Layout) -> Plan? {
   claim (result is not none) == obeys_rules(problem, layout)
   claim if result is some(plan) { plan.problem == problem and plan.layout == layout }
 

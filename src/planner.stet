@@ -2,7 +2,7 @@
 import ./conflict { Conflict }
 import ./cuts { Cuts }
 import ./division { Division }
-import ./lifts { leaves_no_free_lift }
+import ./lifts { leaves_no_free_lift, lift_all }
 import ./moves
 import ./needs { Needs }
 import ./pins { Problem }
@@ -24,7 +24,8 @@ pub fn solve(problem: Problem) -> Outcome {
 
   units = Units.bind(problem, needs)
   division = moves.improve(units, first_division(problem, needs, units))
-  :divided(Plan.checked(problem, division.layout(units)) else panic("the division breaks a rule"))
+  plan = Plan.checked(problem, division.layout(units)) else panic("the division breaks a rule")
+  :divided(lift_all(plan))
 }
 
 // Everything starts as high as it can, so the lower packages, which are the ones that others share,
