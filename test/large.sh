@@ -63,3 +63,25 @@ test "$(sed '/^package high/q' plan | grep -c '^  func init ')" = "$((variables 
 timeout 30 "$PROGRAM" inits low=V0,V1 high=Top,Load > plan
 test "$(grep -c '^  check start-up: init .* may set V0, but low ' plan)" = "$((variables / 5))"
 test "$(grep -c '^  check start-up' plan)" = "$((variables / 5))"
+
+# Each margin stays private if its users come together. They may do that in any package up to
+# orders, so they have to rise through all of those.
+mkdir ours
+awk -v n="$((variables / 3))" -v k="$packages" 'BEGIN {
+  print "package ours\nfunc Order() {"
+  for (i = 0; i < n; i++) printf "Price%d()\n", i
+  print "}\nfunc Serve() { Order()"
+  for (i = 0; i < n; i++) printf "Discount%d()\n", i
+  print "}"
+  for (p = 0; p < k - 2; p++) printf "var P%d int\n", p
+  for (i = 0; i < n; i++) {
+    printf "const margin%d = 40\n", i
+    printf "func Price%d() int { return margin%d }\n", i, i
+    printf "func Discount%d() int { return margin%d / 2 }\n", i, i
+  }
+}' > ours/a.go
+pins=$(awk -v k="$packages" 'BEGIN { for (p = 0; p < k - 2; p++) printf "p%d=P%d\n", p, p }')
+timeout 60 "$PROGRAM" --share p0 ours $pins orders=Order web=Serve > plan
+grep -qx 'Shared in p0: 1 declaration, 0 extra.' plan
+grep -qx '0 private names must become public.' plan
+test "$(sed -n '/^package orders/,/^$/p' plan | grep -c '^  const ')" = "$((variables / 3))"
