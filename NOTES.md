@@ -1,10 +1,12 @@
 # Notes
 
 ## Open questions about the spec
-- **Should `--share` look harder for a way to hide a name outside the shared packages?** With three or
-  more packages, the search tries the lowest first. So code that hides a name by coming together may
-  do so in billing, though a middle package would have done as well. It's always been so, and the
-  ticket keeps the old rules, so that code is only marked extra. A pin takes it back.
+- **Does declaring a private name count as using it, for a lift?** It's taken to, as it is for staying
+  near a name. So a type with a method `m` isn't lifted away from an interface whose `m` it has to
+  match, even if both are exposed and the type never calls it.
+- **Should code follow an exposed name that start-up code takes to a lower package?** It doesn't today.
+  It's already parted from that name, so it's lifted if it can be. Following would keep it near the
+  name, but could hand over more code.
 
 ## Rules that must always hold
 1. Every declaration lands in exactly one package.
@@ -20,6 +22,7 @@
 8. No field becomes public without my being warned.
 9. A shared package never imports one that isn't shared, and nothing that it needs is marked extra.
 10. Once I remove the listed references, no shared pin leads to an outside pin, and no fewer would do.
+11. No plan leaves code in a lower package when a free lift would take it higher.
 
 ## Other rules
 - Size plays no part. A package with one pin may get little else, and more pins are the way to steer it.
@@ -52,6 +55,14 @@
 - Beyond that, where exposure is equal, code stays near the private names that it uses, and otherwise
   goes to the highest package that it can. Where the pins leave the order open, packages named earlier
   start lower.
+- A *lift* moves some unpinned declarations into one package that's listed later than theirs, and the
+  packages keep their order. It's *free* if all of these hold:
+  - Each package still imports only those listed before it, and inseparable declarations stay together.
+  - It exposes no name that wasn't exposed.
+  - It parts no declaration from a private name that it uses, or from one that has to match that name.
+  - It parts no start-up code from a variable that it has joined.
+- Lifts come last, with or without `--share`, and only free ones are made. Code rises a package at a
+  time, lowest first, so it stops where it meets a private name that it uses and that can't rise.
 - Warnings follow every chain of references and inseparable declarations. There's one for each piece
   of start-up code and each other package that holds a variable that it leads to. It names the first
   such variable, by file name and then position, and never a blank one.

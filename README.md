@@ -67,9 +67,13 @@ arguments or source, and 3 if its output was lost.
 
 ## Sharing packages without the rest
 `--share billing,money` names the packages to hand over. They import only each other, and are listed
-first. Hiding names can draw your own code into them, so whatever they don't need is marked extra. They
-need their pins, their start-up code, and all that those lead to by references and bonds. To keep extra
-code to yourself, pin it to a package that isn't shared.
+first. They need their pins, their start-up code, and all that those lead to by references and bonds.
+Whatever else they hold is marked extra.
+
+Your own code goes to the highest package that it can, so extra code is there for a reason. It shares a
+private name with code that has to stay, which hides that name or, if it's exposed anyway, keeps its
+users near it. Or other extra code needs it. To keep extra code to yourself, pin it to a package that
+isn't shared. That may expose more names.
 
 ```
 $ tmp/main example --share billing billing=Invoice web=Checkout
@@ -114,8 +118,7 @@ Pinning more to billing steers the cuts elsewhere. If you'd rather not cut `audi
 type, can't be cut. So if bonds alone tie the pins, you get the same refusal as without the option.
 
 Extra code may still matter. The rest may use it, and `var ok = register()` is extra if nothing that's
-needed leads to it, whatever its side effects. The search doesn't try to keep extra code small, so with
-three or more packages, it may hide a name in a shared one where another would have done as well.
+needed leads to it, whatever its side effects.
 
 ## Before you carry out a plan
 Code can compile after it's divided, and still do something else.
@@ -153,7 +156,8 @@ Go's go/parser and go/types find what refers to what (src/gopackage). The rest i
 inseparable declarations into units, stacks the packages in an order that the pins allow, and puts
 each unit as high as it can go. Then it makes local moves while they hide more names: gathering the
 best set of units into one package, or shifting a package to another place in the stack. Shared
-packages stay below the others throughout. The references to cut come from a maximum flow.
+packages stay below the others throughout. Last, it lifts whatever a package's pins don't hold there, by
+references, bonds, private names or joined start-up code. The references to cut come from a maximum flow.
 
 It plans net/http in under 2 seconds, and 50,000 declarations in 8 packages in about 20. The time
 grows with the square of the number of packages. It's also slow on many thousands of interfaces that
@@ -163,7 +167,7 @@ differ only in the signatures of their methods. Go's own type checker can take o
 ## What's proved, checked and tested
 The proofs and checks start from the declarations, references, bonds and private names that the Go
 code reports. Finding those is only tested, and that includes binding each method to its type, and
-telling what's start-up code and which fields go with a name.
+telling what's start-up code, what it calls and names, and which fields go with a name.
 
 **Checked on every run,** by checks that are proved to be enough. The search isn't proved. If it broke
 one of these rules, the program would crash and print no plan.
@@ -181,6 +185,11 @@ one of these rules, the program would crash and print no plan.
   The shared packages are exactly those that `--share` names.
 - A plan's imports never form a circle, nothing imports `main`, and a shared package imports only
   shared ones.
+- No plan leaves a free lift, as NOTES.md defines it. That is, no set of unpinned declarations could move
+  to one later package without breaking a rule above, parting code from a private name that it declares,
+  uses or has to match, or parting start-up code from a variable that it has joined. So unpinned code
+  that nothing uses, that shares no private name and that isn't bound or start-up code is in the last
+  package.
 - Each package is listed once, after those that it imports, with exactly its declarations and imports.
   The shared ones come first, and only their declarations are marked extra.
 - A private name is listed just if the declarations that mention it, or a name that it has to match,
@@ -205,6 +214,9 @@ The proofs stop where a list or a name is turned into the words of a line.
 - **How few names are exposed.** On random packages of up to 12 declarations, a search of every
   division finds none better for two packages. With 7 declarations, it finds a better one in at most
   1% of cases for three or four. The same goes for the divisions that `--share` allows.
+- **That lifting does no harm.** It lowers nothing, keeps the packages' order, exposes no more names,
+  and parts nothing that a free lift wouldn't. This is tried on every division, in one order, of random
+  packages of 7 declarations.
 - **The rest of sharing:** that all the code that isn't needed is marked extra, that cuts are listed
   whenever they'd help, which of the smallest sets is taken, its order, and that each chain is a shortest
   one through just its own cut. Random packages of up to 60 declarations are compared with a slow search.
