@@ -1,18 +1,18 @@
 # Notes
 
 ## Open questions about the spec
-- **Does declaring a private name count as using it, for a lift?** It's taken to, as it is for staying
-  near a name. So a type with a method `m` isn't lifted away from an interface whose `m` it has to
-  match, even if both are exposed and the type never calls it.
-- **Should code follow an exposed name that start-up code takes to a lower package?** It doesn't today.
-  It's already parted from that name, so it's lifted if it can be. Following would keep it near the
-  name, but could hand over more code.
+- **Should an exception take along what's bound to it?** It doesn't, as a file's pin covers each of its
+  other declarations. So `billing=billing.go web=Invoice` is refused if Invoice has a method in
+  billing.go, until that method is named too.
+- **How is a file with a very odd name spelled?** As it is in a place. A control character is given as
+  it is on disk, though the plan prints U+FFFD, since two files could print alike. A file whose name has
+  a comma or begins with a space can't be pinned whole.
 
 ## Rules that must always hold
 1. Every declaration lands in exactly one package.
 2. A method stays with its type.
 3. The proposed packages never import each other in a circle.
-4. Every pin is honored, or there's no plan.
+4. Every pin that isn't outranked is honored, or there's no plan.
 5. Pins are refused only if no division could honor them within these rules, and I'm shown the
    references that stop it.
 6. No name that must become public is missing from the list, and none is listed unless the division
@@ -23,6 +23,9 @@
 9. A shared package never imports one that isn't shared, and nothing that it needs is marked extra.
 10. Once I remove the listed references, no shared pin leads to an outside pin, and no fewer would do.
 11. No plan leaves code in a lower package when a free lift would take it higher.
+12. In a plan, everything in a pinned file is in that file's package, unless a pin that outranks the
+    file's takes it elsewhere.
+13. The order of my arguments never decides which pin wins.
 
 ## Other rules
 - Size plays no part. A package with one pin may get little else, and more pins are the way to steer it.
@@ -60,9 +63,11 @@
   - Each package still imports only those listed before it, and inseparable declarations stay together.
   - It exposes no name that wasn't exposed.
   - It parts no declaration from a private name that it uses, or from one that has to match that name.
+    Declaring a name counts as using it.
   - It parts no start-up code from a variable that it has joined.
 - Lifts come last, with or without `--share`, and only free ones are made. Code rises a package at a
   time, lowest first, so it stops where it meets a private name that it uses and that can't rise.
+- Code doesn't follow an exposed name that start-up code takes to a lower package.
 - Warnings follow every chain of references and inseparable declarations. There's one for each piece
   of start-up code and each other package that holds a variable that it leads to. It names the first
   such variable, by file name and then position, and never a blank one.
@@ -75,15 +80,26 @@
   line names only `token`, and the fields list `Account.token`, at its type's place in the order.
 - A new package's name has to be one that Go accepts after `package`. Any other is a bad argument, and
   is quoted on standard error. Spaces around it don't count.
-- A package named `main` is never imported. A command's `func main` is pinned there, unless a pin puts
-  it elsewhere.
+- A package named `main` is never imported. A command's `func main` is pinned there, unless a pin by its
+  name or place puts it elsewhere.
 - A pin applies to every declaration with that name or place, so `init` means all of them. Pinning one
-  declaration to two packages is a bad argument.
+  declaration to two packages by name or place is a bad argument.
 - A refusal shows one conflict, or one list of references to cut. There may be other conflicts behind it.
 - Tests, and files that aren't built on this system, are left out and named. Assembly files, subfolders
   and files that begin with `.` or `_` are ignored. None of these stops a plan.
 - A Go file that's a link to outside its folder is refused, though Go would follow it.
 - Source that Go's type checker rejects is refused, with Go's messages.
+
+## Other rules for a file's pin
+- A name that ends in `.go` is a file, spelled as the plan prints it, with no folder or wildcard.
+- It pins each declaration in the file, and those count like any other pins. A pin by name or place
+  outranks it, and so does the pin to `main` of a command's `func main`.
+- Pinning a file to the same package again is harmless. Pinning it to two is a bad argument, even if all
+  of its declarations are exceptions.
+- So is a file that's missing, left out or ignored, or that declares nothing, and so is a package whose
+  pins are all outranked. Standard error names the file or the package. A command's `func main` counts as
+  a pin of `main`.
+- Pinning a file of 50,000 declarations doesn't make a plan or a refusal much slower.
 
 ## Other rules for `--share`
 - It may be repeated, and the names add up. Spaces around a name and repeated names don't count.
