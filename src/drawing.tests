@@ -315,7 +315,8 @@ fn Draft.declare(edit self, kind: Kind, line: Str) {
 fn Draft.add_declaration(edit self, kind: Kind) {
   name = copy @items[@declarations.size].name
   is_startup = name == "init" or @items[@declarations.size].form is :blank(true, _)
-  @declarations.push(Declaration { name, kind, place: @place(), is_startup })
+  file = copy @files[@files.size - 1].name
+  @declarations.push(Declaration { name, kind, file, place: @place(), is_startup })
   if name != "init" { @add_name(name) }
 }
 

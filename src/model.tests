@@ -134,8 +134,14 @@ fn nameless_source(
   bonds: [Bond],
   name_groups: [NameGroup],
 ) -> Source {
-  declarations =
-    List.filled(size, Declaration { name: "", kind: :variable, place: "", is_startup: false })
+  declarations = List.filled(size, Declaration {
+    name: "",
+    kind: :variable,
+    file: "",
+    place: "",
+    is_startup: false,
+  })
+
   Source {
     package_name: "",
     declarations,

@@ -25,7 +25,9 @@ func ReadWithLibrary(files []File, goroot string) (Source, error) {
 	return Source{
 		PackageName: p.Name,
 		Declarations: mapped(p.Declarations, func(d gopackage.Declaration) Declaration {
-			return Declaration{Name: d.Name, Kind: Kind(d.Kind), Place: d.Place, IsStartup: d.IsStartup}
+			return Declaration{
+				Name: d.Name, Kind: Kind(d.Kind), File: d.File, Place: d.Place, IsStartup: d.IsStartup,
+			}
 		}),
 		References: mapped(p.References, func(r gopackage.Reference) Reference {
 			return Reference(r)

@@ -14,7 +14,7 @@ pub table Kind | keyword: Str {
 
 // A method's name includes its type's, as in `Invoice.Total`. A place looks like `invoice.go:12`.
 // Start-up code is an init function, or a blank variable whose value has a call.
-pub data Declaration { name: Text, kind: Kind, place: Text, is_startup: Bool }
+pub data Declaration { name: Text, kind: Kind, file: Text, place: Text, is_startup: Bool }
 
 // The first place where one declaration names another. If they're parted, it needs an import.
 pub data Reference { from: Size, to: Size, place: Text }

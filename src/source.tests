@@ -29,6 +29,14 @@ test "a method is named after its type, through pointers, aliases and type param
   expect code.declarations.map(it => it.name) == ["box", "box.get", "t", "p", "t.m", "t._"]
 }
 
+test "a declaration's file is the one that it's written in, whatever a line comment says" {
+  code = GoReader.read([
+    file("a.go", "package shop; type t int"),
+    file("a.go:1.go", "package shop\n//line a.go:7\nfunc (t) m() \{}"),
+  ])
+  expect code.declarations.map(it => it.file) == ["a.go", "a.go:1.go"]
+}
+
 test "files that Go wouldn't build are skipped and named" {
   code = GoReader.read([
     file("a.go", "package shop; var a int"),

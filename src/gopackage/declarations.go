@@ -21,6 +21,7 @@ const (
 type Declaration struct {
 	Name      string
 	Kind      Kind
+	File      string
 	Place     string
 	IsStartup bool
 
@@ -99,7 +100,8 @@ func (p *Package) declare(ident *ast.Ident, kind Kind, syntax ...ast.Node) *Decl
 	}
 	p.declarationOf[object] = len(p.Declarations)
 	p.Declarations = append(p.Declarations, Declaration{
-		Name: name, Kind: kind, Place: p.place(ident.Pos()), object: object, syntax: syntax,
+		Name: name, Kind: kind, File: p.fileSet.File(ident.Pos()).Name(), Place: p.place(ident.Pos()),
+		object: object, syntax: syntax,
 	})
 	return &p.Declarations[len(p.Declarations)-1]
 }
