@@ -14,7 +14,7 @@ import ./source { File, GoReader, Source }
 // Proposes how to divide a Go package into smaller ones that don't import each other in a circle.
 data Options {
   folder: cli.File,   // the folder that holds the package's Go files
-  pins: List<Text>,   // a new package and what has to be in it, as in billing=Invoice,Charge
+  pins: List<Text>,   // a new package and what has to be in it, as in billing=Invoice,tax.go
   goroot: cli.File?,  // where Go is installed, if the package imports its standard library
   share: List<Text>,  // packages to hand over without the others, as in billing,money
 }

@@ -1,5 +1,6 @@
 // The engineers' wishes, checked against the source. Each argument, such as
-// `billing=Invoice,Charge`, names a new package and some declarations that have to be in it.
+// `billing=Invoice,tax.go`, names a new package and some declarations or files that have to be in
+// it.
 import ./source { Declaration, GoReader, Source }
 
 pub data Pin { declaration: Size, package: Size }
@@ -36,7 +37,9 @@ pub type BadPin =
   | malformed(argument: Text)
   | bad_package_name(name: Text)
   | unknown(name: Text)
+  | unknown_file(name: Text)
   | pinned_twice(name: Text, first: Text, second: Text)
+  | all_outranked(package: Text)
   | too_few_packages
   | unknown_shared(name: Text)
   | main_shared
@@ -47,7 +50,10 @@ pub fn BadPin.message(self) -> Text {
     :malformed(argument) => "expected PACKAGE=NAME,NAME... but got \"{argument}\""
     :bad_package_name(name) => "Go doesn't accept \"{name}\" as a package's name"
     :unknown(name) => "nothing is declared as or at \"{name}\""
+    :unknown_file(name) =>
+      "can't pin \"{name}\", as it's missing, left out or ignored, or declares nothing"
     :pinned_twice(name, first, second) => "{name} is pinned to both {first} and {second}"
+    :all_outranked(package) => "{package} is left with no pin, as all of its pins are outranked"
     :too_few_packages =>
       "pin declarations to at least two packages (the part that stays behind counts as one)"
     :unknown_shared(name) => "can't share \"{name}\", as it isn't one of the pins' packages"
@@ -68,7 +74,7 @@ pub fn refuse_bad_package_names(arguments: [Text]) {
 }
 
 spec fn is_called(declaration: Declaration, name: [u8]) -> Bool {
-  declaration.name.bytes == name or declaration.place.bytes == name
+  not name.ends_with(".go") and (declaration.name.bytes == name or declaration.place.bytes == name)
 }
 
 // A list with commas has the declaration's name or place.
@@ -76,67 +82,76 @@ spec fn is_among(declaration: Declaration, names: [u8]) -> Bool {
   any name in names.parts(',') { is_called(declaration, name.trim()) }
 }
 
-// The argument asks for the declaration to go to some package.
+// The argument has the declaration's name or place.
 spec fn asks_for(argument: Str, declaration: Declaration) -> Bool {
   argument.cut('=').1 is some(names) and is_among(declaration, names)
 }
 
-// The pin is to the package that the argument names.
-spec fn goes_to(pin: Pin, argument: Str, packages: [Text]) -> Bool {
-  pin.package < packages.size and packages[pin.package].bytes == argument.cut('=').0.trim()
+// A list with commas has the file.
+spec fn lists_file(names: [u8], file: Str) -> Bool {
+  file.ends_with(".go") and any name in names.parts(',') { name.trim() == file.bytes }
 }
 
-// No pin is dropped, or given to another package.
-spec fn has_every_pin(code: Source, arguments: [Text], packages: [Text], pins: [Pin]) -> Bool {
-  every argument in arguments {
-    every index, declaration in code.declarations {
-      if asks_for(argument, declaration) {
-        any pin in pins {
-          pin.declaration == index and goes_to(pin, argument, packages)
-        }
-      }
+spec fn asks_for_file(argument: Str, file: Str) -> Bool {
+  argument.cut('=').1 is some(names) and lists_file(names, file)
+}
+
+// The argument begins with this package.
+spec fn is_for(argument: Str, package: Str) -> Bool { argument.cut('=').0.trim() == package }
+
+// The pin that wins takes the declaration to this package. A name or a place comes first, then the
+// pin of a command's main function, and then a file.
+spec fn is_wanted_in(code: Source, arguments: [Text], index: Size, package: Str) -> Bool {
+  declaration = code.declarations.get(index) else return false
+  if any argument in arguments { asks_for(argument, declaration) } {
+    any argument in arguments {
+      asks_for(argument, declaration) and is_for(argument, package)
+    }
+  } else if entry_point(code) == index {
+    package == "main"
+  } else {
+    any argument in arguments {
+      asks_for_file(argument, declaration.file) and is_for(argument, package)
     }
   }
 }
 
-spec fn was_asked_for(pin: Pin, code: Source, arguments: [Text], packages: [Text]) -> Bool {
-  pin.declaration < code.declarations.size and any argument in arguments {
-    asks_for(argument, code.declarations[pin.declaration]) and goes_to(pin, argument, packages)
+spec fn is_pinned_to(packages: [Text], pins: [Pin], index: Size, package: Str) -> Bool {
+  any pin in pins {
+    pin.declaration == index and pin.package < packages.size and packages[pin.package] == package
   }
 }
 
 pub fn Problem.from_arguments(take code: Source, arguments: [Text]) -> Problem {
-  claim if succeeds {
-    result.code == code and has_every_pin(code, arguments, result.packages, result.pins)
-  }
+  claim if succeeds { result.code == code }
 
-  // No pin is made up, except for a command's main function.
+  // No pin that wins is dropped or given to another package, and no other pin is made.
   claim if succeeds {
-    every pin in result.pins {
-      was_asked_for(pin, code, arguments, result.packages)
-        or (code.package_name == "main"
-          and code.declarations[pin.declaration].name == "main"
-          and result.packages[pin.package] == "main")
+    every index in 0..code.declarations.size {
+      every package: Text {
+        is_pinned_to(result.packages, result.pins, index, package)
+          == is_wanted_in(code, arguments, index, package)
+      }
     }
   }
 
-  var packages = List<Text>(), pins = List<Pin>()
-  for done, argument in arguments {
-    invariant has_every_pin(code, arguments[..done], packages, pins)
-    invariant every pin in pins { was_asked_for(pin, code, arguments, packages) }
+  // No package is left empty.
+  claim if succeeds {
+    every package in 0..result.packages.size {
+      any pin in result.pins { pin.package == package }
+    }
+  }
 
+  var packages = List<Text>(), pins = List<Pin>(), package_of_file = Map<Text, Size>()
+  for argument in arguments {
     (package_name, some(names)) = argument.cut('=') else fail BadPin.malformed(argument)
     if package_name.is_blank() or names.split(',').any(name => name.is_blank()) {
       fail BadPin.malformed(argument)
     }
 
     package = package_named(edit packages, package_name.trim())
-    prove has_every_pin(code, arguments[..done], packages, pins)
     add_pins(edit pins, declarations_among(code, names), package)
-    prove every index, declaration in code.declarations {
-      pin = Pin { declaration: index, package }
-      if asks_for(argument, declaration) { pins.has(pin) and goes_to(pin, argument, packages) }
-    }
+    add_files(edit package_of_file, files_among(code, names), package, packages)
   }
 
   if entry_point(code) is some(declaration) and pins.all(pin => pin.declaration != declaration) {
@@ -144,6 +159,10 @@ pub fn Problem.from_arguments(take code: Source, arguments: [Text]) -> Problem {
   }
 
   refuse_double_pins(code, packages, pins)
+
+  // Files come last, since every other pin outranks theirs.
+  pin_rest_of_files(edit pins, code, package_of_file)
+  refuse_unpinned_packages(packages, pins)
   if packages.size < 2 { fail BadPin.too_few_packages }
   Problem { code, packages, pins }
 }
@@ -185,7 +204,10 @@ fn declarations_among(code: Source, names: Str) -> List<Size> {
   }
 
   var found = List<Size>()
-  for name in names.split(',').list() { found.append(declarations_called(code, name.trim())) }
+  for name in names.split(',').list() {
+    if not is_file(name.trim()) { found.append(declarations_called(code, name.trim())) }
+  }
+
   found
 }
 
@@ -218,6 +240,53 @@ fn refuse_double_pins(code: Source, packages: [Text], pins: [Pin]) {
       name = code.declarations[pin.declaration].name
       fail BadPin.pinned_twice(name, packages[first], packages[pin.package])
     }
+  }
+}
+
+// No method is mistaken for a file, since `go` is a keyword.
+fn is_file(name: Str) -> Bool { name.ends_with(".go") }
+
+fn files_among(code: Source, names: Str) -> List<Text> {
+  var files = List<Text>()
+  for name in names.split(',').list() {
+    file = name.trim()
+    if not is_file(file) { continue }
+    if code.declarations.all(declaration => declaration.file != file) {
+      fail BadPin.unknown_file(file)
+    }
+
+    files.push(file)
+  }
+
+  files
+}
+
+fn add_files(
+  edit package_of_file: Map<Text, Size>,
+  files: [Text],
+  package: Size,
+  packages: [Text],
+) {
+  for file in files {
+    first = package_of_file.get_or_insert(file, package)
+    if first != package {
+      fail BadPin.pinned_twice(file, packages[first], packages[package])
+    }
+  }
+}
+
+// Pins each declaration in these files, unless it has a pin already.
+fn pin_rest_of_files(edit pins: List<Pin>, code: Source, package_of_file: Map<Text, Size>) {
+  exceptions = Set.of(pins.map(pin => pin.declaration))
+  for index, declaration in code.declarations {
+    package = package_of_file.get(declaration.file) else continue
+    if not exceptions.has(index) { pins.push(Pin { declaration: index, package }) }
+  }
+}
+
+fn refuse_unpinned_packages(packages: [Text], pins: [Pin]) {
+  for package, name in packages {
+    if pins.all(pin => pin.package != package) { fail BadPin.all_outranked(name) }
   }
 }
 
