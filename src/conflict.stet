@@ -122,11 +122,12 @@ fn find_obstacle(problem: Problem, needs: Needs) -> Obstacle? {
 }
 
 fn shortest_chain(problem: Problem, needs: Needs, user: Size, used: Size) -> Chain {
-  // allow(slow-guard): it only looks at the pins, which are few.
+  // allow(slow-guard): the search takes longer than the guard.
   paths =
     needs.network.shortest_paths(problem.pinned_to(user), List.filled(needs.list.size, u32(1)))
-  candidates = problem.pinned_to(used).filter_map(end => paths.path(end))
-  path = candidates.min_by(path => path.cost) else panic("one package needs the other")
+  candidates = problem.pinned_to(used).filter_map(end => (end, try paths.cost(end)))
+  (nearest, _) = candidates.min_by(((_, cost)) => cost) else panic("one package needs the other")
+  path = paths.path(nearest) else panic("what has a cost has a path")
   steps = path.edges.map(edge => needs.list[edge])
   Chain {
     start: Pin { declaration: steps[0].from, package: user },

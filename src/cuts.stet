@@ -174,12 +174,12 @@ fn with_shortest_chains(problem: Problem, needs: Needs, references: [Size]) -> L
     if need.cause is :reference(index) and listed.has(index) { uncuttable } else { u32(1) }
   })
 
-  // allow(slow-guard): it only looks at the pins, which are few.
+  // allow(slow-guard): the search takes longer than the guard.
   ways_in = needs.network.shortest_paths(problem.shared_pins(), costs)
 
-  // allow(slow-guard): it only looks at the pins, which are few.
+  // allow(slow-guard): the search takes longer than the guard.
   ways_out = needs.network.reversed().shortest_paths(problem.outside_pins(), costs)
-  pin_of = Map.of(problem.pins, pin => (pin.declaration, pin))
+  pin_of = Map.of(problem.pins.keys(), pin => (pin.declaration, pin))
   references.map(index => {
     reference = problem.code.references[index]
     way_in = ways_in.path(reference.from) else panic("a shared pin leads to each cut")
@@ -196,7 +196,7 @@ fn chains_of_flow(problem: Problem, needs: Needs, flow: Flow) -> List<Chain> {
   var untraced = List.filled(problem.code.declarations.size, List<Need>())
   for edge, need in needs.list { untraced[need.from].grow_by(flow.edge_flows[edge], need) }
 
-  pin_of = Map.of(problem.pins, pin => (pin.declaration, pin))
+  pin_of = Map.of(problem.pins.keys(), pin => (pin.declaration, pin))
   ends = Set.of(problem.outside_pins())
   var chains = List<Chain>()
   for position, start in problem.shared_pins() {

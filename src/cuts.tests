@@ -58,7 +58,7 @@ test "a chain goes the long way, rather than cross another cut" {
 test "a list is rejected if it's too short or too long, whatever reasons come with it" {
   problem = pinned_go("var a = b; var b = c + d; var c int; var d int", "x=a y=c,d").sharing(["x"])
   needs = Needs.of(problem.code)
-  pin_of = Map.of(problem.pins, pin => (pin.declaration, pin))
+  pin_of = Map.of(problem.pins.keys(), pin => (pin.declaration, pin))
   to_c = chain_of([needs.list[0], needs.list[1]], pin_of)
   to_d = chain_of([needs.list[0], needs.list[2]], pin_of)
   expect Cuts.checked(

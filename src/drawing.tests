@@ -86,7 +86,7 @@ pub fn Drawing.pin(self, seed: u32, package_count: Size) -> (Problem, Text) {
     "{packages[package]}={names.join(",")}"
   })
 
-  (Problem { code: @truth, packages, pins }, arguments.join(" "))
+  (Problem { code: @truth, packages, pins: Set.of(pins) }, arguments.join(" "))
 }
 
 fn Draft.new_name(edit self) -> Text {

@@ -152,7 +152,7 @@ fn find_held(plan: Plan) -> Set<u32> {
   prove are_holds(plan, edges)
   prove every node in pinned { is_held(plan, node) }
 
-  // allow(slow-guard): it only looks at the pins, which are few.
+  // allow(slow-guard): the search takes longer than the guard.
   nodes = holds.reachable(pinned)
   prove every i in 0..nodes.size { is_held(plan, Int(nodes[i])) }
   Set.of(nodes)

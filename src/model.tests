@@ -30,7 +30,7 @@ pub fn random_problem(seed: u32, package_count: Size, size: Size) -> Problem {
   Problem {
     code: nameless_source(size, references, bonds, name_groups),
     packages: List.filled_by(package_count, index => "p{index}"),
-    pins,
+    pins: Set.of(pins),
   }
 }
 
@@ -93,7 +93,7 @@ pub fn solved_problem(seed: u32, package_count: Size, size: Size) -> (Problem, L
   problem = Problem {
     code: nameless_source(size, references, bonds, random_names(edit rng, references, size)),
     packages: layers.map(layer => if layer == main_layer { "main" } else { "p{layer}" }),
-    pins,
+    pins: Set.of(pins),
   }
 
   (problem, homes)

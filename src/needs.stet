@@ -44,13 +44,12 @@ pub fn Needs.of(code: Source) -> Needs {
 // A graph of the packages, with an edge wherever one's pins need another's, directly or not. Every
 // division has to respect these, and if they don't form a circle, some division does.
 pub fn Needs.between_packages(self, problem: Problem) -> Graph {
+  pinned_to = List.filled_by(problem.packages.size, package => problem.pinned_to(package))
   Graph.filled_by(problem.packages.size, (edges, package) => {
-    // allow(slow-guard): it only looks at the pins, which are few.
-    is_needed = @network.graph.reached(problem.pinned_to(package))
+    // allow(slow-guard): the search takes longer than the guard.
+    is_needed = @network.graph.reached(pinned_to[package])
     for used in 0..problem.packages.size {
-      if used != package and problem.pinned_to(used).any(pinned => is_needed[pinned]) {
-        edges.add(used)
-      }
+      if used != package and pinned_to[used].any(pinned => is_needed[pinned]) { edges.add(used) }
     }
   })
 }

@@ -7,7 +7,7 @@ pub data Pin { declaration: Size, package: Size }
 
 // A package is known everywhere by its index in `packages`. Those in `shared` are to be handed over
 // without the others.
-pub data Problem { code: Source, packages: List<Text>, pins: List<Pin>, shared: List<Size> = [] }
+pub data Problem { code: Source, packages: List<Text>, pins: Set<Pin>, shared: List<Size> = [] }
   where pins.all(pin => pin.declaration < code.declarations.size and pin.package < packages.size),
     shared.all(package => package < packages.size),
     packages.size >= 2,
@@ -116,7 +116,7 @@ spec fn is_wanted_in(code: Source, arguments: [Text], index: Size, package: Str)
   }
 }
 
-spec fn is_pinned_to(packages: [Text], pins: [Pin], index: Size, package: Str) -> Bool {
+spec fn is_pinned_to(packages: [Text], pins: Set<Pin>, index: Size, package: Str) -> Bool {
   any pin in pins {
     pin.declaration == index and pin.package < packages.size and packages[pin.package] == package
   }
@@ -164,7 +164,7 @@ pub fn Problem.from_arguments(take code: Source, arguments: [Text]) -> Problem {
   pin_rest_of_files(edit pins, code, package_of_file)
   refuse_unpinned_packages(packages, pins)
   if packages.size < 2 { fail BadPin.too_few_packages }
-  Problem { code, packages, pins }
+  Problem { code, packages, pins: Set.of(pins) }
 }
 
 // A command's main function, which would no longer run if it left package main.
