@@ -1,7 +1,7 @@
 // Improves a division by local moves. Moving one unit seldom helps, since a name stays exposed
 // until all who mention it are together, and a unit drags others along. So a move takes the best
 // set of units to one package, and a minimum cut finds that set.
-import graph { Network }
+import graph { Graph, Network }
 import ./division { Division, layers_of }
 import ./units { Secret, Units }
 
@@ -120,6 +120,8 @@ fn gather(units: Units, edit division: Division, target: Size) {
     }
   }
 
+  choice.forbid_leaders()
+
   for secret in units.secrets {
     outside = secret.sharers.filter(unit => layer_of[unit] != target)
     if division.exposes(secret) {
@@ -155,6 +157,18 @@ fn Choice.forbid(edit self, unit: Size) { @connect(unit, @sink, uncuttable) }
 
 // If `leader` is chosen, `follower` has to be.
 fn Choice.drag(edit self, leader: Size, follower: Size) { @connect(leader, follower, uncuttable) }
+
+// Forbids each unit that would drag a forbidden one. The flow would find that out by itself, but
+// with a pass for each distance from a pin. This has to come before any reward or penalty.
+fn Choice.forbid_leaders(edit self) {
+  drags = Graph.from_edges(@node_count, @edges) else panic("the graph is too large")
+
+  // allow(slow-guard): the search takes longer than the guard.
+  is_stuck = drags.reversed().reached([@sink])
+  for unit in 0..@source {
+    if is_stuck[unit] { @forbid(unit) }
+  }
+}
 
 fn Choice.reward_all(edit self, units: [Size], reward: u32) {
   all = @add_node()

@@ -44,3 +44,19 @@ write pairs/a.go 'func a#() { b#() }'
 write pairs/b.go 'func b#() {}'
 expect_exit 1 --share low pairs low=a.go high=b.go
 test "$(grep -c '^cut a[0-9]* -> b' out)" = "$size"
+
+# Each link of an unpinned chain would hide a name in the pinned file, but the chain's end is pinned
+# above. A second chain runs beside it.
+write held/a.go 'var a# int' 'var Low int'
+write held/b.go 'var V# = V<' 'var V0 int'
+write held/c.go 'var U# = V# + U< + a#' 'var U0 = Low'
+expect_exit 0 held low=a.go high=U0
+test "$(grep -c '^  make public: a[0-9]* .*, for high$' out)" = "$size"
+
+# This chain may sink, but its far half would expose as many names as its near half hides.
+write far/a.go 'var a# int' 'var Low int'
+write far/b.go 'var v# int; var V# = V< + v#; var U# = U< + a#' 'var V0 int' "var U0 = V$size"
+write far/c.go 'var C# = v# + Low'
+expect_exit 0 far low=a.go high=c.go
+test "$(grep -c ', pinned)$' out)" = "$((2 * size + 1))"
+test "$(grep -c '^  make public: ' out)" = "$size"
