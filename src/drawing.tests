@@ -89,6 +89,36 @@ pub fn Drawing.pin(self, seed: u32, package_count: Size) -> (Problem, Text) {
   (Problem { code: @truth, packages, pins: Set.of(pins) }, arguments.join(" "))
 }
 
+// Pins some files, names and places, and returns the arguments that say so, in any order. There's
+// no problem if they're bad arguments.
+pub fn Drawing.pin_files(self, seed: u32) -> (Problem?, Text) {
+  var rng = random.new(seed), wishes = List<(Size, Text)>()
+  packages: List<Text> = ["web", "core"]
+  declarations = @truth.declarations
+  for turn in 0..2 + rng.below(3) {
+    chosen = declarations[rng.below(declarations.size)]
+    wishes.push((turn % 2, [chosen.file, chosen.file, chosen.name, chosen.place][rng.below(4)]))
+  }
+
+  rng.shuffle(edit wishes)
+  arguments = wishes.map(((package, name)) => "{packages[package]}={name}").join(" ")
+  var pins = Set<Pin>()
+  for index, declaration in declarations {
+    by_name = wishes.filter(wish => wish.1 == declaration.name or wish.1 == declaration.place)
+    by_file = wishes.filter(wish => wish.1 == declaration.file)
+    for equals in [by_name, by_file] {
+      if equals.any(wish => wish.0 != equals[0].0) { return (none, arguments) }
+    }
+
+    if (by_name + by_file).first() is some((package, _)) {
+      pins.add(Pin { declaration: index, package })
+    }
+  }
+
+  if Set.of(pins.map(pin => pin.package)).size < 2 { return (none, arguments) }
+  (Problem { code: @truth, packages, pins }, arguments)
+}
+
 fn Draft.new_name(edit self) -> Text {
   if @rng.below(3) == 0 { "D{@items.size}" } else { "d{@items.size}" }
 }

@@ -1272,16 +1272,24 @@ test "a bad pin of a file is refused, by the file's name or the package's" with 
 // `exposed` is none for a refusal.
 data DrawnRun { problem: Problem, printed: Text, exposed: Int? }
 
-// Runs the command on a drawn package, and checks every line that it prints.
-fn run_drawn(seed: u32, size: Size, package_count: Size, shares: Bool = false) -> DrawnRun {
+fn write_drawn(seed: u32, size: Size) -> drawing.Drawing {
   drawn = drawing.draw(seed, size)
-  (pinned, pins) = drawn.pin(seed, package_count)
-  problem = if shares { model.with_sharing(pinned, seed) } else { pinned }
-  options = problem.shared.map(package => "--share {problem.packages[package]} ").join("")
   for file in drawn.files {
     scenarios.write_file("drawn{seed}/{file.name}", file.contents)
   }
 
+  drawn
+}
+
+fn run_drawn(seed: u32, size: Size, package_count: Size, shares: Bool = false) -> DrawnRun {
+  (pinned, pins) = write_drawn(seed, size).pin(seed, package_count)
+  run_pinned(seed, pinned, pins, shares)
+}
+
+// Runs the command on a drawn package, and checks every line that it prints.
+fn run_pinned(seed: u32, pinned: Problem, pins: Str, shares: Bool) -> DrawnRun {
+  problem = if shares { model.with_sharing(pinned, seed) } else { pinned }
+  options = problem.shared.map(package => "--share {problem.packages[package]} ").join("")
   ran = run_command("{options}drawn{seed} {pins}")
   expect ran.stderr == ""
   if ran.exit_code == 0 {
@@ -1343,5 +1351,27 @@ test "drawn packages that are shared reach every kind of answer" with scenarios 
     runs = List.filled_by(400, seed => run_drawn(u32(seed), 24, 4, shares: true))
     phrases = [", 0 extra.", ", extra)", "start-up", "1 reference to", "references to", "a circle"]
     for phrase in phrases { expect runs.count(ran => ran.printed.contains(phrase)) >= 10 }
+  })
+}
+
+test "drawn files are pinned whole but for their exceptions, in any order" with scenarios {
+  shares = each(false, true)
+  with_tool(() => {
+    var planned = 0, refused = 0, bad = 0
+    for seed in 0..400 {
+      (wanted, pins) = write_drawn(u32(seed), 12).pin_files(u32(seed))
+      pinned = wanted else {
+        ran = run_command("drawn{seed} {pins}")
+        expect ran.exit_code == 2 and ran.stdout == ""
+        bad += 1
+        continue
+      }
+
+      ran = run_pinned(u32(seed), pinned, pins, shares)
+      expect ran.exposed == model.least_exposure(ran.problem)
+      if ran.exposed is none { refused += 1 } else { planned += 1 }
+    }
+
+    expect planned >= 40 and refused >= 40 and bad >= 40
   })
 }
