@@ -1,6 +1,6 @@
 // What makes a division acceptable. The search may propose anything, but the only way to a Plan is
 // through the check in this file.
-import ./pins { Problem }
+import ./pins { Problem, asks_for, asks_for_file, is_for }
 import ./source { NameGroup, PrivateName }
 
 // `homes` has the package of each declaration. `layers` has the height of each package, and a
@@ -109,6 +109,18 @@ pub proof fn main_is_never_imported(plan: Plan, user: Size, used: Size) {
 pub proof fn shared_imports_only_shared(plan: Plan, user: Size, used: Size) {
   require plan.problem.shared.has(user), plan.needs_import(user, used)
   claim plan.problem.shared.has(used)
+}
+
+// Nothing in a pinned file is left behind, unless it's an exception or a command's main function.
+pub proof fn pinned_file_stays_whole(plan: Plan, arguments: [Text], argument: Text) {
+  require plan.problem.has_wanted_pins(arguments), arguments.has(argument)
+  claim every index, declaration in plan.problem.code.declarations {
+    if asks_for_file(argument, declaration.file) {
+      is_for(argument, plan.problem.packages[plan.layout.homes[index]])
+        or (any other in arguments { asks_for(other, declaration) })
+        or (plan.problem.code.package_name == "main" and declaration.name == "main")
+    }
+  }
 }
 
 // Each package once, after all those that it imports, with the shared ones first.
