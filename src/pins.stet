@@ -295,6 +295,14 @@ fn pin_entry_point(edit pins: List<Pin>, code: Source, edit packages: List<Text>
 
 // A command's main function, which would no longer run if it left package main.
 fn entry_point(code: Source) -> Size? {
+  claim if result is some(index) {
+    code.package_name == "main"
+      and index < code.declarations.size
+      and code.declarations[index].name == "main"
+  } else {
+    code.package_name != "main" or every other in code.declarations { other.name != "main" }
+  }
+
   if code.package_name != "main" { return none }
   code.declarations.find_where(declaration => declaration.name == "main")
 }
