@@ -1,8 +1,8 @@
 # untangle
 
 Proposes how to divide an overgrown Go package into smaller ones that don't import each other in a
-circle, exposing as few private names as it can. You pin a few declarations to the packages that you
-want, and it places the rest. It only reads your code.
+circle, exposing as few private names as it can. You pin a few declarations or files to the packages
+that you want, and it places the rest. It only reads your code.
 
 ## Running it
 Build it with `stet build`, which needs Go 1.23 or later and a C compiler. That writes tmp/main, and
@@ -12,7 +12,8 @@ the folder tmp/main.foreign, which has to stay beside it.
 
 - Name at least two packages. The part that stays behind counts as one.
 - A PACKAGE is a name that Go accepts after `package`, so not a keyword, `_` or a path.
-- A NAME is a declaration (`Invoice`), a method (`Invoice.Add`) or a place (`billing.go:15`).
+- A NAME is a declaration (`Invoice`), a method (`Invoice.Add`), a place (`billing.go:15`) or a whole
+  file (`billing.go`).
 - The package has to be self-contained. It may import the standard library if you pass
   `--goroot "$(go env GOROOT)"`.
 - Files for other systems and assembly files aren't read, and don't stop a plan. So check for yourself
@@ -64,6 +65,42 @@ web depends on billing, because
 
 It exits with 0 for a plan, even one with warnings, 1 for pins that can't be honored, 2 for bad
 arguments or source, and 3 if its output was lost.
+
+## Pinning a whole file
+A name that ends in `.go` pins each declaration in that file. Spell it as the plan prints it, with no
+folder or wildcard. A pin by name or place outranks a file's, wherever it comes in the arguments, so here
+Refund goes to web and the rest of its file to billing.
+
+```
+$ tmp/main example billing=billing.go,customers.go web=Checkout,Refund
+package billing
+  type cents (billing.go:4, pinned)
+  const taxPercent (billing.go:6, pinned)
+  type Invoice (billing.go:8, pinned)
+  method Invoice.Add (billing.go:13, pinned)
+  func tax (billing.go:15, pinned)
+  type Customer (customers.go:3, pinned)
+  func Block (customers.go:8, pinned)
+  make public: Invoice.total (billing.go:10), for web
+  make public: Customer.blocked (customers.go:5), for web
+
+package web
+  imports billing
+  func Refund (billing.go:17, pinned)
+  func Checkout (web.go:3, pinned)
+  func Cancel (web.go:12)
+  func page (web.go:17)
+
+Divided the 11 declarations of shop into 2 packages.
+2 private names must become public.
+Once public, these fields are seen by JSON and other encoders: Invoice.total, Customer.blocked
+```
+
+- An exception takes nothing along. To except a type, name its methods in pinned files too, or the pins
+  can't be honored.
+- A command's `func main` stays in `main` when its file is pinned. Only its name or place moves it.
+- It's a bad argument to pin a file to two packages, or one that isn't read or declares nothing, or to
+  leave a package with all of its pins outranked.
 
 ## Sharing packages without the rest
 `--share billing,money` names the packages to hand over. They import only each other, and are listed
@@ -167,12 +204,13 @@ differ only in the signatures of their methods. Go's own type checker can take o
 ## What's proved, checked and tested
 The proofs and checks start from the declarations, references, bonds and private names that the Go
 code reports. Finding those is only tested, and that includes binding each method to its type, and
-telling what's start-up code, what it calls and names, and which fields go with a name.
+telling each declaration's file, what's start-up code, what it calls and names, and which fields go with
+a name.
 
 **Checked on every run,** by checks that are proved to be enough. The search isn't proved. If it broke
 one of these rules, the program would crash and print no plan.
-- In a plan, each declaration has exactly one package, bound declarations stay together, every pin is
-  honored, imports only go down the stack, and the shared packages are at its bottom.
+- In a plan, each declaration has exactly one package, bound declarations stay together, every pin that
+  wins is honored, imports only go down the stack, and the shared packages are at its bottom.
 - A refusal's references and bonds are real, and with them no division could pass that check.
 - If a chain of references and bonds leads from start-up code to a named variable in another package,
   the plan has a warning about that code and that package.
@@ -180,9 +218,14 @@ one of these rules, the program would crash and print no plan.
 - Once the references to cut are removed, no shared pin leads to an outside pin, and no fewer would do.
 
 **Proved**
-- If the arguments are accepted, each declaration that they name is pinned to the package that they
-  give it. Nothing else is pinned, except a command's `func main`.
+- If the arguments are accepted, each declaration that they give by name or place is pinned to that
+  package. Failing that, a command's `func main` is pinned to `main`, and anything else in a pinned file
+  to that file's package. Nothing else is pinned, and every package has a pin.
   The shared packages are exactly those that `--share` names.
+- In a plan, everything in a pinned file is in that file's package, unless it's pinned by name or place,
+  or is a command's `func main`.
+- Any two orders of the same arguments, if both are accepted, pin the same declarations to the same
+  packages.
 - A plan's imports never form a circle, nothing imports `main`, and a shared package imports only
   shared ones.
 - No plan leaves a free lift, as NOTES.md defines it. That is, no set of unpinned declarations could move
@@ -224,5 +267,6 @@ The proofs stop where a list or a name is turned into the words of a line.
   declarations, no move that the rule in NOTES.md allows is left to make. On ones of 10 with no private
   names, a lower package gets only what its pins and the start-up code of their variables need.
 - **That no warning is made up,** that one about start-up names the first variable, and their order.
-- **The rest of the command:** which files are read, which arguments are refused, that `func main`
-  does get its pin, and the exit codes.
+- **The rest of the command:** which files are read, which arguments are refused, and the exit codes.
+  Random mixes of files, names and places are compared with a slow model, and files of 50,000
+  declarations are pinned within a time limit.

@@ -17,6 +17,7 @@ expect_as_shown() {
 
 expect_as_shown 0 billing=Invoice customers=Customer web=Checkout
 expect_as_shown 1 billing=Invoice web=Checkout,Customer
+expect_as_shown 0 billing=billing.go,customers.go web=Checkout,Refund
 expect_as_shown 0 --share billing billing=Invoice web=Checkout
 expect_as_shown 1 --share billing billing=Invoice web=Checkout,Customer
 
