@@ -196,7 +196,7 @@ best set of units into one package, or shifting a package to another place in th
 packages stay below the others throughout. Last, it lifts whatever a package's pins don't hold there, by
 references, bonds, private names or joined start-up code. The references to cut come from a maximum flow.
 
-It plans net/http in under 2 seconds, and 50,000 declarations in 8 packages in about 20. The time
+It plans net/http in under 2 seconds, and 50,000 declarations in 8 packages in a few. The time
 grows with the square of the number of packages. It's also slow on many thousands of interfaces that
 differ only in the signatures of their methods. Go's own type checker can take over ten minutes on
 50,000 functions that each lead to most of the others.
