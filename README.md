@@ -209,9 +209,12 @@ a name.
 
 **Checked on every run,** by checks that are proved to be enough. The search isn't proved. If it broke
 one of these rules, the program would crash and print no plan.
-- In a plan, each declaration has exactly one package, bound declarations stay together, every pin that
-  wins is honored, imports only go down the stack, and the shared packages are at its bottom.
-- A refusal's references and bonds are real, and with them no division could pass that check.
+- In a plan, each declaration has exactly one package, and bound declarations stay together.
+- Every pin that wins is honored. So everything in a pinned file is in that file's package, unless it's
+  pinned by name or place, or is a command's `func main`.
+- A plan's imports never form a circle, nothing imports `main`, and a shared package imports only
+  shared ones.
+- A refusal's references and bonds are real, and they leave no division that keeps the rules above.
 - If a chain of references and bonds leads from start-up code to a named variable in another package,
   the plan has a warning about that code and that package.
 - Nothing that a shared package needs is marked extra.
@@ -222,25 +225,25 @@ one of these rules, the program would crash and print no plan.
   package. Failing that, a command's `func main` is pinned to `main`, and anything else in a pinned file
   to that file's package. Nothing else is pinned, and every package has a pin.
   The shared packages are exactly those that `--share` names.
-- In a plan, everything in a pinned file is in that file's package, unless it's pinned by name or place,
-  or is a command's `func main`.
 - Any two orders of the same arguments, if both are accepted, pin the same declarations to the same
-  packages.
-- A plan's imports never form a circle, nothing imports `main`, and a shared package imports only
-  shared ones.
-- No plan leaves a free lift, as NOTES.md defines it. That is, no set of unpinned declarations could move
-  to one later package without breaking a rule above, parting code from a private name that it declares,
-  uses or has to match, or parting start-up code from a variable that it has joined. So unpinned code
-  that nothing uses, that shares no private name and that isn't bound or start-up code is in the last
-  package.
-- Each package is listed once, after those that it imports, with exactly its declarations and imports.
-  The shared ones come first, and only their declarations are marked extra.
-- A private name is listed just if the declarations that mention it, or a name that it has to match,
-  are in different packages. The packages after "for" are exactly the others that mention them.
+  packages. Unpinned code may still land differently.
+- No plan leaves a free lift. That is, no set of unpinned declarations could move to one higher package
+  without doing one of these:
+  - parting bound declarations, or making a package import one that isn't below it
+  - parting code from a private name that it declares, uses or has to match
+  - parting start-up code from a variable that it has joined
+- So unpinned code is in the highest package if nothing uses it, it shares no private name, and it's
+  neither bound nor start-up code. That each package is higher than all those listed before it is only
+  tested.
+- Each package is listed once, after those that it imports, with exactly its declarations. Its imports
+  are worked out exactly. The shared ones come first, and only their declarations are marked extra.
+- A private name is listed if, and only if, the plan parts the declarations that mention it or a name
+  that it has to match. The packages after "for" are exactly the others that mention those names.
 - Every struct field that becomes public with a listed name is in the warning about encoders.
-- A plan is printed with all of its lines and no others, unless the output is lost.
 
-The proofs stop where a list or a name is turned into the words of a line.
+The proofs cover which declarations, names and warnings get a line. They don't cover a line's words, or
+joining the lines to print them. Nor do they show that the other lines are there: a package's name and
+imports, the totals, the blank imports and the files left out. Nothing is proved about speed.
 
 **Only tested**
 - **Reading Go.** Random packages whose references and names are known are read exactly. Plans for 750
@@ -249,9 +252,8 @@ The proofs stop where a list or a name is turned into the words of a line.
   satisfying the same interfaces (generic ones aside). Each field that was exported has to be in the
   warning. The new code isn't run, so nothing checks the order in which variables and `init` functions
   start up, or what else reflection sees.
-- **The wording,** including the totals, the lines about blank imports and files left out, and all of a
-  refusal's text. Random packages of up to 60 declarations go from Go source through the command, with
-  and without `--share`, and every line that it prints is checked.
+- **The printed text** of plans and refusals. Random packages of up to 60 declarations go from Go source
+  through the command, with and without `--share`, and every line that it prints is checked.
 - **That pins with no conflict get a plan,** and not a crash. This is tried on random packages of up
   to 300 declarations, with up to 12 new packages, and on one of 50,000.
 - **How few names are exposed.** On random packages of up to 12 declarations, a search of every
