@@ -1,7 +1,7 @@
 # Reviews
 
 ## 2027-01-07, at 6b018a4
-Two bugs: one is slow and one refuses good input. No plan broke a rule in NOTES.md, and nothing panicked.
+One bug, about speed. No plan that I checked broke a rule that must always hold, and nothing panicked.
 
 ### What I tried
 - About 940 runs that pin random files of 217 standard-library packages, some with `--share`.
@@ -13,8 +13,8 @@ Two bugs: one is slow and one refuses good input. No plan broke a rule in NOTES.
 - About 20 shapes of 50,000 to 150,000 declarations, with up to 5,000 pinned files or 15,000 exceptions.
   Each time below is from one run, with up to four running at once on four cores.
 
-### Bugs
-**1. Pinning a file can turn a plan of seconds into one of minutes.**
+### The bug
+**Pinning a file can turn a plan of seconds into one of minutes.**
 
     mkdir big
     awk 'BEGIN { print "package p\nvar Low int"; for (i = 1; i < 50000; i++) print "var a" i " int" }' > big/a.go
@@ -30,19 +30,6 @@ Two bugs: one is slow and one refuses good input. No plan broke a rule in NOTES.
   functions share private variables with their neighbors and call a private `log`, took 48 s with
   log's two-declaration file pinned, and 1.6 s with just its other declaration pinned. README.md says
   a few seconds for that size. On a like shape, twice the code took four times as long.
-
-**2. The standard library can't be read if Go's `src` folder is a link to outside GOROOT.** As far as I
-know, Debian's and Ubuntu's packages install Go that way. I built that layout by hand.
-
-    mkdir go std
-    ln -s "$(go env GOROOT)/src" go/src
-    printf 'package p\nimport "fmt"\nfunc A() { fmt.Println() }\nfunc B() { A() }\n' > std/a.go
-    tmp/main --goroot go std low=A high=B
-
-- Right answer: a plan. README.md says to pass `--goroot "$(go env GOROOT)"`, and `go build` works with a
-  whole installation that's laid out like this. NOTES.md refuses only a Go file that's a link.
-- What it did: exit 2, with `a.go:2:8: could not import fmt (open go/src/fmt: permission denied)`.
-  Passing the folder that really holds `src` works, but nothing tells the user so.
 
 ### For the owner to decide
 I tried each of these. README.md or NOTES.md names all but those marked *new*.
@@ -68,6 +55,8 @@ Other plans and refusals:
 - **A file that the plan prints can't always be pinned:** `a,b.go`, or one whose name isn't UTF-8.
 - **A link stops a plan even if its file would be left out,** such as a `w_test.go` that points outside
   the folder, or a `w_windows.go` that points nowhere.
+- *New:* **`--goroot` fails if its `src` is a link to outside it,** with "could not import fmt (… permission
+  denied)", though `go build` works. The sandbox follows such a link only into the system's own folders.
 - *New:* **`init` is accepted as a package's name,** and the plan has others import it, which Go allows only
   under another name.
 
