@@ -1269,6 +1269,100 @@ test "a bad pin of a file is refused, by the file's name or the package's" with 
   })
 }
 
+test "start-up code in a package that main doesn't import gets a warning" with scenarios {
+  billing = """
+    package main
+
+    func Charge(n int) int \{ return n }
+    """
+  command = """
+    package main
+
+    func main() \{ Charge(1) }
+    """
+  routes = """
+    package main
+
+    func init() \{ handle("/pay") }
+
+    func handle(path string) \{ println(path) }
+    """
+  listing = """
+    package routes
+      func init (routes.go:3, pinned)
+      func handle (routes.go:5, pinned)
+      check start-up: init (routes.go:3) never runs unless main imports routes
+
+    package billing
+      func Charge (billing.go:3, pinned)
+
+    package main
+      imports billing
+      func main (main.go:3, pinned)
+
+    Divided the 4 declarations of main into 3 packages.
+    0 private names must become public.
+
+    """
+  files = [("billing.go", billing), ("main.go", command), ("routes.go", routes)]
+  expect_plan(files, "routes=routes.go billing=Charge", listing)
+}
+
+test "warnings that code never runs come last, and an import through others counts" with scenarios {
+  admin = """
+    package main
+
+    var _ = announce()
+
+    func init() \{ Rate = 0 }
+
+    func announce() bool \{ println("admin"); return true }
+    """
+  billing = """
+    package main
+
+    var Rate int
+
+    func init() \{ Rate = 20 }
+    """
+  command = """
+    package main
+
+    func main() \{ Serve() }
+
+    func Serve() int \{ return Rate }
+    """
+  listing = """
+    package billing
+      var Rate (billing.go:3, pinned)
+      func init (billing.go:5, pinned)
+
+    package web
+      imports billing
+      func Serve (main.go:5, pinned)
+
+    package admin
+      imports billing
+      var _ (admin.go:3, pinned)
+      func init (admin.go:5, pinned)
+      func announce (admin.go:7, pinned)
+      check start-up: init (admin.go:5) may set Rate, but billing starts without it
+      check start-up: _ (admin.go:3) never runs unless main imports admin
+      check start-up: init (admin.go:5) never runs unless main imports admin
+
+    package main
+      imports web
+      func main (main.go:3, pinned)
+
+    Divided the 7 declarations of main into 4 packages.
+    Shared in billing: 2 declarations, 0 extra.
+    0 private names must become public.
+
+    """
+  files = [("admin.go", admin), ("billing.go", billing), ("main.go", command)]
+  expect_plan(files, "--share billing billing=billing.go web=Serve admin=admin.go", listing)
+}
+
 // `exposed` is none for a refusal.
 data DrawnRun { problem: Problem, printed: Text, exposed: Int? }
 
