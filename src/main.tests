@@ -1419,8 +1419,12 @@ test "drawn packages reach every kind of line" with scenarios {
 
     lines = runs.flat_map(ran => ran.printed.lines().map(line => copy line))
     expect lines.count(line => line.cut_text(", for ").1?.contains(", ") else false) >= 40
-    expect lines.count(line => line.starts_with("  check start-up: init ")) >= 10
-    expect lines.count(line => line.starts_with("  check start-up: _ ")) >= 10
+    for code in ["init", "_"] {
+      warnings = lines.filter(line => line.starts_with("  check start-up: {code} "))
+      expect warnings.count(line => line.contains(" may set ")) >= 10
+      expect warnings.count(line => line.contains(" never runs ")) >= 10
+    }
+
     for phrase in ["force a circle", "can import main", "its type", "one list", "const group"] {
       expect lines.any(line => line.contains(phrase))
     }

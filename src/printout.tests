@@ -47,6 +47,14 @@ pub fn check_plan(problem: Problem, printed: Str) -> Int {
       if home == package { expected.append(warning_lines(problem, homes, declaration)) }
     }
 
+    if is_left_out_of_main(problem, homes, package) {
+      for index, code in problem.code.declarations {
+        if homes[index] != package or not code.is_startup { continue }
+        remedy = "main imports {problem.packages[package]}"
+        expected.push("  check start-up: {code.name} ({code.place}) never runs unless {remedy}")
+      }
+    }
+
     expect sections[position].map(line => copy line) == expected
   }
 
@@ -110,6 +118,14 @@ fn warning_lines(problem: Problem, homes: [Size], index: Size) -> List<Text> {
     first = try parted.filter(variable => problem.packages[homes[variable]] == package).min()
     "  check start-up: {code} may set {declarations[first].name}, but {package} starts without it"
   })
+}
+
+// Go builds a package into a command only if it's main, or one that's built in imports it.
+fn is_left_out_of_main(problem: Problem, homes: [Size], package: Size) -> Bool {
+  importers = problem.code.references.filter(r => homes[r.to] == package).map(r => homes[r.from])
+  problem.packages.has("main")
+    and problem.packages[package] != "main"
+    and Set.of(importers).all(it => it == package or is_left_out_of_main(problem, homes, it))
 }
 
 // Names these packages, other than one's own, in alphabetical order.

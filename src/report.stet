@@ -79,13 +79,13 @@ fn describe_warnings(plan: Plan, package: Size, warnings: [Warning]) -> List<Tex
   claim result.size == warnings.count(warning => plan.layout.homes.get(warning.startup) == package)
   claim every warning in warnings {
     if plan.layout.homes.get(warning.startup) == package {
-      result.has(describe_warning(plan.problem, warning))
+      result.has(describe_warning(plan, warning))
     }
   }
 
   warnings
     .filter(warning => plan.layout.homes[warning.startup] == package)
-    .map(warning => describe_warning(plan.problem, warning))
+    .map(warning => describe_warning(plan, warning))
 }
 
 fn describe_heading(problem: Problem, package: Size, imports: [Size]) -> List<Text> {
@@ -104,11 +104,16 @@ fn describe_export(problem: Problem, export: Export) -> Text {
   "  make public: {name.name} ({name.place}), for {name_packages(problem, export.users)}"
 }
 
-fn describe_warning(problem: Problem, warning: Warning) -> Text {
-  code = problem.code.declarations[warning.startup]
-  variable = problem.code.declarations[warning.variable].name
-  "  check start-up: {code.name} ({code.place}) may set {variable}, "
-    + "but {problem.packages[warning.package]} starts without it"
+fn describe_warning(plan: Plan, warning: Warning) -> Text {
+  (declarations, packages) = (plan.problem.code.declarations, plan.problem.packages)
+  (code, other) = (declarations[warning.startup], packages[warning.package])
+  risk = match warning.risk {
+    :may_set(variable) => "may set {declarations[variable].name}, but {other} starts without it"
+    :never_runs =>
+      "never runs unless {other} imports {packages[plan.layout.homes[warning.startup]]}"
+  }
+
+  "  check start-up: {code.name} ({code.place}) {risk}"
 }
 
 fn name_packages(problem: Problem, packages: [Size]) -> Text {

@@ -1,11 +1,16 @@
-// Where a plan parts start-up code from a variable that it may set. This casts a wider net than
-// joining does, and follows every reference and bond, whether or not anything is called.
+// Where a plan parts start-up code from a variable that it may set, or leaves it out of the
+// command. The first casts a wider net than joining does, and follows every reference and bond,
+// whether or not anything is called.
 import ./needs { Needs, is_route }
 import ./plan { Plan }
 import ./source { Source }
 
-// `variable` is the first in `package` that the start-up code leads to.
-pub data Warning { startup: Size, package: Size, variable: Size }
+// Start-up code, and a package that starts without it.
+pub data Warning { startup: Size, package: Size, risk: Risk }
+
+pub type Risk =
+  | may_set(variable: Size)  // It's the first in the package that the code leads to.
+  | never_runs               // The package is main, and doesn't import the code.
 
 // The route leads from start-up code outside the package to a named variable inside it.
 spec fn is_risk(plan: Plan, route: [Size], package: Size) -> Bool {
@@ -20,7 +25,29 @@ spec fn is_risk(plan: Plan, route: [Size], package: Size) -> Bool {
 }
 
 spec fn warns(warnings: [Warning], startup: Size, package: Size) -> Bool {
-  any warning in warnings { warning.startup == startup and warning.package == package }
+  any warning in warnings {
+    warning.startup == startup and warning.package == package and warning.risk is :may_set(_)
+  }
+}
+
+// These packages are enough to build main: they include it, and import only each other.
+spec fn can_build(plan: Plan, main: Size, packages: Set<Size>) -> Bool {
+  homes = plan.layout.homes
+  packages.has(main) and every r in plan.problem.code.references {
+    if packages.has(homes[r.from]) { packages.has(homes[r.to]) }
+  }
+}
+
+// There's a warning about all the start-up code that main can be built without.
+spec fn warns_of_all_unrun(plan: Plan, main: Size, warnings: [Warning]) -> Bool {
+  every packages: Set<Size> {
+    every startup, declaration in plan.problem.code.declarations {
+      is_left_out = can_build(plan, main, packages) and not packages.has(plan.layout.homes[startup])
+      if declaration.is_startup and is_left_out {
+        warnings.has(Warning { startup, package: main, risk: :never_runs })
+      }
+    }
+  }
 }
 
 // The warnings are in the order of the start-up code, and then of the packages' names.
@@ -31,6 +58,8 @@ pub fn find_warnings(plan: Plan) -> List<Warning> {
       if is_risk(plan, route, package) { warns(result, route[0], package) }
     }
   }
+
+  claim if plan.problem.main_package() is some(main) { warns_of_all_unrun(plan, main, result) }
 
   needs = Needs.of(plan.problem.code)
   var warnings = List<Warning>()
@@ -70,7 +99,7 @@ fn warnings_about(plan: Plan, needs: Needs, package: Size) -> List<Warning> {
 
     if not declaration.is_startup or plan.layout.homes[startup] == package { continue }
     if firsts[startup] is some(first) {
-      warnings.push(Warning { startup, package, variable: variables[first] })
+      warnings.push(Warning { startup, package, risk: :may_set(variables[first]) })
     }
   }
 

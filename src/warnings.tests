@@ -1,13 +1,16 @@
 import ./helpers { pinned_go }
 import ./planner
 
-// Gives each warning's start-up code, package and variable, as in "init low.Rate".
+// Gives each warning's start-up code and risk, as in "init low.Rate" or "init never runs".
 fn warned(text: Str, pins: Str) -> List<Text> {
   problem = pinned_go(text, pins)
   :divided(plan) = planner.solve(problem) else panic("the pins were refused")
   names = problem.code.declarations.map(it => it.name)
   find_warnings(plan).map(it => {
-    "{names[it.startup]} {problem.packages[it.package]}.{names[it.variable]}"
+    match it.risk {
+      :may_set(variable) => "{names[it.startup]} {problem.packages[it.package]}.{names[variable]}"
+      :never_runs => "{names[it.startup]} never runs"
+    }
   })
 }
 
