@@ -26,6 +26,7 @@
 12. In a plan, everything in a pinned file is in that file's package, unless a pin that outranks the
     file's takes it elsewhere.
 13. The order of my arguments never decides which pin wins.
+14. If a plan has a `main` that would never run some start-up code, I'm warned about that code.
 
 ## Other rules
 - Size plays no part. A package with one pin may get little else, and more pins are the way to steer it.
@@ -68,11 +69,13 @@
 - Lifts come last, with or without `--share`, and only free ones are made. Code rises a package at a
   time, lowest first, so it stops where it meets a private name that it uses and that can't rise.
 - Code doesn't follow an exposed name that start-up code takes to a lower package.
-- Warnings follow every chain of references and inseparable declarations. There's one for each piece
-  of start-up code and each other package that holds a variable that it leads to. It names the first
-  such variable, by file name and then position, and never a blank one.
-- The warnings end the listing of the package that holds the start-up code, in the order of its
-  declarations and then by the other package's name.
+- Warnings about variables follow every chain of references and inseparable declarations. There's one for
+  each piece of start-up code and each other package that holds a variable that it leads to. It names the
+  first such variable, by file name and then position, and never a blank one.
+- If a plan has a package `main`, there's a warning that start-up code never runs for each piece in another
+  package that main doesn't import, directly or through others. It changes nothing else in the plan.
+- The warnings end the listing of the package that holds the start-up code, with those about variables
+  first. Each kind is in the order of its declarations, and then by the other package's name.
 - After the count of private names, one line lists the fields that become public, in the order of the
   make-public lines. The next lists every blank import in the files that were read, by file name and
   then position. Each is omitted if it would list nothing.

@@ -181,6 +181,12 @@ to billing, unless you pin it or split it in two. And the rules miss these:
 - Start-up code that moves to a lower package runs before all that stays above. Only variables are
   warned about, and not any other reason that the order mattered.
 
+**A package that `main` doesn't import,** directly or through others, is left out of the command. If the
+plan has a `main`, each piece of start-up code in such a package gets a line like this, after any other
+warnings. A blank import of the package is enough to make it run.
+
+    check start-up: init (routes.go:3) never runs unless main imports routes
+
 **A field that becomes public** is seen by JSON and other encoders, so the plan lists them all again at
 its end, whatever their tags. That includes an embedded field, such as `Account.token`, which becomes
 public when its type `token` does.
@@ -240,6 +246,8 @@ one of these rules, the program would crash and print no plan.
 - A private name is listed if, and only if, the plan parts the declarations that mention it or a name
   that it has to match. The packages after "for" are exactly the others that mention those names.
 - Every struct field that becomes public with a listed name is in the warning about encoders.
+- If a plan has a `main`, there's a warning about each piece of start-up code in another package that main
+  doesn't import, directly or through others.
 
 The proofs cover which declarations, names and warnings get a line. They don't cover a line's words, or
 joining the lines to print them. Nor do they show that the other lines are there: a package's name and

@@ -50,7 +50,8 @@ spec fn warns_of_all_unrun(plan: Plan, main: Size, warnings: [Warning]) -> Bool 
   }
 }
 
-// The warnings are in the order of the start-up code, and then of the packages' names.
+// Those about variables come first. Each kind is in the order of the start-up code, and then of the
+// packages' names.
 pub fn find_warnings(plan: Plan) -> List<Warning> {
   // However long the way from start-up code to a variable is, they're never parted in silence.
   claim every package in 0..plan.problem.packages.size {
@@ -68,6 +69,39 @@ pub fn find_warnings(plan: Plan) -> List<Warning> {
   }
 
   warnings.sorted_by(warning => (warning.startup, plan.problem.packages[warning.package]))
+    + find_unrun(plan)
+}
+
+fn find_unrun(plan: Plan) -> List<Warning> {
+  claim if plan.problem.main_package() is some(main) { warns_of_all_unrun(plan, main, result) }
+
+  main = plan.problem.main_package() else return []
+  built = built_with(plan, main)
+  var warnings = List<Warning>()
+  for startup, declaration in plan.problem.code.declarations {
+    if declaration.is_startup and not built.has(plan.layout.homes[startup]) {
+      warnings.push(Warning { startup, package: main, risk: :never_runs })
+    }
+  }
+
+  warnings
+}
+
+// Main and all that it imports, directly or through others. Imports only go down, so one pass will
+// do.
+fn built_with(plan: Plan, main: Size) -> Set<Size> {
+  claim every packages: Set<Size> {
+    if can_build(plan, main, packages) {
+      every package in result { packages.has(package) }
+    }
+  }
+
+  var built = Set.of([main])
+  for package in reverse plan.bottom_up() {
+    if built.has(package) { built.extend(plan.imports(package)) }
+  }
+
+  built
 }
 
 fn warnings_about(plan: Plan, needs: Needs, package: Size) -> List<Warning> {

@@ -41,3 +41,11 @@ test "there's no warning without both start-up code and a variable in another pa
   expect warned(`var A int; func F() int { return A }; var B = F()`, "low=A top=B") == []
   expect warned(`var A int; var _ = int64(A)`, "low=A top=_") == []
 }
+
+test "start-up code never runs if only a package that main doesn't import leads to it" {
+  code = `func Low() int; var _ = Low(); func init() { Low() }; var Top int`
+  expect warned(code, "low=Low,_ side=init main=Top") == ["_ never runs", "init never runs"]
+  expect warned(code + " = Low()", "low=Low,_ side=init main=Top") == ["init never runs"]
+  expect warned(code, "low=Low,_ side=Top main=init") == []
+  expect warned(code, "low=Low,_ side=init top=Top") == []
+}
