@@ -1,0 +1,4 @@
+// Package log stands in for the standard library in tests.
+package log
+
+type Logger struct{ flag int }
