@@ -340,8 +340,8 @@ test "a drawn package is read as it was written" (seed: u32) {
   expect code.blank_imports == drawn.truth.blank_imports
 }
 
-fn read_importing(code: Str) -> Source {
-  files = [file("a.go", "package shop; {code}")]
+fn read_importing(code: Str, package_name: Str = "shop") -> Source {
+  files = [file("a.go", "package {package_name}; {code}")]
   GoReader.read_with_library(files, grants.readable("testdata/goroot"))
 }
 
@@ -349,6 +349,34 @@ test "a field is traced through a call to the standard library" {
   code = read_importing(`import "slices"; type T struct{ x int }; var V = slices.Clone([]T{})[0].x`)
   expect code.references == [Reference { from: 1, to: 0, place: "a.go:1" }]
   expect code.name_groups.map(group => group.names[0].name) == ["T.x"]
+}
+
+type Reading = accepted(Source) | refused(Invalid)
+
+// All that's read from a package, apart from its name.
+fn read_as(package_name: Str, code: Str) -> Reading {
+  found = read_importing(code, package_name) catch e { return :refused(e) }
+  :accepted(Source { ..found, package_name: "" })
+}
+
+test "a package is read the same under any name, wherever its members meet the library's" {
+  theirs = each("Logger", "Level", "Flagger", "Flags")
+  ours = each(`struct{ flag int }`, `int; func (Ours) flag() {}`, `interface{ flag() }`)
+  use = each(
+    `var V = new(struct{ Theirs }).flag`,
+    `var V = new(struct{ Theirs; Ours }).flag`,
+    `type Deep struct{ Ours }; var V = new(struct{ Theirs; Deep }).flag`,
+    `type Deep struct{ Theirs }; var V = new(struct{ Deep; Ours }).flag`,
+    `type Deep struct{ Ours }; var V interface{ flag() } = struct{ Theirs; Deep }{}`,
+    `type Both interface{ Theirs; Ours }; var V = Both.flag`,
+    `var V = Theirs{flag: 1}`,
+    `var V = Ours(*new(Theirs))`,
+    `var V Theirs = *new(Ours)`,
+  )
+  code = "import \"log\"; type Theirs = log.{theirs}; type Ours {ours}; {use}"
+
+  // The code has a line to itself, so that the columns in Go's messages are the same.
+  expect read_as(each("log", "main", "unsafe"), "\n{code}") == read_as("shop", "\n{code}")
 }
 
 test "any other import is refused" {

@@ -2,3 +2,11 @@
 package log
 
 type Logger struct{ flag int }
+
+type Level int
+
+func (Level) flag() {}
+
+type Flagger interface{ flag() }
+
+type Flags = struct{ flag int }
