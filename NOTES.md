@@ -27,12 +27,15 @@
     file's takes it elsewhere.
 13. The order of my arguments never decides which pin wins.
 14. If a plan has a `main` that would never run some start-up code, I'm warned about that code.
+15. No reference between declarations, and no name that must become public, is missed, whatever my package
+    or its local names are called.
 
 ## Other rules
 - Size plays no part. A package with one pin may get little else, and more pins are the way to steer it.
 - The old package lives on only if something is pinned to its name.
 - Only the standard library may be imported, along with the golang.org/x packages that come inside it.
   Any other import, including cgo's, is refused, since uses could hide behind its types.
+- A package that's named like one that it imports gets the same plan as under another name.
 - Names that are declared in one list (`var a, b = …`) stay together. So does a whole `const` group if
   it uses `iota` or repeats a line, and so do declarations that refer to each other in a circle.
 - Private fields and methods count as names, even where a literal without keys uses them unnamed.

@@ -351,11 +351,15 @@ test "a field is traced through a call to the standard library" {
   expect code.name_groups.map(group => group.names[0].name) == ["T.x"]
 }
 
-type Reading = accepted(Source) | refused(Invalid)
+type Reading = accepted(Source) | refused(messages: List<Text>)
 
 // All that's read from a package, apart from its name.
 fn read_as(package_name: Str, code: Str) -> Reading {
-  found = read_importing(code, package_name) catch e { return :refused(e) }
+  found = read_importing(code, package_name) catch e {
+    // Go's messages quote a package's path if another package has its name.
+    return :refused(e.messages.map(message => message.replace(`"log".`, "log.")))
+  }
+
   :accepted(Source { ..found, package_name: "" })
 }
 

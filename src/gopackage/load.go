@@ -110,8 +110,11 @@ func (p *Package) check(syntax []*ast.File, importer types.Importer) (problems [
 		Importer: importer,
 		Error:    func(err error) { problems = append(problems, err.Error()) },
 	}
+	// The checker tells whose a private member is by its package's path, so ours has to be one that
+	// can't be imported.
+	path := "./" + p.Name
 	// The error that Check returns is the first of those that were collected.
-	p.checked, _ = config.Check(p.Name, p.fileSet, syntax, p.info)
+	p.checked, _ = config.Check(path, p.fileSet, syntax, p.info)
 	return problems
 }
 
