@@ -232,6 +232,12 @@ test "a member counts for every variable in the list that its type is written fo
     == ["In.flush: In A B"]
 }
 
+test "a repeated line of constants uses each member that it selects" {
+  code = `var V struct{ x int }; type T int; func (T) x() {}; `
+    + `func F() { const (V = T(len([1]any{V.x})); again) }`
+  expect private_names(code) == ["V.x: V F", "T.x: T.x F"]
+}
+
 test "members of generic types are traced to their declarations" {
   expect private_names(
     `type T[E any] struct{ x E }; func (T[E]) m() {}; var V T[int]; var A, B = V.x, V.m`
