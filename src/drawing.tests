@@ -274,13 +274,17 @@ fn Draft.is_variable(self, index: Size) -> Bool {
 fn Draft.write_use(edit self, used: Size, does_run: Bool = true) {
   name = copy @items[used].name
   form = copy @items[used].form
-  if form is not :method(_) and @rng.below(8) == 0 {
-    return @write("\{ {name} := 0; _ = {name} }")  // It's only spelled like the declaration.
-  }
+  is_hidden = form is not :method(_) and @rng.below(4) == 0
+  if is_hidden and @rng.below(2) == 0 { return @write_local(name, "0") }
 
-  is_call = form is :function | :method(_) and @rng.below(3) > 0
+  is_call = not is_hidden and form is :function | :method(_) and @rng.below(3) > 0
   if does_run and (is_call or @is_variable(used)) and used != @current() {
     @direct_uses.push(DirectUse { from: @current(), to: used })
+  }
+
+  if is_hidden {
+    @write_local(name, if form is :structure(_) | :interface { "[]{name}\{}" } else { name })
+    return @refer_to(used)
   }
 
   match form {
@@ -310,6 +314,31 @@ fn Draft.write_use(edit self, used: Size, does_run: Bool = true) {
   }
 
   @refer_to(used)
+}
+
+// Writes a local that's spelled like a declaration. The value comes before it hides that, and every
+// other use of the name comes after.
+fn Draft.write_local(edit self, name: Str, value: Str) {
+  others: List<Str> = [
+    `NAME := VALUE; _ = NAME`,
+    `var NAME = VALUE; _ = NAME`,
+    `for _, NAME := range []any{VALUE} { _ = NAME }`,
+    `switch NAME := any(VALUE).(type) { case int: _ = NAME; default: _ = NAME }`,
+    `func(NAME any) { _ = NAME }(VALUE)`,
+    `_ = VALUE; type NAME []NAME`,
+  ]
+  groups: List<Str> = [
+    `const (NAME = len([1]any{VALUE}) REPEATS)`,
+    `const (first = len([1]any{VALUE}) REPEATS; NAME REPEATS)`,
+    `const (NAME, _ = iota, len([1]any{VALUE}); _, _)`,
+    `const (NAME = len([1]any{VALUE}); next = NAME + iota REPEATS)`,
+  ]
+
+  // A repeated line would use the constant in place of the declaration, so that can't be a type.
+  statements = if value.starts_with("[]") { others } else { others + groups }
+  statement =
+    statements[@rng.below(statements.size)].replace(" REPEATS", "; _".repeat(@rng.below(3)))
+  @write("\{ {statement.replace("NAME", name).replace("VALUE", value)} }")
 }
 
 fn Draft.write_struct_use(edit self, used: Size, embedded: Size?) {
