@@ -36,6 +36,8 @@
 - Only the standard library may be imported, along with the golang.org/x packages that come inside it.
   Any other import, including cgo's, is refused, since uses could hide behind its types.
 - A package that's named like one that it imports gets the same plan as under another name.
+- A local name that only hides a top-level one is no reference. A use before it's hidden is one, as in a
+  function's `const (unit = unit << iota; double)`.
 - Names that are declared in one list (`var a, b = …`) stay together. So does a whole `const` group if
   it uses `iota` or repeats a line, and so do declarations that refer to each other in a circle.
 - Private fields and methods count as names, even where a literal without keys uses them unnamed.

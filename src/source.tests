@@ -97,6 +97,16 @@ test "a local, a field or a label that's spelled like a declaration isn't a refe
   expect references(`var v int; type t struct{ v int }; var w = t{v: 1}.v`) == ["w>t"]
 }
 
+test "a local hides a declaration only from where its scope begins" {
+  expect references(`type t int; func f(t t) { _ = t }`) == ["f>t"]
+  expect references(`type t[e any] int; func (t[t]) m() {}`) == ["t.m>t"]
+  expect references(`const iota = 1; func f() { const (iota = iota; again) }`) == ["f>iota"]
+  expect references(`const n = 1; type t[e any] int; func f() { const (n t[[n]int] = 2; again) }`)
+    == ["f>t", "f>n"]
+  nested = `const (a = len([a]any{func() { const (b = b; _) }}); _)`
+  expect references("const a, b = 1, 2; func f() \{ {nested} }") == ["f>a", "f>b"]
+}
+
 fn direct_uses(text: Str) -> List<Text> {
   code = go(text)
   code.direct_uses.map(it => "{code.declarations[it.from].name}>{code.declarations[it.to].name}")
@@ -236,6 +246,15 @@ test "a repeated line of constants uses each member that it selects" {
   code = `var V struct{ x int }; type T int; func (T) x() {}; `
     + `func F() { const (V = T(len([1]any{V.x})); again) }`
   expect private_names(code) == ["V.x: V F", "T.x: T.x F"]
+}
+
+test "a field that's written in a repeated line is listed once" {
+  code = go(
+    `type e int; var V struct{ e; x int }; const N = 1; `
+      + `func F() { const (N = len([N]struct{ e; x int }{}); again) }`
+  )
+  fields = code.name_groups.flat_map(group => group.names.flat_map(name => name.fields))
+  expect fields == ["V.e", "F.e", "V.x", "F.x"]
 }
 
 test "members of generic types are traced to their declarations" {

@@ -42,8 +42,13 @@ type Package struct {
 func Load(files []File, goroot string) (*Package, []string) {
 	p := &Package{fileSet: token.NewFileSet(), declarationOf: map[types.Object]int{}}
 	syntax, problems := p.parse(files)
+	library := newStandardLibrary(goroot, p.fileSet)
 	if len(problems) == 0 {
-		problems = p.check(syntax, newStandardLibrary(goroot, p.fileSet))
+		problems = p.check(syntax, library)
+	}
+	// The code is checked as it's written first, so that any messages are about that.
+	if len(problems) == 0 && writeOutRepeats(syntax) {
+		problems = p.check(syntax, library)
 	}
 	if len(problems) > 0 {
 		return nil, problems

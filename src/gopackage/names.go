@@ -78,6 +78,9 @@ func (t *nameTable) addNames() {
 
 	// An embedded field is named after its type, so exporting the field means exporting the type.
 	for _, embedded := range embeddings {
+		if _, isRepeat := t.numberOf[embedded.field.Pos()]; isRepeat {
+			continue // It's in a line that writeOutRepeats copied.
+		}
 		number := t.numberOf[embedded.typ.Pos()]
 		t.numberOf[embedded.field.Pos()] = number
 		t.names[number].Fields = append(t.names[number].Fields, embedded.name)
