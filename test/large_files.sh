@@ -60,3 +60,12 @@ write far/c.go 'var C# = v# + Low'
 expect_exit 0 far low=a.go high=c.go
 test "$(grep -c ', pinned)$' out)" = "$((2 * size + 1))"
 test "$(grep -c '^  make public: ' out)" = "$size"
+
+# Private variables tie a chain of functions to a pin above, and each of them calls a pinned helper.
+write tied/a.go 'var s# int; func F#() int { log(); return s< + s# }' \
+  'var s0 int' 'func Top() int { log(); return Low }'
+printf '%s\n' 'package large' 'var Low int' 'func log() {}' > tied/log.go
+for helper in log.go log; do
+  expect_exit 0 tied "low=$helper" high=Top,s0
+  test "$(grep '^  make public: ' out)" = '  make public: log (log.go:3), for high'
+done
