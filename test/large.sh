@@ -64,6 +64,18 @@ timeout 30 "$PROGRAM" inits low=V0,V1 high=Top,Load > plan
 test "$(grep -c '^  check start-up: init .* may set V0, but low ' plan)" = "$((variables / 5))"
 test "$(grep -c '^  check start-up' plan)" = "$((variables / 5))"
 
+# Each init sets a variable from the one before, so the whole chain joins the first variable.
+mkdir chain
+for name in V v; do
+  awk -v n="$((variables / 2))" -v v="$name" 'BEGIN {
+    print "package chain\nvar Top int\nvar " v "0 int"
+    for (i = 1; i <= n; i++) print "var " v i " int\nfunc init() { " v i " = " v (i - 1) " + 1 }"
+  }' > chain/a.go
+  timeout 30 "$PROGRAM" chain "low=${name}0" high=Top > plan
+  test "$(sed '/^package high/q' plan | grep -c '^  func init ')" = "$((variables / 2))"
+  grep -qx '0 private names must become public.' plan
+done
+
 # Each margin stays private if its users come together. They may do that in any package up to
 # orders, so they have to rise through all of those.
 mkdir ours
