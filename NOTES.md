@@ -32,6 +32,8 @@
 
 ## Other rules
 - Size plays no part. A package with one pin may get little else, and more pins are the way to steer it.
+- A long chain of code is planned in seconds, whether references, private names or start-up code hold it
+  together. No plan exposes more names, or joins less start-up code, for the sake of speed.
 - The old package lives on only if something is pinned to its name.
 - Only the standard library may be imported, along with the golang.org/x packages that come inside it.
   Any other import, including cgo's, is refused, since uses could hide behind its types.

@@ -1,7 +1,7 @@
 // Improves a division by local moves. Moving one unit seldom helps, since a name stays exposed
 // until all who mention it are together, and a unit drags others along. So a move takes the best
 // set of units to one package, and a minimum cut finds that set.
-import graph { Graph, Network }
+import graph { Components, Graph, Network }
 import ./division { Division, layers_of }
 import ./units { Secret, Units }
 
@@ -120,8 +120,6 @@ fn gather(units: Units, edit division: Division, target: Size) {
     }
   }
 
-  choice.forbid_leaders()
-
   for secret in units.secrets {
     outside = secret.sharers.filter(unit => layer_of[unit] != target)
     if division.exposes(secret) {
@@ -158,18 +156,6 @@ fn Choice.forbid(edit self, unit: Size) { @connect(unit, @sink, uncuttable) }
 // If `leader` is chosen, `follower` has to be.
 fn Choice.drag(edit self, leader: Size, follower: Size) { @connect(leader, follower, uncuttable) }
 
-// Forbids each unit that would drag a forbidden one. The flow would find that out by itself, but
-// with a pass for each distance from a pin. This has to come before any reward or penalty.
-fn Choice.forbid_leaders(edit self) {
-  drags = Graph.from_edges(@node_count, @edges) else panic("the graph is too large")
-
-  // allow(slow-guard): the search takes longer than the guard.
-  is_stuck = drags.reversed().reached([@sink])
-  for unit in 0..@source {
-    if is_stuck[unit] { @forbid(unit) }
-  }
-}
-
 fn Choice.reward_all(edit self, units: [Size], reward: u32) {
   all = @add_node()
   @connect(@source, all, reward)
@@ -197,8 +183,70 @@ fn Choice.connect(edit self, from: Size, to: Size, capacity: u32) {
   @capacities.push(capacity)
 }
 
-// Whether each node is chosen.
+// Whether each node is chosen. A flow makes a pass for each length of path, which takes minutes on
+// a long chain of uncuttable edges. So those are shortened first, in two ways that change no cut.
 fn Choice.best(self) -> List<Bool> {
+  groups = @inseparable_groups()
+  group_of = groups.labels.map(label => Size(label))
+  var merged = Choice { source: group_of[@source], sink: group_of[@sink], node_count: groups.count }
+  for index, edge in @edges {
+    (from, to) = (group_of[edge.0], group_of[edge.1])
+    if from != to and from != merged.sink { merged.connect(from, to, @capacities[index]) }
+  }
+
+  drags = merged.graph_of(merged.drags())
+  for (leader, follower) in shortcuts(drags) { merged.drag(leader, follower) }
+  for (follower, leader) in shortcuts(drags.reversed()) { merged.drag(leader, follower) }
+
+  is_chosen = merged.source_side()
+  group_of.map(group => is_chosen[group])
+}
+
+// Nodes that drag each other are chosen together or not at all. The sink is never chosen, so it may
+// as well drag every node. That puts all those that would drag a forbidden unit in its group.
+fn Choice.inseparable_groups(self) -> Components {
+  var drags = @drags()
+  for node in 0..@node_count { drags.push((@sink, node)) }
+  @graph_of(drags).strongly_connected_components()
+}
+
+// The edges that no cut can cross.
+fn Choice.drags(self) -> List<(Int, Int)> {
+  var drags = List<(Int, Int)>()
+  for index, edge in @edges {
+    if @capacities[index] == uncuttable { drags.push(edge) }
+  }
+
+  drags
+}
+
+fn Choice.graph_of(self, edges: [(Int, Int)]) -> Graph {
+  Graph.from_edges(@node_count, edges) else panic("the graph is too large")
+}
+
+// Pairs nodes with one from further along their longest chain, which puts any link within a few
+// steps of those before it. The graph mustn't have a circle.
+fn shortcuts(chains: Graph) -> List<(Size, Size)> {
+  var found = List<(Size, Size)>(), depths = List.filled(chains.node_count, 0)
+  var jumps = List.filled_by(chains.node_count, node => Size(node))
+  order = chains.reverse_toposort() catch _ { panic("there's a circle") }
+  for node in order {
+    next = chains.successors(node).max_by(it => depths[it]) else continue
+    depths[node] = depths[next] + 1
+    jumps[node] = next
+
+    // Two jumps of one length are joined, so they span 1, 3, 7, 15... links.
+    (middle, end) = (jumps[next], jumps[jumps[next]])
+    if end != next and depths[next] - depths[middle] == depths[middle] - depths[end] {
+      jumps[node] = end
+      found.push((node, end))
+    }
+  }
+
+  found
+}
+
+fn Choice.source_side(self) -> List<Bool> {
   network = Network.from_edges(@node_count, @edges) else panic("the network is too large")
   network.max_flow(@source, @sink, @capacities).is_source_side
 }

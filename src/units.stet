@@ -5,7 +5,7 @@ import ./pins { Problem }
 import ./setups { Setups }
 
 pub data Unit {
-  // The other units that it needs directly, and perhaps a shortcut. They all have lower numbers.
+  // The other units that it needs directly. They all have lower numbers.
   needs: List<Size> = [],
   pinned_to: Size? = none,
 }
@@ -45,8 +45,6 @@ pub fn Units.bind(problem: Problem, needs: Needs) -> Units {
     list[of_declaration[pin.declaration]].pinned_to = pin.package
   }
 
-  add_shortcuts(edit list)
-
   var secrets = List<Secret>()
   for group in problem.code.name_groups {
     sharers = Set.of(group.mentions.map(mention => of_declaration[mention])).keys()
@@ -64,25 +62,5 @@ pub fn Units.bind(problem: Problem, needs: Needs) -> Units {
     setups,
     top_package: problem.main_package(),
     shared: problem.shared,
-  }
-}
-
-// The search's flows make a pass for each length of path, which takes minutes if each link of a
-// long chain has a pin beside it. So units also list one that they need from further down their
-// longest chain. That changes no answer, and puts any link within a few steps of those above it.
-fn add_shortcuts(edit units: List<Unit>) {
-  var depths = List.filled(units.size, 0), jumps = List.filled_by(units.size, unit => Size(unit))
-  for index, unit in copy units {
-    unpinned = unit.needs.filter(needed => units[needed].pinned_to is none)
-    next = unpinned.max_by(needed => depths[needed]) else continue
-    depths[index] = depths[next] + 1
-    jumps[index] = next
-
-    // Two jumps of one length are joined, so they span 1, 3, 7, 15... links.
-    (middle, end) = (jumps[next], jumps[jumps[next]])
-    if end != next and depths[next] - depths[middle] == depths[middle] - depths[end] {
-      jumps[index] = end
-      units[index].needs.push(end)
-    }
   }
 }
