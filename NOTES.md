@@ -1,12 +1,7 @@
 # Notes
 
 ## Open questions about the spec
-- **Should an exception take along what's bound to it?** It doesn't, as a file's pin covers each of its
-  other declarations. So `billing=billing.go web=Invoice` is refused if Invoice has a method in
-  billing.go, until that method is named too.
-- **How is a file with a very odd name spelled?** As it is in a place. A control character is given as
-  it is on disk, though the plan prints U+FFFD, since two files could print alike. A file whose name has
-  a comma or begins with a space can't be pinned whole.
+There are none.
 
 ## Rules that must always hold
 1. Every declaration lands in exactly one package.
@@ -16,7 +11,8 @@
 5. Pins are refused only if no division could honor them within these rules, and I'm shown the
    references that stop it.
 6. No name that must become public is missing from the list, and none is listed unless the division
-   parts it from something that uses it or has to match it.
+   parts it from something that uses it or has to match it. A member that hides a method, as described
+   below, counts as having to match it.
 7. If a plan parts start-up code from a variable that it leads to, the plan warns me about that
    variable's package.
 8. No field becomes public without my being warned.
@@ -49,8 +45,8 @@
   constraint (`A | B`).
 - Types that could match are taken to, even if they never meet, since a type assertion could bring
   them together. Generic ones are matched by their members' names alone.
-- A private member that hides an embedded method is exposed together with it, if their type would
-  otherwise start to satisfy an interface.
+- A private member may hide an embedded method, as `Wall.open` hides `Door.open`. If that's all that keeps
+  a type from satisfying an interface, the pair is exposed whenever it's parted, wherever the interface lands.
 - The list doesn't suggest new spellings, and a capitalized name that's already taken gets no warning.
 - *Start-up code* is an `init`, or a `var _ = …` whose value has a call. A conversion isn't a call.
   Any call that's written in the value counts, as in `var _ Payer = new(Card)`, `var _ = func() { f() }`
@@ -89,7 +85,8 @@
 - An embedded field becomes public with its type. With `type Account struct{ token }`, the make-public
   line names only `token`, and the fields list `Account.token`, at its type's place in the order.
 - A new package's name has to be one that Go accepts after `package`. Any other is a bad argument, and
-  is quoted on standard error. Spaces around it don't count.
+  is quoted on standard error. Spaces around it don't count. `init` is accepted, though Go can only import
+  it under another name.
 - A package named `main` is never imported. A command's `func main` is pinned there, unless a pin by its
   name or place puts it elsewhere.
 - A pin applies to every declaration with that name or place, so `init` means all of them. Pinning one
@@ -97,13 +94,22 @@
 - A refusal shows one conflict, or one list of references to cut. There may be other conflicts behind it.
 - Tests, and files that aren't built on this system, are left out and named. Assembly files, subfolders
   and files that begin with `.` or `_` are ignored. None of these stops a plan.
-- A Go file that's a link to outside its folder is refused, though Go would follow it.
+- `GOOS`, `CGO_ENABLED` and the tags in `GOFLAGS` don't change which files are read.
+- A plan doesn't mention the assembly or `//go:embed` files that have to move with a declaration.
+- A file in `package documentation` stops a plan, though `go build` ignores it.
+- A Go file that's a link to outside its folder is refused, though Go would follow it, and so is a link to
+  nowhere. That holds even if the file would be left out.
+- `--goroot` can't follow a `src` that's a link to outside it, unless it leads into the system's own folders.
 - Source that Go's type checker rejects is refused, with Go's messages.
 
 ## Other rules for a file's pin
 - A name that ends in `.go` is a file, spelled as the plan prints it, with no folder or wildcard.
+- A control character is given as it is on disk, though the plan prints U+FFFD. A file whose name has a
+  comma, begins with a space or isn't UTF-8 can't be pinned whole.
 - It pins each declaration in the file, and those count like any other pins. A pin by name or place
   outranks it, and so does the pin to `main` of a command's `func main`.
+- An exception takes nothing along. So `billing=billing.go web=Invoice` is refused if Invoice has a method
+  in billing.go, until that method is named too.
 - Pinning a file to the same package again is harmless. Pinning it to two is a bad argument, even if all
   of its declarations are exceptions.
 - So is a file that's missing, left out or ignored, or that declares nothing, and so is a package whose

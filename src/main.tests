@@ -1455,6 +1455,41 @@ test "what a local constant uses is imported and made public, though they share 
   expect_plan([sizes_file()], "low=unit high=Sizes", listing)
 }
 
+test "a hidden method is exposed with what hides it, wherever the interface lands" with scenarios {
+  code = """
+    package shop
+
+    type Door int
+
+    func (Door) open() \{}
+
+    type Opener interface\{ open(); shut() }
+
+    type Wall struct\{ Door; open bool }
+
+    func (Wall) shut() \{}
+    """
+  listing = """
+    package low
+      type Door (a.go:3, pinned)
+      method Door.open (a.go:5)
+      make public: Door.open (a.go:5), for high
+
+    package high
+      imports low
+      type Opener (a.go:7, pinned)
+      type Wall (a.go:9, pinned)
+      method Wall.shut (a.go:11)
+      make public: Wall.open (a.go:9), for low
+
+    Divided the 5 declarations of shop into 2 packages.
+    2 private names must become public.
+    Once public, these fields are seen by JSON and other encoders: Wall.open
+
+    """
+  expect_plan([("a.go", code)], "low=Door high=Wall,Opener", listing)
+}
+
 // `exposed` is none for a refusal.
 data DrawnRun { problem: Problem, printed: Text, exposed: Int? }
 
