@@ -178,8 +178,7 @@ to billing, unless you pin it or split it in two. And the rules miss these:
   behind an interface, unless a chain of references leads there too.
 - An effect outside the package, such as `http.HandleFunc(…)` or `os.Setenv(…)`, sets none of its
   variables, so nothing keeps it with the code that relies on it.
-- Start-up code that moves to a lower package runs before all that stays above. Only variables are
-  warned about, and not any other reason that the order mattered.
+- Start-up code that moves to a lower package runs before all that stays above.
 
 **A package that `main` doesn't import,** directly or through others, is left out of the command. If the
 plan has a `main`, each piece of start-up code in such a package gets a line like this, after any other
@@ -194,6 +193,11 @@ public when its type `token` does.
 **A blank import,** such as `import _ "image/png"`, is given to no package. The plan lists each one as
 "Not placed", for you to copy to the packages that need it.
 
+**These get no warning,** so check for them yourself:
+- An `init` that moves down can overtake `var Default = Rate` above it. If it sets Rate, that changes Default.
+- A capitalized name may be taken already, hide an embedded one, or satisfy an interface, as `String` would.
+- A type that moves gets a new full name, which saved data may depend on, as it does with `gob.Register`.
+
 ## How it works
 Go's go/parser and go/types find what refers to what (src/gopackage). The rest is Stet. It binds
 inseparable declarations into units, stacks the packages in an order that the pins allow, and puts
@@ -203,9 +207,9 @@ packages stay below the others throughout. Last, it lifts whatever a package's p
 references, bonds, private names or joined start-up code. The references to cut come from a maximum flow.
 
 It plans net/http in under 2 seconds, and 50,000 declarations in 8 packages in a few. The time
-grows with the square of the number of packages. It's also slow on many thousands of interfaces that
-differ only in the signatures of their methods. Go's own type checker can take over ten minutes on
-50,000 functions that each lead to most of the others.
+grows with the square of the number of packages. It's also slow on many thousands of interfaces or
+unnamed structs that differ only in their members' signatures. Go's own type checker can take over ten
+minutes on 50,000 functions that each lead to most of the others.
 
 ## What's proved, checked and tested
 The proofs and checks start from the declarations, references, bonds and private names that the Go
@@ -254,12 +258,14 @@ joining the lines to print them. Nor do they show that the other lines are there
 imports, the totals, the blank imports and the files left out. Nothing is proved about speed.
 
 **Only tested**
-- **Reading Go.** Random packages whose references and names are known are read exactly. Plans for 750
-  other random packages, and for net/http, go/types and a few more, are carried out. The results have
-  to pass Go's type checker, with every top-level constant unchanged, and with the same top-level types
-  satisfying the same interfaces (generic ones aside). Each field that was exported has to be in the
-  warning. The new code isn't run, so nothing checks the order in which variables and `init` functions
-  start up, or what else reflection sees.
+- **Reading Go.** Random packages whose references and names are known are read exactly, including those
+  whose locals hide top-level names. Packages whose private members meet the library's are read the same
+  under the library's name as under another. Plans for 750 other random packages, and for net/http,
+  go/types and a few more, are carried out. The results have to pass Go's type checker, with every
+  top-level constant unchanged, and with the same top-level types satisfying the same interfaces
+  (generic ones aside). Each field that was exported has to be in the warning. The new code isn't run,
+  so nothing checks the order in which variables and `init` functions start up, or what else reflection
+  sees.
 - **The printed text** of plans and refusals. Random packages of up to 60 declarations go from Go source
   through the command, with and without `--share`, and every line that it prints is checked.
 - **That pins with no conflict get a plan,** and not a crash. This is tried on random packages of up
@@ -277,6 +283,8 @@ imports, the totals, the blank imports and the files left out. Nothing is proved
   declarations, no move that the rule in NOTES.md allows is left to make. On ones of 10 with no private
   names, a lower package gets only what its pins and the start-up code of their variables need.
 - **That no warning is made up,** that one about start-up names the first variable, and their order.
+- **Speed.** Twenty packages of 50,000 declarations, in random chains and hubs, are each planned or refused
+  within a time limit. On small random cases, the search picks the same moves with and without its shortcuts.
 - **The rest of the command:** which files are read, which arguments are refused, and the exit codes.
   Random mixes of files, names and places are compared with a slow model, and files of 50,000
   declarations are pinned within a time limit.

@@ -1,4 +1,5 @@
 # Reviews
+The bugs of the first two reviews have been fixed. The owner settled the rest of both as the program behaves.
 
 ## 2027-01-07, at 6b018a4
 One bug, about speed. No plan that I checked broke a rule that must always hold, and nothing panicked.
