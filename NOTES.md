@@ -4,27 +4,21 @@
 There are none.
 
 ## Rules that must always hold
-1. Every declaration lands in exactly one package.
-2. A method stays with its type.
-3. The proposed packages never import each other in a circle.
-4. Every pin that isn't outranked is honored, or there's no plan.
-5. Pins are refused only if no division could honor them within these rules, and I'm shown the
+1. Every declaration lands in exactly one package, and a method stays with its type.
+2. The proposed packages never import each other in a circle.
+3. Every pin that isn't outranked is honored, or there's no plan. A file's pin counts for everything in
+   the file, and the order of my arguments never decides which pin wins.
+4. Pins are refused only if no division could honor them within these rules, and I'm shown the
    references that stop it.
-6. No name that must become public is missing from the list, and none is listed unless the division
-   parts it from something that uses it or has to match it. A member that hides a method, as described
-   below, counts as having to match it.
-7. If a plan parts start-up code from a variable that it leads to, the plan warns me about that
-   variable's package.
-8. No field becomes public without my being warned.
-9. A shared package never imports one that isn't shared, and nothing that it needs is marked extra.
-10. Once I remove the listed references, no shared pin leads to an outside pin, and no fewer would do.
-11. No plan leaves code in a lower package when a free lift would take it higher.
-12. In a plan, everything in a pinned file is in that file's package, unless a pin that outranks the
-    file's takes it elsewhere.
-13. The order of my arguments never decides which pin wins.
-14. If a plan has a `main` that would never run some start-up code, I'm warned about that code.
-15. No reference between declarations, and no name that must become public, is missed, whatever my package
-    or its local names are called.
+5. No reference between declarations, and no name that must become public, is missed, whatever my package
+   or its local names are called. No name is listed unless the division parts it from something that uses
+   it or has to match it. A member that hides a method, as described below, counts as having to match it.
+6. No field becomes public without my being warned.
+7. If a plan parts start-up code from a variable that it leads to, I'm warned about that variable's
+   package. If it has a `main` that would never run some start-up code, I'm warned about that code.
+8. A shared package never imports one that isn't shared, and nothing that it needs is marked extra.
+9. Once I remove the listed references, no shared pin leads to an outside pin, and no fewer would do.
+10. No plan leaves code in a lower package when a free lift would take it higher.
 
 ## Other rules
 - Size plays no part. A package with one pin may get little else, and more pins are the way to steer it.
