@@ -112,6 +112,36 @@ test "a bad pin is refused" with scenarios {
   })
 }
 
+test "a declaration can't be pinned to one package by name and another by place" with scenarios {
+  shop = """
+    package shop
+
+    func Charge() int \{ return 1 }
+
+    func Serve() int \{ return Charge() }
+    """
+  with_tool(() => {
+    scenarios.write_file("given/a.go", shop)
+    expect run_command("given billing=Charge web=Serve,a.go:3")
+      == refusal("Charge is pinned to both billing and web")
+  })
+}
+
+test "broken source is reported before a bad package name" with scenarios {
+  shop = """
+    package shop
+
+    func Charge() int \{ return surcharge }
+
+    func Serve() int \{ return Charge() }
+    """
+  with_tool(() => {
+    scenarios.write_file("given/a.go", shop)
+    expect run_command("given my-billing=Charge web=Serve")
+      == refusal("a.go:3:28: undefined: surcharge")
+  })
+}
+
 test "pins that can't be honored are explained by the references that stop them" with scenarios {
   explanation = """
     The pins can't be honored, as they force a circle: billing -> web -> billing
@@ -161,6 +191,72 @@ test "a command's main function is pinned to package main, which nothing may imp
     expect refused.stdout.starts_with("The pins can't be honored, as no package can import main\n")
     expect refused.stdout.contains("  again refers to main (a.go:4)\n  main is pinned to main\n")
   })
+}
+
+test "a pin that leads to main is refused, with the chain that gets there" with scenarios {
+  till = """
+    package main
+
+    func main() \{ println("open") }
+
+    func Charge() \{ retry() }
+
+    func retry() \{ main() }
+    """
+  explanation = """
+    The pins can't be honored, as no package can import main
+
+    billing depends on main, because
+      Charge is pinned to billing
+      Charge refers to retry (main.go:5)
+      retry refers to main (main.go:7)
+      main is pinned to main
+
+    """
+  expect_output([("main.go", till)], "billing=Charge", 1, explanation)
+}
+
+test "a refusal says why constants in a sequence, and names in a list, are bound" with scenarios {
+  shop = """
+    package shop
+
+    const (
+      Paid = iota
+      Owed = Open
+    )
+
+    const Open = 1
+
+    var Low, Limit = 0, High
+
+    var High = 9
+
+    var Page = Fee
+
+    var Fee = 2
+    """
+  explanation = """
+    The pins can't be honored, as they force a circle: billing -> orders -> web -> billing
+
+    billing depends on orders, because
+      Paid is pinned to billing
+      Paid is bound to Owed (a.go:5), as their values depend on their order in one const group
+      Owed refers to Open (a.go:5)
+      Open is pinned to orders
+
+    orders depends on web, because
+      Low is pinned to orders
+      Low is bound to Limit (a.go:10), as they're declared in one list
+      Limit refers to High (a.go:10)
+      High is pinned to web
+
+    web depends on billing, because
+      Page is pinned to web
+      Page refers to Fee (a.go:14)
+      Fee is pinned to billing
+
+    """
+  expect_output([("a.go", shop)], "billing=Paid,Fee orders=Open,Low web=High,Page", 1, explanation)
 }
 
 test "a Go error of several lines is shown as several lines" with scenarios {
@@ -443,6 +539,39 @@ test "fields come in the order of the make-public lines, and an embedded one at 
 
     """
   expect_plan([("a.go", code)], "web=Form,Show billing=Card,Account", listing)
+}
+
+test "a literal without keys exposes every private field, even an embedded one" with scenarios {
+  shop = """
+    package shop
+
+    type token string
+
+    type Account struct \{
+      token
+      limit int
+      Name  string
+    }
+
+    var Guest = Account\{"", 0, "guest"}
+    """
+  listing = """
+    package billing
+      type token (a.go:3)
+      type Account (a.go:5, pinned)
+      make public: token (a.go:3), for web
+      make public: Account.limit (a.go:7), for web
+
+    package web
+      imports billing
+      var Guest (a.go:11, pinned)
+
+    Divided the 3 declarations of shop into 2 packages.
+    2 private names must become public.
+    Once public, these fields are seen by JSON and other encoders: Account.token, Account.limit
+
+    """
+  expect_plan([("a.go", shop)], "billing=Account web=Guest", listing)
 }
 
 test "a plan ends with the fields, the blank imports that were read and the files that weren't"
@@ -833,6 +962,35 @@ test "code that has no use for a lower package goes to the one that's listed las
 
     """
   expect_plan([("shop.go", shop)], "web=Serve billing=Charge", listing)
+}
+
+test "a package that's named later goes lower if that hides a name" with scenarios {
+  shop = """
+    package shop
+
+    func Charge(n int) int \{ return Gross(n) }
+
+    func Gross(n int) int \{ return n + n*rate/100 }
+
+    func Vat(n int) int \{ return n * rate / 100 }
+
+    const rate = 20
+    """
+  listing = """
+    package tax
+      func Gross (a.go:5)
+      func Vat (a.go:7, pinned)
+      const rate (a.go:9)
+
+    package billing
+      imports tax
+      func Charge (a.go:3, pinned)
+
+    Divided the 4 declarations of shop into 2 packages.
+    0 private names must become public.
+
+    """
+  expect_plan([("a.go", shop)], "billing=Charge tax=Vat", listing)
 }
 
 test "a type and the users of its field rise together, as far as a pin that needs them"
@@ -1308,6 +1466,42 @@ test "start-up code in a package that main doesn't import gets a warning" with s
   expect_plan(files, "routes=routes.go billing=Charge", listing)
 }
 
+test "a pin of init takes every init, and each gets its own warnings" with scenarios {
+  till = """
+    package main
+
+    var Rate int
+
+    func init() \{ Rate = 20 }
+
+    func init() \{ println("ready") }
+
+    func main() \{ println(Rate) }
+    """
+  listing = """
+    package billing
+      var Rate (a.go:3, pinned)
+
+    package setup
+      imports billing
+      func init (a.go:5, pinned)
+      func init (a.go:7, pinned)
+      check start-up: init (a.go:5) may set Rate, but billing starts without it
+      check start-up: init (a.go:5) never runs unless main imports setup
+      check start-up: init (a.go:7) never runs unless main imports setup
+
+    package main
+      imports billing
+      func main (a.go:9, pinned)
+
+    Divided the 4 declarations of main into 3 packages.
+    Shared in billing: 1 declaration, 0 extra.
+    0 private names must become public.
+
+    """
+  expect_plan([("a.go", till)], "--share billing billing=Rate setup=init", listing)
+}
+
 test "warnings that code never runs come last, and an import through others counts" with scenarios {
   admin = """
     package main
@@ -1453,6 +1647,40 @@ test "what a local constant uses is imported and made public, though they share 
 
     """
   expect_plan([sizes_file()], "low=unit high=Sizes", listing)
+}
+
+test "methods that have to match are each made public for all who use either" with scenarios {
+  shop = """
+    package shop
+
+    type Payer interface\{ pay() }
+
+    type Card struct\{ Backup Payer }
+
+    func (Card) pay() \{}
+
+    func Checkout(c Card) \{ c.Backup.pay() }
+    """
+  listing = """
+    package billing
+      type Payer (a.go:3, pinned)
+      make public: Payer.pay (a.go:3), for cards, web
+
+    package cards
+      imports billing
+      type Card (a.go:5, pinned)
+      method Card.pay (a.go:7)
+      make public: Card.pay (a.go:7), for billing, web
+
+    package web
+      imports cards
+      func Checkout (a.go:9, pinned)
+
+    Divided the 4 declarations of shop into 3 packages.
+    2 private names must become public.
+
+    """
+  expect_plan([("a.go", shop)], "billing=Payer cards=Card web=Checkout", listing)
 }
 
 test "a hidden method is exposed with what hides it, wherever the interface lands" with scenarios {
