@@ -1,7 +1,8 @@
 // What to change if shared code needs the rest: the fewest references to remove, so that no shared
 // pin leads to an outside pin.
-import graph { Flow, Network }
+import graph { Flow }
 import ./conflict { Chain, chain_descends, is_chain }
+import ./flows { max_flow, uncuttable }
 import ./needs { Need, Needs }
 import ./pins { Pin, Problem }
 import ./plan { Layout, obeys_rules }
@@ -121,8 +122,6 @@ proof fn each_needs_a_cut(
   pigeonhole(range_list(0, chains.size), user => user, broken)
 }
 
-const uncuttable = u32.max_value()
-
 // Returns none if there's nothing to cut, or if bonds alone tie the pins so that no cut would help.
 pub fn Cuts.find(problem: Problem, needs: Needs) -> Cuts? {
   claim if result is some(cuts) { cuts.problem == problem }
@@ -152,8 +151,7 @@ fn flow_from_outside(problem: Problem, needs: Needs) -> Flow {
 
   var capacities = needs.list.map(need => if need.cause is :bond(_) { uncuttable } else { u32(1) })
   capacities.grow_to(edges.size, uncuttable)
-  network = Network.from_edges(sink + 1, edges) else panic("the network is too large")
-  network.max_flow(source, sink, capacities)
+  max_flow(sink + 1, edges, capacities, source, sink)
 }
 
 // The references from the shared side to the outside.
