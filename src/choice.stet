@@ -32,6 +32,7 @@ pub fn Choice.reward_all(edit self, units: [Size], reward: u32) {
 
 // The penalty is paid if some of the units are chosen, but not all.
 pub fn Choice.penalize_parting(edit self, units: [Size], penalty: u32) {
+  if units.is_empty() { return }
   any = @add_node()
   all = @add_node()
   @connect(any, all, penalty)
@@ -40,6 +41,9 @@ pub fn Choice.penalize_parting(edit self, units: [Size], penalty: u32) {
     @drag(all, unit)
   }
 }
+
+// All of the units are chosen, or none is.
+pub fn Choice.keep_together(edit self, units: [Size]) { @penalize_parting(units, uncuttable) }
 
 fn Choice.add_node(edit self) -> Size {
   @node_count += 1

@@ -9,7 +9,7 @@ fn random_choice(seed: u32, units: Size) -> Choice {
     weight = u32(1 + rng.below(3))
     match rng.below(30) {
       0 => choice.forbid(unit)
-      1 | 2 => choice.penalize_parting([unit, other], uncuttable)
+      1 | 2 => choice.keep_together([unit, other])
       3..=8 => choice.penalize_parting([unit, other], weight)
       9..=12 => choice.reward_all([unit, other], weight)
       else => choice.drag(unit, other)

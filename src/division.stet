@@ -1,7 +1,7 @@
 // A division as the search sees it: the packages are stacked in layers, and a unit needs only those
 // in its own layer or below. So there can't be a circle of imports.
 import ./plan { Layout }
-import ./units { Secret, Units }
+import ./units { Units }
 
 // `stack` lists the packages from the bottom up, and `layer_of` has each unit's position in it.
 pub data Division { stack: List<Size>, layer_of: List<Size> }
@@ -45,13 +45,25 @@ pub fn layers_of(stack: [Size]) -> List<Size> {
 
 pub fn Division.package_of(self, unit: Size) -> Size { @stack[@layer_of[unit]] }
 
-pub fn Division.exposes(self, secret: Secret) -> Bool {
-  secret.sharers.any(unit => @layer_of[unit] != @layer_of[secret.sharers[0]])
+// Whether some of these units are in different packages.
+pub fn Division.parts(self, group: [Size]) -> Bool {
+  group.any(unit => @layer_of[unit] != @layer_of[group[0]])
+}
+
+// Those of these units that aren't in the layer.
+pub fn Division.outside(self, layer: Size, group: [Size]) -> List<Size> {
+  group.filter(unit => @layer_of[unit] != layer)
+}
+
+pub fn Division.move_to(edit self, target: Size, is_moved: [Bool]) {
+  for unit, edit layer in @layer_of {
+    if is_moved[unit] { layer = target }
+  }
 }
 
 // How many private names would have to become public.
 pub fn Division.exposure(self, units: Units) -> Int {
-  units.secrets.sum(secret => if @exposes(secret) { Int(secret.weight) } else { 0 })
+  units.secrets.sum(secret => if @parts(secret.sharers) { Int(secret.name_count) } else { 0 })
 }
 
 // The pairs of units that have to stay together, or start-up code would lose a variable. Only

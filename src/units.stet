@@ -11,8 +11,8 @@ pub data Unit {
 }
 
 // Private names that stay private only if these units are all in one package. `owner` declares the
-// first of them, and `weight` is what exposing them costs.
-pub data Secret { owner: Size, sharers: List<Size>, weight: u32 }
+// first of the names.
+pub data Secret { owner: Size, sharers: List<Size>, name_count: u32 }
 
 pub data Units {
   list: List<Unit>,
@@ -50,7 +50,7 @@ pub fn Units.bind(problem: Problem, needs: Needs) -> Units {
     sharers = Set.of(group.mentions.map(mention => of_declaration[mention])).keys()
     owner = of_declaration[group.names[0].declaration]
     if sharers.size > 1 {
-      secrets.push(Secret { owner, sharers, weight: u32(group.names.size) })
+      secrets.push(Secret { owner, sharers, name_count: u32(group.names.size) })
     }
   }
 
