@@ -4,39 +4,53 @@ import ./drawing
 import ./model
 import ./printout
 
-fn with_tool(scene: fn()) {
-  files = [
-    (
-      "shop/a.go",
-      "package shop\ntype Invoice struct\{ due int }\nvar Latest = Invoice\{limit}\nconst limit = 9\n",
-    ),
-    ("shop/a_test.go", "package shop\n"),
-    ("shop/.#a.go", "not Go"),
-    ("shop/_draft.go", "not Go"),
-    ("shop/notes.txt", "not Go"),
-    ("shop/folder.go/b.go", "not in the package"),
-    ("knot/a.go", "package knot\ntype Invoice int\nfunc (Invoice) Send() \{ render() }\n"),
-    ("knot/b.go", "package knot\nfunc Serve(Invoice) \{}\nfunc render() \{}\n"),
-    ("tool/a.go", "package main\nfunc main() \{ pay() }\nfunc pay() \{}\nvar again = main\n"),
-    (
-      "rates/a.go",
-      "package rates\nvar rate int\nvar Page = rate\nvar Feed = rate\n"
-        + "var Bill = Page + rate\nvar Mail = Feed\n",
-    ),
-    ("forged/a\npackage b.go", "package p\n//line other.go:70\nvar A int\nvar B int\n"),
-    ("ring/a.go", "package ring\nvar a = b\nvar c = d\nvar e = f\nvar (b int; d int; f int)\n"),
-    ("miscalled/a.go", "package p\nfunc f(int) \{ f() }\n"),
-    ("broken/a.go", "package broken\nvar a = b\n"),
-  ]
-  scenarios.run(main, autostart: false, files: files.map(x => (x.0, x.1.bytes)), scene)
+// Runs the scene on a machine that has the command, and an empty disk.
+fn with_tool(scene: fn()) { scenarios.run(main, autostart: false, scene) }
+
+// The same, with a package of these files in the folder `given`.
+fn with_package(files: [(Str, Str)], scene: fn()) {
+  with_tool(() => {
+    for (name, code) in files { scenarios.write_file("given/{name}", code) }
+    scene()
+  })
 }
 
-fn refusal(message: Str) -> CommandResult {
+// Runs the command on a package with these files, and expects this output and no complaint.
+fn expect_output(files: [(Str, Str)], arguments: Str, exit_code: u8, stdout: Str) {
+  with_package(files, () => {
+    expect run_command("given {arguments}") == CommandResult { exit_code, stdout }
+  })
+}
+
+fn expect_plan(files: [(Str, Str)], arguments: Str, listing: Str) {
+  expect_output(files, arguments, 0, listing)
+}
+
+fn expect_refusal(files: [(Str, Str)], arguments: Str, explanation: Str) {
+  expect_output(files, arguments, 1, explanation)
+}
+
+// How the command ends if its arguments or its source are bad.
+fn complaint(message: Str) -> CommandResult {
   CommandResult { exit_code: 2, stderr: "untangle: {message}\n" }
 }
 
 test "each package is listed with its imports, its contents and the names to make public"
     with scenarios {
+  shop = """
+    package shop
+    type Invoice struct\{ due int }
+    var Latest = Invoice\{limit}
+    const limit = 9
+    """
+  files: List<(Str, Str)> = [
+    ("a.go", shop),
+    ("a_test.go", "package shop\n"),
+    (".#a.go", "not Go"),
+    ("_draft.go", "not Go"),
+    ("notes.txt", "not Go"),
+    ("folder.go/b.go", "not in the package"),
+  ]
   listing = """
     package billing
       type Invoice (a.go:2, pinned)
@@ -53,12 +67,18 @@ test "each package is listed with its imports, its contents and the names to mak
     Left out, as tests or not built on this system: a_test.go
 
     """
-  with_tool(() => {
-    expect run_command("shop web=Latest billing=Invoice") == CommandResult { stdout: listing }
-  })
+  expect_plan(files, "web=Latest billing=Invoice", listing)
 }
 
 test "a name that several packages need lists each of them once" with scenarios {
+  rates = """
+    package rates
+    var rate int
+    var Page = rate
+    var Feed = rate
+    var Bill = Page + rate
+    var Mail = Feed
+    """
   listing = """
     package core
       var rate (a.go:2, pinned)
@@ -81,32 +101,36 @@ test "a name that several packages need lists each of them once" with scenarios 
     1 private name must become public.
 
     """
-  with_tool(() => {
-    expect run_command("rates web=Page,Feed billing=Bill core=rate mail=Mail")
-      == CommandResult { stdout: listing }
-  })
+  expect_plan([("a.go", rates)], "web=Page,Feed billing=Bill core=rate mail=Mail", listing)
 }
 
 test "neither a file's name nor a line comment can forge part of the plan" with scenarios {
-  with_tool(() => {
-    expect run_command("forged x=A y=B").stdout.lines()[..3]
-      == ["package x", "  var A (a\u{FFFD}package b.go:3, pinned)", ""]
-  })
+  with_package(
+    [("a\npackage b.go", "package p\n//line other.go:70\nvar A int\nvar B int\n")],
+    () => {
+      expect run_command("given x=A y=B").stdout.lines()[..3]
+        == ["package x", "  var A (a\u{FFFD}package b.go:3, pinned)", ""]
+    },
+  )
 }
 
 test "a missing or broken package is refused" with scenarios {
-  with_tool(() => {
-    expect run_command("nowhere") == refusal(`"nowhere": no such file or folder`)
-    expect run_command("broken") == refusal("a.go:2:9: undefined: b")
+  with_package([("a.go", "package broken\nvar a = b\n")], () => {
+    expect run_command("nowhere") == complaint(`"nowhere": no such file or folder`)
+    expect run_command("given") == complaint("a.go:2:9: undefined: b")
   })
 }
 
+const invoices = "package shop\ntype Invoice int\nvar Latest Invoice\n"
+
 test "a bad pin is refused" with scenarios {
-  with_tool(() => {
-    expect run_command("shop billing") == refusal(`expected PACKAGE=NAME,NAME... but got "billing"`)
-    expect run_command("shop billing=Bill") == refusal(`nothing is declared as or at "Bill"`)
-    expect run_command("shop a=Invoice b=Invoice") == refusal("Invoice is pinned to both a and b")
-    expect run_command("shop billing=Invoice") == refusal(
+  with_package([("a.go", invoices)], () => {
+    expect run_command("given billing")
+      == complaint(`expected PACKAGE=NAME,NAME... but got "billing"`)
+    expect run_command("given billing=Bill") == complaint(`nothing is declared as or at "Bill"`)
+    expect run_command("given a=Invoice b=Invoice")
+      == complaint("Invoice is pinned to both a and b")
+    expect run_command("given billing=Invoice") == complaint(
       "pin declarations to at least two packages (the part that stays behind counts as one)"
     )
   })
@@ -120,10 +144,9 @@ test "a declaration can't be pinned to one package by name and another by place"
 
     func Serve() int \{ return Charge() }
     """
-  with_tool(() => {
-    scenarios.write_file("given/a.go", shop)
+  with_package([("a.go", shop)], () => {
     expect run_command("given billing=Charge web=Serve,a.go:3")
-      == refusal("Charge is pinned to both billing and web")
+      == complaint("Charge is pinned to both billing and web")
   })
 }
 
@@ -135,14 +158,17 @@ test "broken source is reported before a bad package name" with scenarios {
 
     func Serve() int \{ return Charge() }
     """
-  with_tool(() => {
-    scenarios.write_file("given/a.go", shop)
+  with_package([("a.go", shop)], () => {
     expect run_command("given my-billing=Charge web=Serve")
-      == refusal("a.go:3:28: undefined: surcharge")
+      == complaint("a.go:3:28: undefined: surcharge")
   })
 }
 
 test "pins that can't be honored are explained by the references that stop them" with scenarios {
+  files = [
+    ("a.go", "package knot\ntype Invoice int\nfunc (Invoice) Send() \{ render() }\n"),
+    ("b.go", "package knot\nfunc Serve(Invoice) \{}\nfunc render() \{}\n"),
+  ]
   explanation = """
     The pins can't be honored, as they force a circle: billing -> web -> billing
 
@@ -158,15 +184,13 @@ test "pins that can't be honored are explained by the references that stop them"
       Invoice is pinned to billing
 
     """
-  with_tool(() => {
-    expect run_command("knot billing=Invoice web=Serve,render")
-      == CommandResult { exit_code: 1, stdout: explanation }
-  })
+  expect_refusal(files, "billing=Invoice web=Serve,render", explanation)
 }
 
 test "a circle of three packages is shown whole" with scenarios {
-  with_tool(() => {
-    lines = run_command("ring x=a,f y=b,c z=d,e").stdout.lines().map(line => copy line)
+  ring = "package ring\nvar a = b\nvar c = d\nvar e = f\nvar (b int; d int; f int)\n"
+  with_package([("a.go", ring)], () => {
+    lines = run_command("given x=a,f y=b,c z=d,e").stdout.lines().map(line => copy line)
     expect lines.filter(line => not line.is_empty() and not line.contains("is pinned")) == [
       "The pins can't be honored, as they force a circle: x -> y -> z -> x",
       "x depends on y, because",
@@ -179,14 +203,21 @@ test "a circle of three packages is shown whole" with scenarios {
   })
 }
 
+const tool = """
+  package main
+  func main() \{ pay() }
+  func pay() \{}
+  var again = main
+  """
+
 test "a command's main function is pinned to package main, which nothing may import"
     with scenarios {
-  with_tool(() => {
-    expect run_command("tool billing=pay").stdout
+  with_package([("a.go", tool)], () => {
+    expect run_command("given billing=pay").stdout
       .contains("package main\n  imports billing\n  func main (a.go:2, pinned)\n")
-    expect run_command("tool billing=pay app=main").stdout.contains("into 2 packages")
+    expect run_command("given billing=pay app=main").stdout.contains("into 2 packages")
 
-    refused = run_command("tool billing=again")
+    refused = run_command("given billing=again")
     expect refused.exit_code == 1
     expect refused.stdout.starts_with("The pins can't be honored, as no package can import main\n")
     expect refused.stdout.contains("  again refers to main (a.go:4)\n  main is pinned to main\n")
@@ -213,7 +244,7 @@ test "a pin that leads to main is refused, with the chain that gets there" with 
       main is pinned to main
 
     """
-  expect_output([("main.go", till)], "billing=Charge", 1, explanation)
+  expect_refusal([("main.go", till)], "billing=Charge", explanation)
 }
 
 test "a refusal says why constants in a sequence, and names in a list, are bound" with scenarios {
@@ -256,29 +287,17 @@ test "a refusal says why constants in a sequence, and names in a list, are bound
       Fee is pinned to billing
 
     """
-  expect_output([("a.go", shop)], "billing=Paid,Fee orders=Open,Low web=High,Page", 1, explanation)
+  expect_refusal([("a.go", shop)], "billing=Paid,Fee orders=Open,Low web=High,Page", explanation)
 }
 
 test "a Go error of several lines is shown as several lines" with scenarios {
-  with_tool(() => {
-    expect run_command("miscalled").stderr.lines() == [
+  with_package([("a.go", "package p\nfunc f(int) \{ f() }\n")], () => {
+    expect run_command("given").stderr.lines() == [
       "untangle: a.go:2:17: not enough arguments in call to f",
       "untangle: have ()",
       "untangle: want (int)",
     ]
   })
-}
-
-// Runs the command on a package with these files, and expects this output and no complaint.
-fn expect_output(files: [(Str, Str)], arguments: Str, exit_code: u8, stdout: Str) {
-  with_tool(() => {
-    for (name, code) in files { scenarios.write_file("given/{name}", code) }
-    expect run_command("given {arguments}") == CommandResult { exit_code, stdout }
-  })
-}
-
-fn expect_plan(files: [(Str, Str)], arguments: Str, listing: Str) {
-  expect_output(files, arguments, 0, listing)
 }
 
 test "an init that registers handlers stays with them, whatever they read" with scenarios {
@@ -464,26 +483,25 @@ test "each piece of start-up code gets one warning for each package that it lead
   expect_plan([("shop.go", shop)], "money=Scale billing=Fee,Discount web=Setup,limit", listing)
 }
 
-const card = """
-  package shop
-
-  type Card struct \{
-    Holder string
-    number string
-    code   string
-  }
-
-  func (c Card) valid() bool \{ return c.code != "" }
-
-  func Mask(c Card) string \{
-    if !c.valid() \{
-      return ""
-    }
-    return c.number[:4]
-  }
-  """
-
 test "a field that becomes public gets a warning, and a method doesn't" with scenarios {
+  card = """
+    package shop
+
+    type Card struct \{
+      Holder string
+      number string
+      code   string
+    }
+
+    func (c Card) valid() bool \{ return c.code != "" }
+
+    func Mask(c Card) string \{
+      if !c.valid() \{
+        return ""
+      }
+      return c.number[:4]
+    }
+    """
   listing = """
     package billing
       type Card (card.go:3, pinned)
@@ -602,25 +620,28 @@ test "a plan ends with the fields, the blank imports that were read and the file
 }
 
 test "a package's name that Go wouldn't accept is refused" with scenarios {
-  (pins, name) = each(("billing=Card my-web=Mask", "my-web"), ("func=Card web=Mask", "func"))
-  with_tool(() => {
-    scenarios.write_file("given/card.go", card)
+  (pins, name) =
+    each(("billing=Invoice my-web=Latest", "my-web"), ("func=Invoice web=Latest", "func"))
+  with_package([("a.go", invoices)], () => {
     expect run_command("given {pins}")
-      == refusal("Go doesn't accept \"{name}\" as a package's name")
+      == complaint("Go doesn't accept \"{name}\" as a package's name")
   })
 }
 
 test "only some of the pins' packages can be shared, and never main" with scenarios {
-  with_tool(() => {
-    expect run_command("--share biling shop billing=Invoice shop=Latest")
-      == refusal(`can't share "biling", as it isn't one of the pins' packages`)
-    expect run_command("--share= shop billing=Invoice shop=Latest")
-      == refusal(`can't share "", as it isn't one of the pins' packages`)
-    expect run_command("--share billing,shop shop billing=Invoice shop=Latest")
-      == refusal("can't share every package, as at least one has to stay behind")
-    expect run_command("--share main tool billing=pay")
-      == refusal(`can't share "main", as no package can import it`)
-    expect run_command("--share billing tool billing=pay").exit_code == 0
+  with_package([("a.go", invoices)], () => {
+    expect run_command("--share biling given billing=Invoice shop=Latest")
+      == complaint(`can't share "biling", as it isn't one of the pins' packages`)
+    expect run_command("--share= given billing=Invoice shop=Latest")
+      == complaint(`can't share "", as it isn't one of the pins' packages`)
+    expect run_command("--share billing,shop given billing=Invoice shop=Latest")
+      == complaint("can't share every package, as at least one has to stay behind")
+  })
+
+  with_package([("a.go", "package main\nfunc main() \{ pay() }\nfunc pay() \{}\n")], () => {
+    expect run_command("--share main given billing=pay")
+      == complaint(`can't share "main", as no package can import it`)
+    expect run_command("--share billing given billing=pay").exit_code == 0
   })
 }
 
@@ -757,8 +778,8 @@ test "several shared packages come first, and are counted together" with scenari
 
 test "shared declarations are counted in the words of the line above" with scenarios {
   users = List.filled_by(1200, i => "var V{i} = rate\n").join("")
-  with_tool(() => {
-    scenarios.write_file("given/a.go", "package p\nvar rate int\nvar Top int\n{users}")
+  code = "package p\nvar rate int\nvar Top int\n{users}"
+  with_package([("a.go", code)], () => {
     expect run_command("--share x given x=rate y=Top").stdout
       .contains("\nShared in x: 1,201 declarations, 1,200 extra.\n")
     expect run_command("--share y given x=rate y=Top").stdout
@@ -787,7 +808,7 @@ fn expect_mailing_refused(arguments: Str, explanation: Str) {
     var App struct\{ Outbox []int }
     """
   files = [("billing.go", billing), ("mail.go", mail), ("shop.go", shop)]
-  expect_output(files, arguments, 1, explanation)
+  expect_refusal(files, arguments, explanation)
 }
 
 test "if shared code needs the rest, the refusal says what to cut" with scenarios {
@@ -805,7 +826,8 @@ test "if shared code needs the rest, the refusal says what to cut" with scenario
   expect_mailing_refused("--share billing billing=Invoice shop=App", explanation)
 }
 
-test "if bonds alone tie shared code to the rest, the refusal is the old one" with scenarios {
+test "if bonds alone tie shared code to the rest, the refusal is the same as without --share"
+    with scenarios {
   explanation = """
     The pins can't be honored, as they force a circle: billing -> shop -> billing
 
@@ -872,7 +894,7 @@ test "every reference to cut is listed, even if the pins force a circle too" wit
 
     """
   arguments = "--share billing billing=Charge,Refund,Quote shop=Serve,Discount,Errors,Log"
-  expect_output([("billing.go", billing), ("shop.go", shop)], arguments, 1, explanation)
+  expect_refusal([("billing.go", billing), ("shop.go", shop)], arguments, explanation)
 }
 
 test "a command's main function is an outside pin" with scenarios {
@@ -885,10 +907,7 @@ test "a command's main function is an outside pin" with scenarios {
       main is pinned to main
 
     """
-  with_tool(() => {
-    expect run_command("--share billing tool billing=again")
-      == CommandResult { exit_code: 1, stdout: explanation }
-  })
+  expect_refusal([("a.go", tool)], "--share billing billing=again", explanation)
 }
 
 const billing_shared = "--share billing billing=Charge orders=Order web=Serve"
@@ -1342,10 +1361,9 @@ test "a file's pins count in the references to cut" with scenarios {
       page is pinned to web
 
     """
-  expect_output(
+  expect_refusal(
     [("billing.go", billing), ("web.go", web)],
     "--share billing billing=billing.go web=web.go",
-    1,
     explanation,
   )
 }
@@ -1406,21 +1424,20 @@ test "a type that's an exception leaves its method pinned with the file" with sc
 
     """
   billing = "package shop\ntype Invoice int\nfunc (Invoice) Due() \{}\n"
-  expect_output([("billing.go", billing)], "billing=billing.go web=Invoice", 1, explanation)
+  expect_refusal([("billing.go", billing)], "billing=billing.go web=Invoice", explanation)
 }
 
 test "a bad pin of a file is refused, by the file's name or the package's" with scenarios {
-  with_tool(() => {
-    for (name, code) in filed_shop() { scenarios.write_file("given/{name}", code) }
+  with_package(filed_shop(), () => {
     expect run_command("given billing=Invoice,web.go web=Serve,web.go")
-      == refusal("web.go is pinned to both billing and web")
+      == complaint("web.go is pinned to both billing and web")
     expect run_command("given billing=billing.go archive=old_billing.go web=Serve,Legacy")
-      == refusal("archive is left with no pin, as all of its pins are outranked")
+      == complaint("archive is left with no pin, as all of its pins are outranked")
 
     for name in ["billing_test.go", "_draft.go", ".draft.go"] {
       sample = "package shop\n\nfunc sample() Invoice \{ return NewInvoice() }\n"
       scenarios.write_file("given/{name}", sample)
-      expect run_command("given billing=billing.go,{name} web=Serve") == refusal(
+      expect run_command("given billing=billing.go,{name} web=Serve") == complaint(
         "can't pin \"{name}\", as it's missing, left out or ignored, or declares nothing"
       )
     }
@@ -1592,7 +1609,7 @@ test "a local constant doesn't hide a circle through the one that it's named lik
       Sizes is pinned to low
 
     """
-  expect_output([sizes_file()], "low=Sizes high=Top,unit", 1, explanation)
+  expect_refusal([sizes_file()], "low=Sizes high=Top,unit", explanation)
 }
 
 test "a shared package gets what a local constant uses, but not what one only hides"
