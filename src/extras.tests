@@ -1,11 +1,9 @@
-import ./helpers { pinned_go }
-import ./planner
+import ./helpers { pinned_go, plan_for }
 
 // The package x is shared.
 fn extras(code: Str, pins: Str) -> List<Text> {
-  problem = pinned_go(code, pins).sharing(["x"])
-  :divided(plan) = planner.solve(problem) else panic("the pins were refused")
-  find_extras(plan).map(index => problem.code.declarations[index].name)
+  plan = plan_for(code, pins, shared: ["x"])
+  find_extras(plan).map(index => plan.problem.code.declarations[index].name)
 }
 
 test "code that's drawn in to hide a name is extra, and so is what only it needs" {

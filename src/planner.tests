@@ -1,18 +1,13 @@
 import random
 import ./drawing
-import ./helpers { pinned_go }
+import ./helpers { plan_for }
 import ./model
 import ./source { Reference }
 
-fn plan_for(code: Str, pins: Str) -> Plan {
-  :divided(plan) = solve(pinned_go(code, pins)) else panic("the pins were refused")
-  plan
-}
-
-// Gives each package's contents, as in "x: a b; y: c".
-fn divided(code: Str, pins: Str) -> Text {
-  plan = plan_for(code, pins)
-  packages = List.filled_by(plan.problem.packages.size, package => {
+// Gives each package's contents, from the bottom up, as in "y: c; x: a b".
+fn divided(code: Str, pins: Str, shared: [Text] = []) -> Text {
+  plan = plan_for(code, pins, shared)
+  packages = plan.bottom_up().map(package => {
     names = plan.contents(package).map(index => plan.problem.code.declarations[index].name)
     "{plan.problem.packages[package]}: {names.join(" ")}"
   })
@@ -22,7 +17,7 @@ fn divided(code: Str, pins: Str) -> Text {
 
 test "a lower package gets what its pins need, and the top one gets the rest" {
   code = "var A = B; var B = C; var C = D; var D int; var E = D; var Alone int"
-  expect divided(code, "top=A low=C") == "top: A B E Alone; low: C D"
+  expect divided(code, "top=A low=C") == "low: C D; top: A B E Alone"
 }
 
 test "what's between two pins of one package joins them" {
@@ -58,24 +53,24 @@ test "parting a type from an interface exposes the private method of both" {
 
 test "a declaration moves down if that keeps a name private" {
   code = "var Top = Use + Low; var Use = rate; var Low = rate; var rate int; var Other = Low"
-  expect divided(code, "top=Top low=Low") == "top: Top Other; low: Use Low rate"
+  expect divided(code, "top=Top low=Low") == "low: Use Low rate; top: Top Other"
 }
 
 test "several move at once when none would help alone, and drag what they need" {
   code =
     "var Top = A + B + Low; var A = rate + C; var B = rate; var C int; var Low = rate; var rate int"
-  expect divided(code, "top=Top low=Low") == "top: Top; low: A B C Low rate"
+  expect divided(code, "top=Top low=Low") == "low: A B C Low rate; top: Top"
 }
 
 test "a move isn't made if it exposes as much as it hides, or would drag a pin" {
   expect divided(
     "var Top = use + Low; var use = rate; var Low = rate; var rate int",
     "top=Top low=Low",
-  ) == "top: Top use; low: Low rate"
+  ) == "low: Low rate; top: Top use"
   expect divided(
     "var Top = Low; var Use = rate + Top; var Low = rate; var rate int",
     "top=Top low=Low",
-  ) == "top: Top Use; low: Low rate"
+  ) == "low: Low rate; top: Top Use"
 }
 
 // Returns how many more names the plan exposes than the best division does.
@@ -100,7 +95,7 @@ test "there's a valid plan whenever some division honors the pins" (seed: u32) {
 
 test "imports are turned around if that exposes fewer names" {
   code = "var A = Use; var Use = rate; var B = rate; var rate int"
-  expect divided(code, "x=A y=B") == "x: A; y: Use B rate"
+  expect divided(code, "x=A y=B") == "y: Use B rate; x: A"
   expect exposed(code, "x=A y=B") == []
 }
 
@@ -160,33 +155,33 @@ test "as references are added to a large package, it gets plans until it's refus
 test "package main stays on top, even if that exposes a name" {
   code = "var A = rate; var B = Use; var Use = rate; var rate int"
   expect exposed(code, "x=A y=B") == []
-  expect divided(code, "main=A y=B") == "main: A; y: B Use rate"
+  expect divided(code, "main=A y=B") == "y: B Use rate; main: A"
   expect exposed(code, "main=A y=B") == ["rate"]
 }
 
 test "code that uses an exposed name joins it, if that exposes no other" {
   code = "var Low = rate; var rate int; var Top = Low + rate + page; var page int; "
-  expect divided(code + "var Use = rate", "top=Top low=Low") == "top: Top page; low: Low rate Use"
+  expect divided(code + "var Use = rate", "top=Top low=Low") == "low: Low rate Use; top: Top page"
   expect divided(code + "var Use = rate + page", "top=Top low=Low")
-    == "top: Top page Use; low: Low rate"
+    == "low: Low rate; top: Top page Use"
 }
 
 test "an init function joins the variable that it sets, unless the pins keep it away" {
   code = "var Rate int; var Top = Rate; "
   expect divided(code + `func init() { Rate = 1 }`, "top=Top low=Rate")
-    == "top: Top; low: Rate init"
+    == "low: Rate init; top: Top"
   expect divided(code + `func init() { Rate = Top }`, "top=Top low=Rate")
-    == "top: Top init; low: Rate"
+    == "low: Rate; top: Top init"
 }
 
 test "an init function joins a variable that it sets through other code" {
   code = "var Rate int; var Top = Rate; "
   expect divided(code + `func init() { load() }; func load() { Rate = 1 }`, "top=Top low=Rate")
-    == "top: Top; low: Rate init load"
+    == "low: Rate init load; top: Top"
   expect divided(
     code + `func init() { loader(1).run() }; type loader int; func (loader) run() { Rate = 1 }`,
     "top=Top low=Rate",
-  ) == "top: Top; low: Rate init loader loader.run"
+  ) == "low: Rate init loader loader.run; top: Top"
 }
 
 test "an init function doesn't join a variable by way of code that it doesn't call by name" {
@@ -200,7 +195,7 @@ test "an init function doesn't join a variable by way of code that it doesn't ca
     (`func init() { interface{ B() }(t(0)).B() }; type t int; func (t) B() { Rate = 1 }`, "t t.B"),
   )
   expect divided("var Rate int; var Top = Rate; {code}", "top=Top low=Rate")
-    == "top: Top init {names}; low: Rate"
+    == "low: Rate; top: Top init {names}"
 }
 
 test "an init function joins its variable, even if that takes an exposed name from its users" {
@@ -208,12 +203,12 @@ test "an init function joins its variable, even if that takes an exposed name fr
   expect divided(
     code + `var Top = A + base; func init() { Rate = base }`,
     "top=Top mid=A,B,C low=Rate",
-  ) == "top: Top; mid: A B C; low: Rate base init"
+  ) == "low: Rate base init; mid: A B C; top: Top"
 }
 
 test "an init function and its variable don't meet in a lower package that needs neither" {
   code = `var Low int; var Rate int; var Mid = Low + Rate; var Top = Mid; func init() { Rate = 1 }`
-  expect divided(code, "top=Top mid=Mid low=Low") == "top: Top; mid: Rate Mid init; low: Low"
+  expect divided(code, "top=Top mid=Mid low=Low") == "low: Low; mid: Rate Mid init; top: Top"
 }
 
 // Tries moving every set of declarations into every package, with the stack as it is.
@@ -281,32 +276,21 @@ test "with no names to hide, a lower package gets only what its pins and their v
   }
 }
 
-// Gives the packages from the bottom up, as in "y: c; x: a b".
-fn divided_sharing(code: Str, pins: Str, shared: Str) -> Text {
-  :divided(plan) = solve(pinned_go(code, pins).sharing([shared])) else panic("they were refused")
-  plan.bottom_up()
-    .map(package => {
-      names = plan.contents(package).map(index => plan.problem.code.declarations[index].name)
-      "{plan.problem.packages[package]}: {names.join(" ")}"
-    })
-    .join("; ")
-}
-
 test "a shared package stays at the bottom, even if that exposes a name" {
   code = "var A = Use; var Use = rate; var B = rate; var rate int"
-  expect divided_sharing(code, each("x=A y=B", "y=B x=A"), "x") == "x: A Use rate; y: B"
-  expect divided_sharing(code, each("x=A y=B", "y=B x=A"), "y") == "y: Use B rate; x: A"
+  expect divided(code, each("x=A y=B", "y=B x=A"), shared: ["x"]) == "x: A Use rate; y: B"
+  expect divided(code, each("x=A y=B", "y=B x=A"), shared: ["y"]) == "y: Use B rate; x: A"
 }
 
 test "among shared packages, the pins choose the order, and not the option or the others' needs" {
   code = "var A int; var B int; var Top = B"
-  expect divided_sharing(code, "top=Top x=A y=B", "y,x") == "x: A; y: B; top: Top"
+  expect divided(code, "top=Top x=A y=B", shared: ["y,x"]) == "x: A; y: B; top: Top"
 }
 
 test "imports are still turned around among shared packages, and among the others" {
   code = "var A = Use; var Use = rate; var B = rate; var rate int; var C int"
-  expect divided_sharing(code, "z=C x=A y=B", "x,y") == "y: Use B rate; x: A; z: C"
-  expect divided_sharing(code, "x=A y=B z=C", "z") == "z: C; y: Use B rate; x: A"
+  expect divided(code, "z=C x=A y=B", shared: ["x,y"]) == "y: Use B rate; x: A; z: C"
+  expect divided(code, "x=A y=B z=C", shared: ["z"]) == "z: C; y: Use B rate; x: A"
 }
 
 test "with sharing, there's a valid plan whenever some division allows it" (seed: u32) {

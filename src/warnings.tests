@@ -1,10 +1,9 @@
-import ./helpers { pinned_go }
-import ./planner
+import ./helpers { plan_for }
 
 // Gives each warning's start-up code and risk, as in "init low.Rate" or "init never runs".
 fn warned(text: Str, pins: Str) -> List<Text> {
-  problem = pinned_go(text, pins)
-  :divided(plan) = planner.solve(problem) else panic("the pins were refused")
+  plan = plan_for(text, pins)
+  problem = plan.problem
   names = problem.code.declarations.map(it => it.name)
   find_warnings(plan).map(it => {
     match it.risk {
