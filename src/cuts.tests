@@ -1,5 +1,6 @@
 import ./helpers { pinned_go }
 import ./model
+import ./random_problems { random_problem, with_sharing }
 
 // The package x is shared. This gives each chain, with a bar where it's cut, as in "a b | c".
 fn cuts_for(code: Str, pins: Str) -> List<Text> {
@@ -79,7 +80,7 @@ test "a search of every set finds the same references to cut" {
   (size, package_count) = each((8, 2), (14, 3), (18, 5))
   var with_several = 0
   for seed in 0..1000 {
-    problem = model.with_sharing(model.random_problem(u32(seed), package_count, size), u32(seed))
+    problem = with_sharing(random_problem(u32(seed), package_count, size), u32(seed))
     list = Cuts.find(problem, Needs.of(problem.code))?.list else []
     expect list.map(cut => cut.reference).sorted() == (model.best_cuts(problem) else [])
     if list.size > 1 { with_several += 1 }

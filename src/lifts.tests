@@ -1,6 +1,7 @@
 import ./drawing
 import ./helpers { pinned_go }
 import ./model
+import ./random_problems { problem_with_startup }
 
 // The pins name the packages from the bottom up, and `homes` has each declaration's first one.
 fn lifted(code: Str, pins: Str, homes: [Size]) -> List<Size> {
@@ -47,7 +48,7 @@ test "from any division, lifting parts nothing, exposes no more and leaves no fr
     problem = if is_drawn {
       drawing.draw(u32(seed), 7).pin(u32(seed), 3).0
     } else {
-      model.problem_with_startup(u32(seed), 3, 7)
+      problem_with_startup(u32(seed), 3, 7)
     }
 
     layers: List<Size> = [1, 2, 0]

@@ -2,6 +2,7 @@ import random
 import ./drawing
 import ./helpers { plan_for }
 import ./model
+import ./random_problems { problem_with_startup, random_problem, solved_problem, with_sharing }
 import ./source { Reference }
 
 // Gives each package's contents, from the bottom up, as in "y: c; x: a b".
@@ -88,7 +89,7 @@ fn compare_with_model(problem: Problem) -> Int {
 }
 
 test "there's a valid plan whenever some division honors the pins" (seed: u32) {
-  var problem = model.random_problem(seed, each(2, 3, 4), 6)
+  var problem = random_problem(seed, each(2, 3, 4), 6)
   problem.packages[0] = each("p0", "main")
   expect compare_with_model(problem) >= 0
 }
@@ -100,7 +101,7 @@ test "imports are turned around if that exposes fewer names" {
 }
 
 test "between two packages, no division exposes fewer names" (seed: u32) {
-  var problem = model.random_problem(seed, 2, 9)
+  var problem = random_problem(seed, 2, 9)
   problem.packages[0] = each("p0", "main")
   expect compare_with_model(problem) == 0
 }
@@ -109,7 +110,7 @@ test "among more packages, the search nearly always finds the best division" {
   package_count = each(3, 4)
   var misses = 0
   for seed in 0..200 {
-    if compare_with_model(model.random_problem(u32(seed), package_count, 7)) > 0 { misses += 1 }
+    if compare_with_model(random_problem(u32(seed), package_count, 7)) > 0 { misses += 1 }
   }
 
   expect misses <= 2
@@ -117,7 +118,7 @@ test "among more packages, the search nearly always finds the best division" {
 
 test "a large package that can be divided always gets a plan" (seed: u32) {
   (size, package_count) = each((30, 8), (60, 12), (300, 3), (300, 6))
-  (problem, solution) = model.solved_problem(seed, package_count, size)
+  (problem, solution) = solved_problem(seed, package_count, size)
   expect model.is_allowed(problem, solution)
 
   :divided(plan) = solve(problem) else panic("the pins were refused")
@@ -127,7 +128,7 @@ test "a large package that can be divided always gets a plan" (seed: u32) {
 test "in a large package between two, neither a known division nor one move does better" (
   seed: u32,
 ) {
-  (problem, solution) = model.solved_problem(seed, 2, 120)
+  (problem, solution) = solved_problem(seed, 2, 120)
   :divided(plan) = solve(problem) else panic("the pins were refused")
   count = model.exposed_count(problem, plan.layout.homes)
   expect count <= model.exposed_count(problem, solution)
@@ -140,7 +141,7 @@ test "in a large package between two, neither a known division nor one move does
 }
 
 test "as references are added to a large package, it gets plans until it's refused" (seed: u32) {
-  (start, _) = model.solved_problem(seed, each(3, 6), 60)
+  (start, _) = solved_problem(seed, each(3, 6), 60)
   var problem = start, rng = random.new(seed)
 
   // This ends, since two pins will refer to each other sooner or later.
@@ -241,7 +242,7 @@ fn expect_no_startup_left_behind(plan: Plan) {
 test "no start-up code is parted from a variable that it could join at no cost" {
   package_count = each(2, 3)
   for seed in 0..1000 {
-    if solve(model.problem_with_startup(u32(seed), package_count, 8)) is :divided(plan) {
+    if solve(problem_with_startup(u32(seed), package_count, 8)) is :divided(plan) {
       expect_no_startup_left_behind(plan)
     }
   }
@@ -267,7 +268,7 @@ fn expect_nothing_given_away(plan: Plan, package: Size) {
 test "with no names to hide, a lower package gets only what its pins and their variables need" {
   package_count = each(2, 3)
   for seed in 0..1000 {
-    var problem = model.problem_with_startup(u32(seed), package_count, 10)
+    var problem = problem_with_startup(u32(seed), package_count, 10)
     problem.code.name_groups = []
     :divided(plan) = solve(problem) else continue
     for package in plan.bottom_up()[..package_count - 1] {
@@ -294,20 +295,20 @@ test "imports are still turned around among shared packages, and among the other
 }
 
 test "with sharing, there's a valid plan whenever some division allows it" (seed: u32) {
-  var problem = model.random_problem(seed, each(2, 3, 4), 6)
+  var problem = random_problem(seed, each(2, 3, 4), 6)
   problem.packages[0] = each("p0", "main")
-  expect compare_with_model(model.with_sharing(problem, seed)) >= 0
+  expect compare_with_model(with_sharing(problem, seed)) >= 0
 }
 
 test "with one of two packages shared, no division exposes fewer names" (seed: u32) {
-  expect compare_with_model(model.with_sharing(model.random_problem(seed, 2, 9), seed)) == 0
+  expect compare_with_model(with_sharing(random_problem(seed, 2, 9), seed)) == 0
 }
 
 test "with sharing among more packages, the search nearly always finds the best division" {
   package_count = each(3, 4)
   var misses = 0
   for seed in 0..200 {
-    problem = model.with_sharing(model.random_problem(u32(seed), package_count, 7), u32(seed))
+    problem = with_sharing(random_problem(u32(seed), package_count, 7), u32(seed))
     if compare_with_model(problem) > 0 { misses += 1 }
   }
 
@@ -316,7 +317,7 @@ test "with sharing among more packages, the search nearly always finds the best 
 
 test "the lowest packages of a large division can always be shared" (seed: u32) {
   (size, package_count) = each((60, 12), (300, 6))
-  (solved, solution) = model.solved_problem(seed, package_count, size)
+  (solved, solution) = solved_problem(seed, package_count, size)
   problem = solved.sharing(List.filled_by(1 + seed % 5, layer => "p{layer}"))
   expect model.is_allowed(problem, solution)
 
@@ -327,8 +328,8 @@ test "the lowest packages of a large division can always be shared" (seed: u32) 
 test "with sharing, start-up code still joins the variables that it can" {
   package_count = each(2, 3)
   for seed in 0..500 {
-    problem = model.problem_with_startup(u32(seed), package_count, 8)
-    if solve(model.with_sharing(problem, u32(seed))) is :divided(plan) {
+    problem = problem_with_startup(u32(seed), package_count, 8)
+    if solve(with_sharing(problem, u32(seed))) is :divided(plan) {
       expect_no_startup_left_behind(plan)
     }
   }
@@ -343,9 +344,9 @@ fn expect_no_free_lift(problem: Problem) {
 test "no code is left in a lower package when a free lift would take it higher" {
   package_count = each(2, 3, 4)
   for seed in 0..500 {
-    problem = model.problem_with_startup(u32(seed), package_count, 10)
+    problem = problem_with_startup(u32(seed), package_count, 10)
     expect_no_free_lift(problem)
-    expect_no_free_lift(model.with_sharing(problem, u32(seed)))
+    expect_no_free_lift(with_sharing(problem, u32(seed)))
   }
 }
 
@@ -354,6 +355,6 @@ test "no free lift is left in a drawn package, whose names may have to match" {
   for seed in 0..500 {
     (problem, _) = drawing.draw(u32(seed), 12).pin(u32(seed), package_count)
     expect_no_free_lift(problem)
-    expect_no_free_lift(model.with_sharing(problem, u32(seed)))
+    expect_no_free_lift(with_sharing(problem, u32(seed)))
   }
 }

@@ -5,6 +5,7 @@ import ../main { with_tool }
 import ../model
 import ../pins { Problem }
 import ../printout
+import ../random_problems { with_sharing }
 
 // `exposed` is none for a refusal.
 data DrawnRun { problem: Problem, printed: Text, exposed: Int? }
@@ -25,7 +26,7 @@ fn run_drawn(seed: u32, size: Size, package_count: Size, shares: Bool = false) -
 
 // Runs the command on a drawn package, and checks every line that it prints.
 fn run_pinned(seed: u32, pinned: Problem, pins: Str, shares: Bool) -> DrawnRun {
-  problem = if shares { model.with_sharing(pinned, seed) } else { pinned }
+  problem = if shares { with_sharing(pinned, seed) } else { pinned }
   options = problem.shared.map(package => "--share {problem.packages[package]} ").join("")
   ran = run_command("{options}drawn{seed} {pins}")
   expect ran.stderr == ""
