@@ -1,7 +1,7 @@
 // Evidence that no division can honor the pins.
 import ./needs { Need, Needs }
-import ./pins { Pin, Problem }
 import ./plan { Layout, may_use, obeys_rules }
+import ./problem { Pin, Problem }
 import ./source { Source }
 
 // How one pinned declaration needs another that's pinned to a different package.

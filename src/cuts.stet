@@ -4,8 +4,8 @@ import graph { Flow }
 import ./conflict { Chain, chain_descends, is_chain }
 import ./flows { max_flow, uncuttable }
 import ./needs { Need, Needs }
-import ./pins { Pin, Problem }
 import ./plan { Layout, obeys_rules }
+import ./problem { Pin, Problem }
 import ./source { Reference }
 
 // The chain runs from a shared pin to an outside pin. It crosses this reference, and no other

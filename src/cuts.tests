@@ -1,10 +1,11 @@
 import ./helpers { pinned_go }
 import ./model
 import ./random_problems { random_problem, with_sharing }
+import ./sharing { share }
 
 // The package x is shared. This gives each chain, with a bar where it's cut, as in "a b | c".
 fn cuts_for(code: Str, pins: Str) -> List<Text> {
-  problem = pinned_go(code, pins).sharing(["x"])
+  problem = share(pinned_go(code, pins), ["x"])
   cuts = Cuts.find(problem, Needs.of(problem.code)) else return []
   names = problem.code.declarations.map(it => it.name)
   cuts.list.map(cut => {
@@ -57,7 +58,7 @@ test "a chain goes the long way, rather than cross another cut" {
 }
 
 test "a list is rejected if it's too short or too long, whatever reasons come with it" {
-  problem = pinned_go("var a = b; var b = c + d; var c int; var d int", "x=a y=c,d").sharing(["x"])
+  problem = share(pinned_go("var a = b; var b = c + d; var c int; var d int", "x=a y=c,d"), ["x"])
   needs = Needs.of(problem.code)
   pin_of = Map.of(problem.pins.keys(), pin => (pin.declaration, pin))
   to_c = chain_of([needs.list[0], needs.list[1]], pin_of)

@@ -1,7 +1,7 @@
 // Draws a Go package at random. As it writes each line, it notes what the line declares and uses,
 // so it knows the truth about the package without reading it.
 import random
-import ./pins { Pin, Problem }
+import ./problem { Pin, Problem }
 import ./source {
   BlankImport, Bond, BondKind, Declaration, DirectUse, File, Kind, NameGroup, PrivateName,
   Reference, Source,

@@ -1,7 +1,7 @@
 // The code that a plan hands over though the shared packages don't need it, mostly to hide a name.
 import ./needs { Needs, is_route }
-import ./pins { Pin }
 import ./plan { Plan }
+import ./problem { Pin }
 import ./source { Source }
 
 // The route leads from a shared pin, or from start-up code in a shared package, so its end is

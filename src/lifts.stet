@@ -1,8 +1,8 @@
 // A lift moves some unpinned declarations into one package that's above theirs. It's free if it
 // breaks no rule and parts nothing that belongs together, and a plan must leave none that is.
 import graph { Graph }
-import ./pins { Problem }
 import ./plan { Layout, Plan, obeys_rules }
+import ./problem { Problem }
 import ./source { Source }
 
 // A proof may make a route longer, so its list has no limit.

@@ -6,9 +6,10 @@ import grants
 import io
 import printf
 import system
-import ./pins { Problem }
+import ./pins
 import ./planner
 import ./report
+import ./sharing { share }
 import ./source { File, GoReader, Source }
 
 // Proposes how to divide a Go package into smaller ones that don't import each other in a circle.
@@ -67,22 +68,21 @@ fn run(options: Options) -> u8 {
   claim if succeeds {
     any read_source(_) returned code {
       any planner.solve(problem) returned outcome {
-        problem == Problem.from_arguments(code, options.pins).sharing(options.share)
-          and match outcome {
-            :divided(plan) =>
-              result == 0 and io.printed() == to_text(report.describe_plan(plan)).bytes
-            :entangled(cuts) =>
-              result == 1 and io.printed() == to_text(report.explain_cuts(cuts)).bytes
-            :refused(conflict) =>
-              result == 1 and io.printed() == to_text(report.explain_conflict(conflict)).bytes
-          }
+        problem == share(pins.from_arguments(code, options.pins), options.share) and match outcome {
+          :divided(plan) =>
+            result == 0 and io.printed() == to_text(report.describe_plan(plan)).bytes
+          :entangled(cuts) =>
+            result == 1 and io.printed() == to_text(report.explain_cuts(cuts)).bytes
+          :refused(conflict) =>
+            result == 1 and io.printed() == to_text(report.explain_conflict(conflict)).bytes
+        }
       }
     }
   }
 
   code = read_source(options)
   pins.refuse_bad_package_names(options.pins) catch e { fail Failure.bad_input([e.message()]) }
-  problem = Problem.from_arguments(code, options.pins).sharing(options.share) catch e {
+  problem = share(pins.from_arguments(code, options.pins), options.share) catch e {
     fail Failure.bad_input([e.message()])
   }
 

@@ -1,6 +1,6 @@
 // A slow planner that's written from the spec alone, and tries every way to assign the
 // declarations. It calls none of the real planner's code.
-import ./pins { Problem }
+import ./problem { Problem }
 import ./source { NameGroup, Source }
 
 pub fn is_allowed(problem: Problem, homes: [Size]) -> Bool {

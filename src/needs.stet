@@ -1,7 +1,7 @@
 // References and bonds as one graph. If one declaration needs another, its package has to be the
 // other's, or import it. A bond is a need in both directions.
 import graph { Graph, Network }
-import ./pins { Problem }
+import ./problem { Problem }
 import ./source { Source }
 
 // The index of a reference or a bond in the source.

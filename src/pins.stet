@@ -1,66 +1,9 @@
 // The engineers' wishes, checked against the source. Each argument, such as
 // `billing=Invoice,tax.go`, names a new package and some declarations or files that have to be in
 // it.
+import ./bad_pins { BadPin }
+import ./problem { Pin, Problem }
 import ./source { Declaration, GoReader, Source }
-
-pub data Pin { declaration: Size, package: Size }
-
-// A package is known everywhere by its index in `packages`. Those in `shared` are to be handed over
-// without the others.
-pub data Problem { code: Source, packages: List<Text>, pins: Set<Pin>, shared: List<Size> = [] }
-  where pins.all(pin => pin.declaration < code.declarations.size and pin.package < packages.size),
-    shared.all(package => package < packages.size),
-    packages.size >= 2,
-    every j in 0..packages.size {
-      every i in 0..j { packages[i] != packages[j] }
-    }
-
-// The declarations that are pinned to a package.
-pub fn Problem.pinned_to(self, package: Int) -> List<Int> {
-  @pins.filter(pin => pin.package == package).map(pin => Int(pin.declaration))
-}
-
-// The declarations that are pinned to a shared package.
-pub fn Problem.shared_pins(self) -> List<Int> {
-  @pins.filter(pin => @shared.has(pin.package)).map(pin => Int(pin.declaration))
-}
-
-// The declarations that are pinned to any other.
-pub fn Problem.outside_pins(self) -> List<Int> {
-  @pins.filter(pin => not @shared.has(pin.package)).map(pin => Int(pin.declaration))
-}
-
-// The package named main, which Go doesn't let any other import.
-pub fn Problem.main_package(self) -> Size? { @packages.find_where(name => name == "main") }
-
-pub type BadPin =
-  | malformed(argument: Text)
-  | bad_package_name(name: Text)
-  | unknown(name: Text)
-  | unknown_file(name: Text)
-  | pinned_twice(name: Text, first: Text, second: Text)
-  | all_outranked(package: Text)
-  | too_few_packages
-  | unknown_shared(name: Text)
-  | main_shared
-  | everything_shared
-
-pub fn BadPin.message(self) -> Text {
-  match self {
-    :malformed(argument) => "expected PACKAGE=NAME,NAME... but got \"{argument}\""
-    :bad_package_name(name) => "Go doesn't accept \"{name}\" as a package's name"
-    :unknown(name) => "nothing is declared as or at \"{name}\""
-    :unknown_file(name) =>
-      "can't pin \"{name}\", as it's missing, left out or ignored, or declares nothing"
-    :pinned_twice(name, first, second) => "{name} is pinned to both {first} and {second}"
-    :all_outranked(package) => "{package} is left with no pin, as all of its pins are outranked"
-    :too_few_packages =>
-      "pin declarations to at least two packages (the part that stays behind counts as one)"
-    :unknown_shared(name) => "can't share \"{name}\", as it isn't one of the pins' packages"
-    :main_shared => "can't share \"main\", as no package can import it"
-    :everything_shared => "can't share every package, as at least one has to stay behind"
-  }
-}
 
 // This asks Go, so it's apart from `from_arguments`, which claims call. That refuses an argument
 // with no name at all.
@@ -125,12 +68,13 @@ spec fn is_wanted(code: Source, arguments: [Text], index: Size) -> Bool {
 }
 
 // No pin that wins is dropped or given to another package, and no other pin is made.
-pub spec fn Problem.has_wanted_pins(self, arguments: [Text]) -> Bool {
-  (every pin in @pins {
-    wins(@code, arguments, pin.declaration, @packages[pin.package])
+pub spec fn has_wanted_pins(problem: Problem, arguments: [Text]) -> Bool {
+  (every pin in problem.pins {
+    wins(problem.code, arguments, pin.declaration, problem.packages[pin.package])
   })
-    and every index in 0..@code.declarations.size {
-      is_wanted(@code, arguments, index) == any pin in @pins { pin.declaration == index }
+    and every index in 0..problem.code.declarations.size {
+      is_wanted(problem.code, arguments, index)
+        == any pin in problem.pins { pin.declaration == index }
     }
 }
 
@@ -144,8 +88,8 @@ spec fn all_win(code: Source, arguments: [Text], packages: [Text], pins: [Pin]) 
   }
 }
 
-pub fn Problem.from_arguments(take code: Source, arguments: [Text]) -> Problem {
-  claim if succeeds { result.code == code and result.has_wanted_pins(arguments) }
+pub fn from_arguments(take code: Source, arguments: [Text]) -> Problem {
+  claim if succeeds { result.code == code and has_wanted_pins(result, arguments) }
 
   // No package is left empty.
   claim if succeeds {
@@ -191,8 +135,8 @@ pub fn Problem.from_arguments(take code: Source, arguments: [Text]) -> Problem {
 // However the arguments are ordered or repeated, the same pin wins.
 pub proof fn order_never_decides(first: Problem, second: Problem, one: [Text], other: [Text]) {
   require identical(first.code, second.code),
-    first.has_wanted_pins(one),
-    second.has_wanted_pins(other)
+    has_wanted_pins(first, one),
+    has_wanted_pins(second, other)
   require every argument in one { other.has(argument) }
   require every argument in other { one.has(argument) }
   claim every pin in first.pins {
@@ -462,53 +406,4 @@ fn refuse_unpinned_packages(packages: [Text], pins: [Pin]) {
   for package, name in packages {
     if pins.all(pin => pin.package != package) { fail BadPin.all_outranked(name) }
   }
-}
-
-// A list with commas has the package's name.
-spec fn lists_package(argument: Str, name: Str) -> Bool {
-  any part in argument.bytes.parts(',') { part.trim() == name.bytes }
-}
-
-// Each argument, such as `billing,money`, names some packages to share.
-pub fn Problem.sharing(take self, arguments: [Text]) -> Problem {
-  claim if succeeds { result == Problem { ..old self, shared: result.shared } }
-  claim if succeeds {
-    every package, name in result.packages {
-      result.shared.has(package) == any argument in arguments { lists_package(argument, name) }
-    }
-  }
-
-  var shared = List<Size>()
-  for argument in arguments { add_packages(edit shared, @packages_to_share(argument)) }
-
-  if shared.size == @packages.size { fail BadPin.everything_shared }
-  Problem { ..self, shared }
-}
-
-fn add_packages(edit shared: List<Size>, packages: [Size]) {
-  claim every package: Size {
-    shared.has(package) == ((old shared).has(package) or packages.has(package))
-  }
-
-  for package in packages { shared.push_unique(package) }
-}
-
-fn Problem.packages_to_share(self, argument: Str) -> List<Size> {
-  claim if succeeds {
-    every package, name in @packages { result.has(package) == lists_package(argument, name) }
-  }
-
-  var found = List<Size>()
-  for name in argument.split(',').list() { found.push(@package_to_share(name.trim())) }
-  found
-}
-
-fn Problem.package_to_share(self, name: Str) -> Size {
-  claim if succeeds {
-    result < @packages.size
-      and every package, other in @packages { (result == package) == (other == name) }
-  }
-
-  if name == "main" { fail BadPin.main_shared }
-  @packages.find_where(other => other == name) else fail BadPin.unknown_shared(name)
 }

@@ -3,7 +3,7 @@ import ./source { File }
 
 fn pinned(arguments: [Text]) -> List<Text> {
   code = go(["type t int", "func (t) m() \{}", "func init() \{}", "func init() \{}"].join("\n"))
-  problem = Problem.from_arguments(code, arguments)
+  problem = from_arguments(code, arguments)
   problem.pins.map(pin => "{problem.packages[pin.package]} {pin.declaration}")
 }
 
@@ -39,7 +39,7 @@ fn pinned_files(arguments: [Text], package_name: Str = "shop") -> Text {
     File { name, contents: concat(["package {package_name}; ", text]) }
   }))
 
-  problem = Problem.from_arguments(code, arguments)
+  problem = from_arguments(code, arguments)
   packages = List.filled_by(problem.packages.size, package => {
     names = problem.pinned_to(package).sorted().map(index => code.declarations[index].name)
     "{problem.packages[package]}: {names.join(" ")}"
@@ -94,23 +94,4 @@ test "a package's name has to be an identifier, and not a keyword or the blank o
 test "any other name is accepted, however unusual" {
   name = each("main", "init", "int", "nil", "Func", "_a", "__", "v2", "café", "請求", " spaced ")
   refuse_bad_package_names(["{name}=t"])
-}
-
-fn shared(arguments: [Text]) -> List<Text> {
-  problem = Problem.from_arguments(go("var A, B, C int"), ["a=A", "b=B", "c=C"]).sharing(arguments)
-  problem.shared.map(package => problem.packages[package])
-}
-
-test "shared names add up, and neither spaces nor repeats count" {
-  expect shared([]) == []
-  expect shared(["c", "a"]) == ["c", "a"]
-  expect shared([" b , b", "b,a ", "a"]) == ["b", "a"]
-}
-
-test "mistakes in the shared names are refused" {
-  expect shared([each("", " ", "a,", ",a", "a,,b")]) fails BadPin.unknown_shared("")
-  expect shared(["a", " A"]) fails BadPin.unknown_shared("A")
-  expect shared(["a,b,c,d"]) fails BadPin.unknown_shared("d")
-  expect shared(["a, main"]) fails BadPin.main_shared
-  expect shared(["c,a", "a,b"]) fails BadPin.everything_shared
 }

@@ -1,6 +1,7 @@
 // What makes a division acceptable. The search may propose anything, but the only way to a Plan is
 // through the check in this file.
-import ./pins { Problem, asks_for, asks_for_file, is_for }
+import ./pins { asks_for, asks_for_file, has_wanted_pins, is_for }
+import ./problem { Problem }
 import ./source { NameGroup, PrivateName }
 
 // `homes` has the package of each declaration. `layers` has the height of each package, and a
@@ -113,7 +114,7 @@ pub proof fn shared_imports_only_shared(plan: Plan, user: Size, used: Size) {
 
 // Nothing in a pinned file is left behind, unless it's an exception or a command's main function.
 pub proof fn pinned_file_stays_whole(plan: Plan, arguments: [Text], argument: Text) {
-  require plan.problem.has_wanted_pins(arguments), arguments.has(argument)
+  require has_wanted_pins(plan.problem, arguments), arguments.has(argument)
   claim every index, declaration in plan.problem.code.declarations {
     if asks_for_file(argument, declaration.file) {
       is_for(argument, plan.problem.packages[plan.layout.homes[index]])

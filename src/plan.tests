@@ -1,4 +1,5 @@
 import ./helpers { pinned_go }
+import ./sharing { share }
 
 // Its declarations are t, t.m, v and f, and its packages are low and high.
 fn shop() -> Problem {
@@ -17,7 +18,7 @@ test "a layout that obeys the rules becomes a plan" {
 }
 
 test "a shared package has to be below the others, even if it imports none" {
-  problem = pinned_go("var A int; var B int", "x=A y=B").sharing(["x"])
+  problem = share(pinned_go("var A int; var B int", "x=A y=B"), ["x"])
   expect Plan.checked(problem, Layout { homes: [0, 1], layers: [0, 1] }) is not none
   expect Plan.checked(problem, Layout { homes: [0, 1], layers: [1, 0] }) is none
   expect Plan.checked(problem, Layout { homes: [0, 1], layers: [0, 0] }) is none

@@ -5,8 +5,8 @@ import ./division { Division }
 import ./lifts { leaves_no_free_lift, lift_all }
 import ./moves
 import ./needs { Needs }
-import ./pins { Problem }
 import ./plan { Plan }
+import ./problem { Problem }
 import ./units { Units }
 
 pub type Outcome = divided(Plan) | entangled(Cuts) | refused(Conflict)

@@ -3,6 +3,7 @@ import ./drawing
 import ./helpers { plan_for }
 import ./model
 import ./random_problems { problem_with_startup, random_problem, solved_problem, with_sharing }
+import ./sharing { share }
 import ./source { Reference }
 
 // Gives each package's contents, from the bottom up, as in "y: c; x: a b".
@@ -318,7 +319,7 @@ test "with sharing among more packages, the search nearly always finds the best 
 test "the lowest packages of a large division can always be shared" (seed: u32) {
   (size, package_count) = each((60, 12), (300, 6))
   (solved, solution) = solved_problem(seed, package_count, size)
-  problem = solved.sharing(List.filled_by(1 + seed % 5, layer => "p{layer}"))
+  problem = share(solved, List.filled_by(1 + seed % 5, layer => "p{layer}"))
   expect model.is_allowed(problem, solution)
 
   :divided(plan) = solve(problem) else panic("the pins were refused")

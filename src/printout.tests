@@ -1,7 +1,7 @@
 // Judges what the command printed against the truth about a package. It calls none of the real
 // planner's code, and the plan that it judges is the one that it reads back from the text.
 import ./model
-import ./pins { Problem }
+import ./problem { Problem }
 
 // Returns how many names the plan exposes.
 pub fn check_plan(problem: Problem, printed: Str) -> Int {

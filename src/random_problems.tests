@@ -1,7 +1,7 @@
 // Random problems for the planner, with no Go code behind them. drawing.tests draws ones that have.
 import random
 import ./model { led_to }
-import ./pins { Pin, Problem }
+import ./problem { Pin, Problem }
 import ./source { Bond, Declaration, DirectUse, NameGroup, PrivateName, Reference, Source }
 
 // A small package whose references mostly point backward, so that most pins can be honored.

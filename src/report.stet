@@ -3,8 +3,8 @@ import ./conflict { Chain, Conflict }
 import ./cuts { Cuts }
 import ./extras { find_extras }
 import ./needs { Need }
-import ./pins { Pin, Problem }
 import ./plan { Export, Plan }
+import ./problem { Pin, Problem }
 import ./source { Declaration, NameGroup, Source }
 import ./warnings { Warning, find_warnings }
 

@@ -1,7 +1,7 @@
 // Declarations that can't be parted, whether by a bond or a circle of references, form a unit. The
 // search moves whole units, and no units need each other in a circle.
 import ./needs { Needs }
-import ./pins { Problem }
+import ./problem { Problem }
 import ./setups { Setups }
 
 pub data Unit {

@@ -3,8 +3,8 @@ import server/scenarios { run_command }
 import ../drawing
 import ../main { with_tool }
 import ../model
-import ../pins { Problem }
 import ../printout
+import ../problem { Problem }
 import ../random_problems { with_sharing }
 
 // `exposed` is none for a refusal.
