@@ -9,6 +9,7 @@ import system
 import ./pins
 import ./planner
 import ./report
+import ./requests { refuse_bad_package_names }
 import ./sharing { share }
 import ./source { File, GoReader, Source }
 
@@ -81,7 +82,7 @@ fn run(options: Options) -> u8 {
   }
 
   code = read_source(options)
-  pins.refuse_bad_package_names(options.pins) catch e { fail Failure.bad_input([e.message()]) }
+  refuse_bad_package_names(options.pins) catch e { fail Failure.bad_input([e.message()]) }
   problem = share(pins.from_arguments(code, options.pins), options.share) catch e {
     fail Failure.bad_input([e.message()])
   }

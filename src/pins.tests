@@ -1,5 +1,5 @@
 import ./helpers { go }
-import ./source { File }
+import ./source { File, GoReader }
 
 fn pinned(arguments: [Text]) -> List<Text> {
   code = go(["type t int", "func (t) m() \{}", "func init() \{}", "func init() \{}"].join("\n"))
@@ -84,14 +84,4 @@ test "a package has to keep a pin" {
   expect pinned_files(["x=b.go", "y=T.M", "z=b.go:2"]) fails BadPin.all_outranked("x")
   expect pinned_files(["x=main.go", "y=B"], "main") fails BadPin.all_outranked("x")
   expect pinned_files(["main=b.go", "y=T.M,B"], "main") == "main: main; y: T.M B"
-}
-
-test "a package's name has to be an identifier, and not a keyword or the blank one" {
-  name = each("type", "_", "internal/billing", "a.b", "a, b", "a b", "2go", "٢go", "€", "a//", "a;")
-  expect refuse_bad_package_names(["a=t", "{name}=init"]) fails BadPin.bad_package_name(name)
-}
-
-test "any other name is accepted, however unusual" {
-  name = each("main", "init", "int", "nil", "Func", "_a", "__", "v2", "café", "請求", " spaced ")
-  refuse_bad_package_names(["{name}=t"])
 }

@@ -1,6 +1,6 @@
 // What makes a division acceptable. The search may propose anything, but the only way to a Plan is
 // through the check in this file.
-import ./pins { asks_for, asks_for_file, has_wanted_pins, is_for }
+import ./pin_rules { asks_for, asks_for_file, has_wanted_pins, is_for }
 import ./problem { Problem }
 import ./source { NameGroup, PrivateName }
 

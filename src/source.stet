@@ -63,6 +63,18 @@ pub data Source {
     bonds.all(bond => bond.first < declarations.size and bond.second < declarations.size),
     name_groups.all(group => group.mentions.all(mention => mention < declarations.size))
 
+// A command's main function, which would no longer run if it left package main.
+pub fn Source.entry_point(self) -> Size? {
+  claim if result is some(index) {
+    @package_name == "main" and index < @declarations.size and @declarations[index].name == "main"
+  } else {
+    @package_name != "main" or every other in @declarations { other.name != "main" }
+  }
+
+  if @package_name != "main" { return none }
+  @declarations.find_where(declaration => declaration.name == "main")
+}
+
 // The files aren't a valid Go package. Each message is one of Go's errors.
 pub data Invalid { messages: List<Text> }
 
