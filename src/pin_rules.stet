@@ -3,12 +3,12 @@
 import ./problem { Problem }
 import ./source { Declaration, Source }
 
-pub spec fn is_called(declaration: Declaration, name: [u8]) -> Bool {
+spec fn is_called(declaration: Declaration, name: [u8]) -> Bool {
   not name.ends_with(".go") and (declaration.name.bytes == name or declaration.place.bytes == name)
 }
 
 // A list with commas has the declaration's name or place.
-pub spec fn is_among(declaration: Declaration, names: [u8]) -> Bool {
+spec fn is_among(declaration: Declaration, names: [u8]) -> Bool {
   any name in names.parts(',') { is_called(declaration, name.trim()) }
 }
 
@@ -18,7 +18,7 @@ pub spec fn asks_for(argument: Str, declaration: Declaration) -> Bool {
 }
 
 // A list with commas has the file.
-pub spec fn lists_file(names: [u8], file: Str) -> Bool {
+spec fn lists_file(names: [u8], file: Str) -> Bool {
   file.ends_with(".go") and any name in names.parts(',') { name.trim() == file.bytes }
 }
 

@@ -2,23 +2,60 @@
 // `billing=Invoice,tax.go`, names a new package and some declarations or files that have to be in
 // it.
 import ./bad_pins { BadPin }
-import ./pin_rules { asks_for, asks_for_file, is_among, is_called, is_for, lists_file }
+import ./pin_rules { asks_for, asks_for_file, is_for }
 import ./problem { Pin }
-import ./source { GoReader, Source }
+import ./source { Declaration, GoReader, Source }
 
-// What the arguments ask for. `pins` has those by name or place.
-pub data Requests { packages: List<Text>, pins: List<Pin>, package_of_file: Map<Text, Size> }
+// One argument in parts, without their spaces. `names` has its names and places.
+data Argument { package: Text, names: List<Text>, files: List<Text> }
 
-// This asks Go, so it's apart from `from_arguments`, which claims call. That refuses an argument
-// with no name at all.
+// Returns none if there's no `=`.
+fn Argument.split(text: Str) -> Argument? {
+  claim if result is some(argument) {
+    is_for(text, argument.package)
+      and (every declaration: Declaration {
+        asks_for(text, declaration) == is_any_of(declaration, argument.names)
+      })
+      and every file: Text { asks_for_file(text, file) == argument.files.has(file) }
+  }
+
+  (package, some(list)) = text.cut('=') else return none
+  items = split_list(list)
+  Argument {
+    package: package.trim(),
+    names: items.filter(item => not is_file(item)),
+    files: items.filter(item => is_file(item)),
+  }
+}
+
+fn split_list(list: Str) -> List<Text> {
+  claim every item: Text {
+    result.has(item) == any part in list.bytes.parts(',') { part.trim() == item.bytes }
+  }
+
+  var items = List<Text>()
+  for part in list.split(',').list() { items.push(part.trim()) }
+  items
+}
+
+// No method is mistaken for a file, since `go` is a keyword.
+fn is_file(name: Str) -> Bool { name.ends_with(".go") }
+
+fn Argument.has_blank(self) -> Bool { @package.is_blank() or @names.any(name => name.is_blank()) }
+
+// This asks Go, so it's apart from `Requests.read`, which claims call. That refuses an argument
+// with no package at all.
 pub fn refuse_bad_package_names(arguments: [Text]) {
-  for argument in arguments {
-    (name, some(_)) = argument.cut('=') else continue
-    if not name.is_blank() and not GoReader.is_package_name(name.trim()) {
-      fail BadPin.bad_package_name(name.trim())
+  for text in arguments {
+    name = Argument.split(text)?.package else continue
+    if not name.is_blank() and not GoReader.is_package_name(name) {
+      fail BadPin.bad_package_name(name)
     }
   }
 }
+
+// What the arguments ask for. `pins` has those by name or place.
+pub data Requests { packages: List<Text>, pins: List<Pin>, package_of_file: Map<Text, Size> }
 
 pub fn Requests.read(code: Source, arguments: [Text]) -> Requests {
   claim if succeeds {
@@ -29,26 +66,20 @@ pub fn Requests.read(code: Source, arguments: [Text]) -> Requests {
   }
 
   var packages = List<Text>(), pins = List<Pin>(), package_of_file = Map<Text, Size>()
-  for done, argument in arguments {
-    invariant has_every_pin(code, arguments[..done], packages, pins)
-    invariant every pin in pins { was_asked_for(pin, code, arguments, packages) }
-    invariant has_every_file(arguments[..done], packages, package_of_file)
-    invariant has_no_other_file(arguments, package_of_file)
+  for done, text in arguments {
+    argument = Argument.split(text) else fail BadPin.malformed(text)
+    if argument.has_blank() { fail BadPin.malformed(text) }
 
-    (package_name, some(names)) = argument.cut('=') else fail BadPin.malformed(argument)
-    if package_name.is_blank() or names.split(',').any(name => name.is_blank()) {
-      fail BadPin.malformed(argument)
-    }
-
-    package = package_named(edit packages, package_name.trim())
+    package = package_named(edit packages, argument.package)
     prove has_every_pin(code, arguments[..done], packages, pins)
-    add_pins(edit pins, declarations_among(code, names), package)
+    add_pins(edit pins, declarations_among(code, argument.names), package)
     prove every index, declaration in code.declarations {
       pin = Pin { declaration: index, package }
-      if asks_for(argument, declaration) { pins.has(pin) and goes_to(package, argument, packages) }
+      if asks_for(text, declaration) { pins.has(pin) and goes_to(package, text, packages) }
     }
 
-    add_files(edit package_of_file, files_among(code, names), package, packages)
+    refuse_unknown_files(code, argument.files)
+    add_files(edit package_of_file, argument.files, package, packages)
   }
 
   Requests { packages, pins, package_of_file }
@@ -73,35 +104,31 @@ fn add_pins(edit pins: List<Pin>, declarations: [Size], package: Size) {
   for declaration in declarations { pins.push_unique(Pin { declaration, package }) }
 }
 
-fn declarations_among(code: Source, names: Str) -> List<Size> {
+fn declarations_among(code: Source, names: [Text]) -> List<Size> {
   claim if succeeds {
     every index in result { index < code.declarations.size }
   }
 
   claim if succeeds {
     every index, declaration in code.declarations {
-      result.has(index) == is_among(declaration, names.bytes)
+      result.has(index) == is_any_of(declaration, names)
     }
   }
 
   var found = List<Size>()
-  for name in names.split(',').list() {
-    if not is_file(name.trim()) { found.append(declarations_called(code, name.trim())) }
-  }
-
+  for name in names { found.append(declarations_called(code, name)) }
   found
 }
 
 // A place, such as `rates.go:12`, is the way to pick one of several `init` functions.
 fn declarations_called(code: Source, name: Str) -> List<Size> {
-  require not is_file(name)
   claim if succeeds {
     every index in result { index < code.declarations.size }
   }
 
   claim if succeeds {
     every index, declaration in code.declarations {
-      result.has(index) == is_called(declaration, name.bytes)
+      result.has(index) == (declaration.name == name or declaration.place == name)
     }
   }
 
@@ -114,26 +141,12 @@ fn declarations_called(code: Source, name: Str) -> List<Size> {
   found
 }
 
-// No method is mistaken for a file, since `go` is a keyword.
-fn is_file(name: Str) -> Bool { name.ends_with(".go") }
-
-fn files_among(code: Source, names: Str) -> List<Text> {
-  claim if succeeds {
-    every file: Text { result.has(file) == lists_file(names.bytes, file) }
-  }
-
-  var files = List<Text>()
-  for name in names.split(',').list() {
-    file = name.trim()
-    if not is_file(file) { continue }
+fn refuse_unknown_files(code: Source, files: [Text]) {
+  for file in files {
     if code.declarations.all(declaration => declaration.file != file) {
       fail BadPin.unknown_file(file)
     }
-
-    files.push(file)
   }
-
-  files
 }
 
 fn add_files(
@@ -159,6 +172,10 @@ fn add_files(
       fail BadPin.pinned_twice(file, packages[first], packages[package])
     }
   }
+}
+
+spec fn is_any_of(declaration: Declaration, names: [Text]) -> Bool {
+  names.has(declaration.name) or names.has(declaration.place)
 }
 
 // The package is the one that the argument names.
