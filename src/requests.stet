@@ -203,7 +203,7 @@ spec fn was_asked_for(pin: Pin, code: Source, arguments: [Text], packages: [Text
   }
 }
 
-pub spec fn has_every_file(
+spec fn has_every_file(
   arguments: [Text],
   packages: [Text],
   package_of_file: Map<Text, Size>,
