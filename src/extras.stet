@@ -32,7 +32,7 @@ pub fn find_extras(plan: Plan) -> Set<Size> {
 
   // allow(slow-guard): the search takes longer than the guard.
   is_needed = Needs.of(code).network.graph.reached(starts)
-  if not misses_nothing(code, starts, is_needed) { panic("something that's needed was missed") }
+  if not finds_all_needed(code, starts, is_needed) { panic("something that's needed was missed") }
   prove every route: List<Size> {
     if shows_need(plan, route) { is_needed[route[route.size - 1]] }
   }
@@ -42,7 +42,7 @@ pub fn find_extras(plan: Plan) -> Set<Size> {
 
 // The search's answer is checked. It has to have found each start, and whatever is one step after
 // something that it found.
-fn misses_nothing(code: Source, starts: [Int], is_needed: [Bool]) -> Bool {
+fn finds_all_needed(code: Source, starts: [Int], is_needed: [Bool]) -> Bool {
   is_needed.size == code.declarations.size
     and starts.all(start => is_needed.get(start) == true)
     and code.references.all(r => is_needed[r.to] or not is_needed[r.from])

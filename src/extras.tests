@@ -31,8 +31,8 @@ test "start-up code that stays behind makes nothing needed" {
 
 test "a search that misses a start, a reference or a bond is rejected" {
   code = pinned_go("var A = B; var B, C int; var D int", "x=A y=D").code
-  expect misses_nothing(code, [0], [true, true, true, false])
-  expect not misses_nothing(code, [0, 3], [true, true, true, false])
-  expect not misses_nothing(code, [0], [true, false, false, false])
-  expect not misses_nothing(code, [0], [true, true, false, false])
+  expect finds_all_needed(code, [0], [true, true, true, false])
+  expect not finds_all_needed(code, [0, 3], [true, true, true, false])
+  expect not finds_all_needed(code, [0], [true, false, false, false])
+  expect not finds_all_needed(code, [0], [true, true, false, false])
 }

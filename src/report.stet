@@ -105,15 +105,19 @@ fn describe_export(problem: Problem, export: Export) -> Text {
 }
 
 fn describe_warning(plan: Plan, warning: Warning) -> Text {
-  (declarations, packages) = (plan.problem.code.declarations, plan.problem.packages)
-  (code, other) = (declarations[warning.startup], packages[warning.package])
+  declarations = plan.problem.code.declarations
+  code = declarations[warning.startup]
   risk = match warning.risk {
-    :may_set(variable) => "may set {declarations[variable].name}, but {other} starts without it"
-    :never_runs =>
-      "never runs unless {other} imports {packages[plan.layout.homes[warning.startup]]}"
+    :may_set(variable) =>
+      "may set {declarations[variable].name}, but {name_home(plan, variable)} starts without it"
+    :never_runs => "never runs unless main imports {name_home(plan, warning.startup)}"
   }
 
   "  check start-up: {code.name} ({code.place}) {risk}"
+}
+
+fn name_home(plan: Plan, declaration: Size) -> Str {
+  plan.problem.packages[plan.layout.homes[declaration]]
 }
 
 fn name_packages(problem: Problem, packages: [Size]) -> Text {

@@ -7,7 +7,8 @@ fn warned(text: Str, pins: Str) -> List<Text> {
   names = problem.code.declarations.map(it => it.name)
   find_warnings(plan).map(it => {
     match it.risk {
-      :may_set(variable) => "{names[it.startup]} {problem.packages[it.package]}.{names[variable]}"
+      :may_set(variable) =>
+        "{names[it.startup]} {problem.packages[plan.layout.homes[variable]]}.{names[variable]}"
       :never_runs => "{names[it.startup]} never runs"
     }
   })
