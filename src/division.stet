@@ -68,9 +68,13 @@ pub fn Division.exposure(self, units: Units) -> Int {
 
 // The pairs of units that have to stay together, or start-up code would lose a variable. Only
 // the variables in wanted units count.
-pub fn Division.setup_steps(self, units: Units, is_wanted: fn(Size) -> Bool) -> List<(Size, Size)> {
+pub fn Division.startup_steps(
+  self,
+  units: Units,
+  is_wanted: fn(Size) -> Bool,
+) -> List<(Size, Size)> {
   unit_of = units.of_declaration
-  steps = units.setups.steps(
+  steps = units.startup_uses.steps(
     variable => is_wanted(unit_of[variable]),
     (from, to) => @layer_of[unit_of[from]] == @layer_of[unit_of[to]],
   )

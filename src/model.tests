@@ -79,7 +79,7 @@ pub fn led_to(code: Source, start: Size) -> List<Size> {
 
 // Each piece of start-up code with each variable that's named in it, or in what it calls at any
 // depth.
-pub fn setups(code: Source) -> List<(Size, Size)> {
+pub fn pairs_to_join(code: Source) -> List<(Size, Size)> {
   var found = List<(Size, Size)>()
   for startup, declaration in code.declarations {
     if not declaration.is_startup { continue }
@@ -152,7 +152,7 @@ pub fn best_cuts(problem: Problem) -> List<Size>? {
 
 // Whether `after` keeps together all that a free lift has to, if it was together in `before`.
 pub fn parts_nothing(code: Source, before: [Size], after: [Size]) -> Bool {
-  var pairs = setups(code)
+  var pairs = pairs_to_join(code)
   for group in code.name_groups {
     if is_hidden(group, before) and not is_hidden(group, after) { return false }
     for name in group.names {

@@ -46,7 +46,7 @@ fn tidying_goal(units: Units, division: Division, pairs: [(Size, Size)]) -> Goal
 // has joined, or another name would be exposed.
 fn gains(units: Units, division: Division) -> List<List<Size>> {
   var groups = List<List<Size>>()
-  for (from, to) in division.setup_steps(units, _ => true) { groups.push([from, to]) }
+  for (from, to) in division.startup_steps(units, _ => true) { groups.push([from, to]) }
   for secret in units.secrets {
     if not division.parts(secret.sharers) { groups.push(secret.sharers) }
   }
@@ -75,7 +75,7 @@ fn pursue(units: Units, goal: Goal, edit division: Division) {
 // sees which would meet if a package took in all that it could, and then moves only what those
 // need.
 fn join_startup_code(units: Units, edit division: Division) {
-  if units.setups.is_empty() { return }
+  if units.startup_uses.is_empty() { return }
   loop {
     before = copy division.layer_of
     for layer in 0..division.stack.size {
@@ -83,7 +83,7 @@ fn join_startup_code(units: Units, edit division: Division) {
 
       // A higher variable waits for its own layer, or this one would get code that it has no use
       // for.
-      steps = fullest.setup_steps(units, unit => division.layer_of[unit] <= layer)
+      steps = fullest.startup_steps(units, unit => division.layer_of[unit] <= layer)
       gather(units, tidying_goal(units, division, steps), edit division, layer)
     }
 

@@ -216,7 +216,7 @@ test "an init function and its variable don't meet in a lower package that needs
 // Tries moving every set of declarations into every package, with the stack as it is.
 fn expect_no_startup_left_behind(plan: Plan) {
   (problem, homes, layers) = (plan.problem, plan.layout.homes, plan.layout.layers)
-  setups = model.setups(problem.code)
+  pairs = model.pairs_to_join(problem.code)
   for target in 0..problem.packages.size {
     for chosen in 0..1 << homes.size {
       moved = List.filled_by(homes.size, i => if (chosen >> i) & 1 == 1 {
@@ -225,8 +225,8 @@ fn expect_no_startup_left_behind(plan: Plan) {
         homes[i]
       })
 
-      joins_one = setups.any(((a, b)) => homes[a] != homes[b] and moved[a] == moved[b])
-      parts_one = setups.any(((a, b)) => homes[a] == homes[b] and moved[a] != moved[b])
+      joins_one = pairs.any(((a, b)) => homes[a] != homes[b] and moved[a] == moved[b])
+      parts_one = pairs.any(((a, b)) => homes[a] == homes[b] and moved[a] != moved[b])
       if not joins_one or parts_one or not model.is_allowed(problem, moved) { continue }
 
       imports_upward = problem.code.references.any(r => layers[moved[r.from]] < layers[moved[r.to]])
@@ -253,10 +253,10 @@ test "no start-up code is parted from a variable that it could join at no cost" 
 // reason to hold, and all that those lead to.
 fn expect_nothing_given_away(plan: Plan, package: Size) {
   code = plan.problem.code
-  setups = model.setups(code).filter(((startup, _)) => plan.layout.homes[startup] == package)
+  pairs = model.pairs_to_join(code).filter(((startup, _)) => plan.layout.homes[startup] == package)
   var justified = plan.problem.pinned_to(package).flat_map(pin => model.led_to(code, pin))
-  for _ in setups {
-    for (startup, variable) in setups {
+  for _ in pairs {
+    for (startup, variable) in pairs {
       if plan.layout.homes[variable] == package and justified.has(variable) {
         if not justified.has(startup) { justified.append(model.led_to(code, startup)) }
       }

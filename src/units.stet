@@ -2,7 +2,7 @@
 // search moves whole units, and no units need each other in a circle.
 import ./needs { Needs }
 import ./problem { Problem }
-import ./setups { Setups }
+import ./startup { StartupUses }
 
 pub data Unit {
   // The other units that it needs directly. They all have lower numbers.
@@ -18,7 +18,7 @@ pub data Units {
   list: List<Unit>,
   of_declaration: List<Size>,
   secrets: List<Secret>,
-  setups: Setups,
+  startup_uses: StartupUses,
   // The package that nothing may import, if there is one.
   top_package: Size?,
   // The packages that have to be below all the others.
@@ -54,12 +54,12 @@ pub fn Units.bind(problem: Problem, needs: Needs) -> Units {
     }
   }
 
-  setups = Setups.of(problem.code)
+  startup_uses = StartupUses.of(problem.code)
   Units {
     list,
     of_declaration,
     secrets,
-    setups,
+    startup_uses,
     top_package: problem.main_package(),
     shared: problem.shared,
   }

@@ -4,9 +4,9 @@ import graph { Graph }
 import ./source { Source }
 
 // The graphs' nodes are declarations, since a call of one method doesn't run the rest of its unit.
-pub type Setups { uses: Graph, users: Graph, starts: List<Int>, variables: List<Int> }
+pub type StartupUses { uses: Graph, users: Graph, starts: List<Int>, variables: List<Int> }
 
-pub fn Setups.of(code: Source) -> Setups {
+pub fn StartupUses.of(code: Source) -> StartupUses {
   var starts = List<Int>(), variables = List<Int>()
   for index, declaration in code.declarations {
     if declaration.is_startup { starts.push(index) }
@@ -15,13 +15,13 @@ pub fn Setups.of(code: Source) -> Setups {
 
   edges: List<(Int, Int)> = code.direct_uses.map(use => (Int(use.from), Int(use.to)))
   uses = Graph.from_edges(code.declarations.size, edges) else panic("the graph is too large")
-  Setups { users: uses.reversed(), uses, starts, variables }
+  StartupUses { users: uses.reversed(), uses, starts, variables }
 }
 
-pub fn Setups.is_empty(self) -> Bool { @starts.is_empty() }
+pub fn StartupUses.is_empty(self) -> Bool { @starts.is_empty() }
 
 // Each direct use on a way from start-up code to a wanted variable, within one package.
-pub fn Setups.steps(
+pub fn StartupUses.steps(
   self,
   is_wanted: fn(Int) -> Bool,
   are_together: fn(Int, Int) -> Bool,
