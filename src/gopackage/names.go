@@ -37,65 +37,37 @@ type nameTable struct {
 
 func (p *Package) findPrivateNames() {
 	table := nameTable{Package: p, numberOf: map[token.Pos]int{}}
-	table.addNames()
+	definitions, embeddings := p.findDefinitions()
+	for _, defined := range definitions {
+		table.add(defined)
+	}
+	for _, field := range embeddings {
+		table.tieToType(field)
+	}
 	p.inspect(table.addMentions)
 	table.joinTwins()
 	p.NameGroups = table.groups()
 }
 
-func (t *nameTable) addNames() {
-	type embedding struct {
-		name       string
-		field, typ types.Object
+// add gives a name the next number.
+func (t *nameTable) add(defined definition) {
+	name := PrivateName{Name: defined.name, Place: t.place(defined.at), Declaration: defined.declaration}
+	if isField(defined.object) {
+		name.Fields = []string{defined.name}
 	}
-	var embeddings []embedding
-	t.inspect(func(declaration int, node ast.Node) {
-		ident, ok := node.(*ast.Ident)
-		if !ok || ident.IsExported() {
-			return
-		}
-		object, owner := t.info.Defs[ident], t.Declarations[declaration]
-		name := owner.Name
-		if object != owner.object {
-			if !isMember(object) {
-				return
-			}
-			name += "." + ident.Name
-			if used := t.info.Uses[ident]; used != nil && used.Parent() == t.checked.Scope() {
-				embeddings = append(embeddings, embedding{name, object, used})
-				return
-			}
-		}
-		var fields []string
-		if variable, ok := object.(*types.Var); ok && variable.IsField() {
-			fields = []string{name}
-		}
-		t.numberOf[object.Pos()] = len(t.names)
-		t.twinOf = append(t.twinOf, len(t.names))
-		t.names = append(t.names, PrivateName{name, t.place(ident.Pos()), declaration, fields})
-		t.mentions = append(t.mentions, []int{declaration})
-	})
-
-	// An embedded field is named after its type, so exporting the field means exporting the type.
-	for _, embedded := range embeddings {
-		if _, isRepeat := t.numberOf[embedded.field.Pos()]; isRepeat {
-			continue // It's in a line that writeOutRepeats copied.
-		}
-		number := t.numberOf[embedded.typ.Pos()]
-		t.numberOf[embedded.field.Pos()] = number
-		t.names[number].Fields = append(t.names[number].Fields, embedded.name)
-	}
+	number := len(t.names)
+	t.numberOf[defined.object.Pos()] = number
+	t.twinOf = append(t.twinOf, number)
+	t.names = append(t.names, name)
+	t.mentions = append(t.mentions, []int{defined.declaration})
 }
 
-// isMember says whether an object inside a declaration is a field or an interface's method.
-func isMember(object types.Object) bool {
-	switch object := object.(type) {
-	case *types.Var:
-		return object.IsField()
-	case *types.Func:
-		return true
-	}
-	return false
+// tieToType gives an embedded field its type's number. The field is named after the type, so
+// exporting one means exporting the other.
+func (t *nameTable) tieToType(field embedding) {
+	number := t.numberOf[field.typ.Pos()]
+	t.numberOf[field.object.Pos()] = number
+	t.names[number].Fields = append(t.names[number].Fields, field.name)
 }
 
 func (t *nameTable) addMentions(declaration int, node ast.Node) {
@@ -132,52 +104,6 @@ func (t *nameTable) number(object types.Object) (number int, isPrivate bool) {
 		panic("every private member has a number, or its uses would go unlisted: " + object.String())
 	}
 	return number, isPrivate
-}
-
-// structsBehind returns the structs that a value of this type may be, or may point to.
-func structsBehind(typ types.Type) []*types.Struct {
-	terms := termsOf(typ)
-	for _, term := range terms {
-		if pointer, ok := term.(*types.Pointer); ok {
-			terms = append(terms, termsOf(pointer.Elem())...)
-		}
-	}
-	return structsAmong(terms)
-}
-
-// termsOf returns the underlying type, or each one that a type parameter or a constraint allows.
-func termsOf(typ types.Type) (terms []types.Type) {
-	seen := map[types.Type]bool{} // Constraints may embed the same one by many routes.
-	var visit func(types.Type)
-	visit = func(typ types.Type) {
-		if seen[typ] {
-			return
-		}
-		seen[typ] = true
-		switch typ := typ.Underlying().(type) {
-		case *types.Interface:
-			for i := range typ.NumEmbeddeds() {
-				visit(typ.EmbeddedType(i))
-			}
-		case *types.Union:
-			for i := range typ.Len() {
-				visit(typ.Term(i).Type())
-			}
-		default:
-			terms = append(terms, typ)
-		}
-	}
-	visit(typ)
-	return terms
-}
-
-func structsAmong(terms []types.Type) (structs []*types.Struct) {
-	for _, term := range terms {
-		if structure, ok := term.(*types.Struct); ok {
-			structs = append(structs, structure)
-		}
-	}
-	return structs
 }
 
 // groups leaves out the names that only one declaration mentions, as no division can expose them.

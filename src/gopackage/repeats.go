@@ -12,7 +12,8 @@ import (
 )
 
 // writeOutRepeats gives a line its own copy of what it repeats, wherever a name in that may have come
-// to mean something else. It says whether there was any such line. The files have to be valid.
+// to mean something else. The copy keeps the original's positions. It says whether there was any such
+// line. The files have to be valid.
 func writeOutRepeats(syntax []*ast.File) (changed bool) {
 	for _, file := range syntax {
 		for node := range ast.Preorder(file) {

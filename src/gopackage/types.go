@@ -1,5 +1,7 @@
 package gopackage
 
+// What types are made of: their members, and the types that a constraint allows.
+
 import (
 	"go/types"
 	"slices"
@@ -59,4 +61,50 @@ func memberNames(typ types.Type) string {
 		names = append(names, member.Id())
 	}
 	return strings.Join(names, " ")
+}
+
+// structsBehind returns the structs that a value of this type may be, or may point to.
+func structsBehind(typ types.Type) []*types.Struct {
+	terms := termsOf(typ)
+	for _, term := range terms {
+		if pointer, ok := term.(*types.Pointer); ok {
+			terms = append(terms, termsOf(pointer.Elem())...)
+		}
+	}
+	return structsAmong(terms)
+}
+
+// termsOf returns the underlying type, or each one that a type parameter or a constraint allows.
+func termsOf(typ types.Type) (terms []types.Type) {
+	seen := map[types.Type]bool{} // Constraints may embed the same one by many routes.
+	var visit func(types.Type)
+	visit = func(typ types.Type) {
+		if seen[typ] {
+			return
+		}
+		seen[typ] = true
+		switch typ := typ.Underlying().(type) {
+		case *types.Interface:
+			for i := range typ.NumEmbeddeds() {
+				visit(typ.EmbeddedType(i))
+			}
+		case *types.Union:
+			for i := range typ.Len() {
+				visit(typ.Term(i).Type())
+			}
+		default:
+			terms = append(terms, typ)
+		}
+	}
+	visit(typ)
+	return terms
+}
+
+func structsAmong(terms []types.Type) (structs []*types.Struct) {
+	for _, term := range terms {
+		if structure, ok := term.(*types.Struct); ok {
+			structs = append(structs, structure)
+		}
+	}
+	return structs
 }
