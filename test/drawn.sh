@@ -1,12 +1,10 @@
 #!/bin/sh
 # Plans for randomly drawn Go packages, and has the splitter carry out and judge each plan. To draw
 # others, pass SEED and COUNT.
-set -eu
+. "$(dirname "$0")/helpers.sh"
 seed=${1:-0}
 count=${2:-1000}
-project=$(cd "$(dirname "$0")/.." && pwd)
-export GOCACHE="$PWD/cache"
-go build -C "$project" -buildvcs=false -o "$PWD/" ./test/drawer ./test/splitter
+build drawer splitter
 
 ./drawer "$seed" "$count"
 planned=0

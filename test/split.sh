@@ -1,10 +1,8 @@
 #!/bin/sh
 # Carries out plans for real packages, and has Go's type checker judge the results. It also forges
 # some bad plans, to show that the splitter would notice.
-set -eu
-project=$(cd "$(dirname "$0")/.." && pwd)
-export GOCACHE="$PWD/cache"
-go build -C "$project" -buildvcs=false -o "$PWD/splitter" ./test/splitter
+. "$(dirname "$0")/helpers.sh"
+build splitter
 goroot=$(go env GOROOT)
 
 carry_out() {
@@ -17,8 +15,7 @@ expect_each_name_is_needed() {
   grep 'make public' plan > names
   while IFS= read -r name; do
     if grep -vxF "$name" plan | ./splitter "$1" 2> /dev/null; then
-      echo "this wasn't needed: $name"
-      exit 1
+      fail "this wasn't needed: $name"
     fi
   done < names
 }
@@ -27,8 +24,7 @@ expect_each_name_is_needed() {
 expect_rejected() {
   folder=$1 damage=$2 reason=$3
   if sed "$damage" plan | ./splitter "$folder" 2> complaint || ! grep -qF "$reason" complaint; then
-    echo "after $damage, expected \"$reason\" but got \"$(cat complaint)\""
-    exit 1
+    fail "after $damage, expected \"$reason\" but got \"$(cat complaint)\""
   fi
 }
 
