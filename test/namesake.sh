@@ -1,8 +1,8 @@
 #!/bin/sh
 # Plans for packages that are named like one that they import. They need a real folder for the
 # standard library, which the simulated machine lacks.
-set -eu
-goroot=$(cd "$(dirname "$0")/../testdata/goroot" && pwd)
+. "$(dirname "$0")/helpers.sh"
+goroot=$project/testdata/goroot
 mkdir wrap
 
 cat > wrap/a.go <<'GO'

@@ -1,0 +1,2 @@
+// Package png stands in for the standard library in tests.
+package png

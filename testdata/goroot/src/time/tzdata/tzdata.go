@@ -1,0 +1,2 @@
+// Package tzdata stands in for the standard library in tests.
+package tzdata
