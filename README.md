@@ -1,23 +1,13 @@
 # untangle
 
-Proposes how to divide an overgrown Go package into smaller ones that don't import each other in a
-circle, exposing as few private names as it can. You pin a few declarations or files to the packages
-that you want, and it places the rest. It only reads your code.
+untangle proposes how to divide an overgrown Go package into smaller ones that don't import each other in
+a circle. You *pin* a few declarations or files to the packages that you want. It places the rest, so that
+as few private names as possible have to become public, and prints the plan. It only reads your code.
 
 ## Running it
 Build it with `stet build`, which needs Go 1.23 or later and a C compiler. That writes tmp/main, and
-the folder tmp/main.foreign, which has to stay beside it.
-
-    tmp/main [--goroot DIR] [--share PACKAGE,PACKAGE...] FOLDER PACKAGE=NAME,NAME... PACKAGE=NAME...
-
-- Name at least two packages. The part that stays behind counts as one.
-- A PACKAGE is a name that Go accepts after `package`, so not a keyword, `_` or a path.
-- A NAME is a declaration (`Invoice`), a method (`Invoice.Add`), a place (`billing.go:15`) or a whole
-  file (`billing.go`).
-- The package has to be self-contained. It may import the standard library if you pass
-  `--goroot "$(go env GOROOT)"`.
-- Files for other systems and assembly files aren't read, and don't stop a plan. So check for yourself
-  whether they close a circle or use a private name. The plan names the Go files that it left out.
+the folder tmp/main.foreign, which has to stay beside it. This command divides the package in example/
+in three, with one declaration pinned to each part.
 
 ```
 $ tmp/main example billing=Invoice customers=Customer web=Checkout
@@ -46,7 +36,33 @@ Divided the 11 declarations of shop into 3 packages.
 Once public, these fields are seen by JSON and other encoders: Customer.blocked
 ```
 
-If the pins can't be honored, it shows the references that stop it.
+The packages are listed from the *lowest* to the *highest*, and each imports only those before it. The
+whole command looks like this:
+
+    tmp/main [--goroot DIR] [--share PACKAGE,PACKAGE...] FOLDER PACKAGE=NAME,NAME... PACKAGE=NAME...
+
+- Name at least two packages. The part that stays behind counts as one.
+- A PACKAGE is a name that Go accepts after `package`, so it can't be a keyword, `_` or a path.
+- A NAME is a declaration (`Invoice`), a method (`Invoice.Add`), a place (`billing.go:15`) or a whole
+  file (`billing.go`).
+- A command's `func main` is pinned to `main` for you, and no package may import `main`.
+- The package has to be self-contained. It may import the standard library if you pass
+  `--goroot "$(go env GOROOT)"`.
+- Files for other systems and assembly files aren't read, and don't stop a plan. So check for yourself
+  whether they close a circle or use a private name. The plan names the Go files that it left out.
+
+It exits with 0 for a plan, even one with warnings, 1 for pins that can't be honored, 2 for bad
+arguments or source, and 3 if its output was lost.
+
+## When the pins can't be honored
+Two things limit where a declaration can go.
+- It has a *reference* to each declaration that it names. Its package has to hold those, or import them.
+- It has a *bond* with each declaration that has to stay in its package. A method is bound to its type,
+  and the names in one list (`var a, b = …`) to each other. So is a whole `const` group, if it uses `iota`
+  or repeats a line.
+
+One declaration *leads to* another if there's a chain of references and bonds from the first to the
+second. If such chains would force a circle of imports, you get those chains in place of a plan.
 
 ```
 $ tmp/main example billing=Invoice web=Checkout,Customer
@@ -62,9 +78,6 @@ web depends on billing, because
   Checkout refers to Invoice (web.go:7)
   Invoice is pinned to billing
 ```
-
-It exits with 0 for a plan, even one with warnings, 1 for pins that can't be honored, 2 for bad
-arguments or source, and 3 if its output was lost.
 
 ## Pinning a whole file
 A name that ends in `.go` pins each declaration in that file. Spell it as the plan prints it, with no
@@ -104,13 +117,8 @@ Once public, these fields are seen by JSON and other encoders: Invoice.total, Cu
 
 ## Sharing packages without the rest
 `--share billing,money` names the packages to hand over. They import only each other, and are listed
-first. They need their pins, their start-up code, and all that those lead to by references and bonds.
-Whatever else they hold is marked extra.
-
-Your own code goes to the highest package that it can, so extra code is there for a reason. It shares a
-private name with code that has to stay, which hides that name or, if it's exposed anyway, keeps its
-users near it. Or other extra code needs it. To keep extra code to yourself, pin it to a package that
-isn't shared. That may expose more names.
+first. They need their pins, their start-up code (such as `init` functions), and all that those lead to.
+Whatever else they hold is marked *extra*.
 
 ```
 $ tmp/main example --share billing billing=Invoice web=Checkout
@@ -137,8 +145,15 @@ Shared in billing: 8 declarations, 2 extra.
 Once public, these fields are seen by JSON and other encoders: Customer.blocked
 ```
 
-If shared code leads to something that's pinned outside, you get the fewest references to remove so
-that it no longer does. Each comes with a chain that shows why.
+Your own code goes to the highest package that it can, so extra code is there for a reason. Either it
+shares a private name with code that has to stay, as Refund shares `total`, or other extra code needs it.
+To keep it to yourself, pin it to a package that isn't shared. That may expose more names.
+
+Extra code may still matter. The rest may use it, and `var ok = register()` is extra if nothing that's
+needed leads to it, whatever its side effects.
+
+If a pin in a shared package leads to a pin in one that isn't shared, you get the fewest references to
+remove so that it no longer does. Each comes with a chain that shows why.
 
 ```
 $ tmp/main example --share billing billing=Invoice web=Checkout,Customer
@@ -150,12 +165,9 @@ cut Invoice -> Customer (billing.go:9), because
   Customer is pinned to web
 ```
 
-Pinning more to billing steers the cuts elsewhere. If you'd rather not cut `audit -> record`, pin
-`record` to billing too, and the cuts move on to what it leads to. A bond, such as a method's to its
-type, can't be cut. So if bonds alone tie the pins, you get the same refusal as without the option.
-
-Extra code may still matter. The rest may use it, and `var ok = register()` is extra if nothing that's
-needed leads to it, whatever its side effects.
+Pinning more to billing steers the cuts elsewhere. If it says to cut `audit -> record` and you'd rather
+not, pin `record` to billing too, and the cuts move on to what it leads to. A bond can't be cut. If bonds
+alone tie the pins, or there's nothing to cut, any refusal is the same as without the option.
 
 ## Before you carry out a plan
 Code can compile after it's divided, and still do something else.
@@ -197,94 +209,55 @@ public when its type `token` does.
 - An `init` that moves down can overtake `var Default = Rate` above it. If it sets Rate, that changes Default.
 - A capitalized name may be taken already, hide an embedded one, or satisfy an interface, as `String` would.
 - A type that moves gets a new full name, which saved data may depend on, as it does with `gob.Register`.
+- If a plan parts a function from the `unit` in its local `const (unit = unit << iota; double)`, write out
+  the repeated line first, as `double = unit << iota`. Otherwise its value may change.
 
 ## How it works
-Go's go/parser and go/types find what refers to what (src/gopackage). The rest is Stet. It binds
-inseparable declarations into units, stacks the packages in an order that the pins allow, and puts
-each unit as high as it can go. Then it makes local moves while they hide more names: gathering the
-best set of units into one package, or shifting a package to another place in the stack. Shared
-packages stay below the others throughout. Last, it lifts whatever a package's pins don't hold there, by
-references, bonds, private names or joined start-up code. The references to cut come from a maximum flow.
+Go's go/parser and go/types find what refers to what (src/gopackage). The rest is Stet. It groups
+declarations that are bound, or that refer to each other in a circle, into units. It stacks the packages in
+an order that the pins allow, and puts each unit as high as it can go. Then it moves sets of units, and
+reorders the packages, while that hides more names. Last, it lifts any code that has no reason to be as
+low as it is. src/planner.stet has these steps in order.
 
-It plans net/http in under 2 seconds, and 50,000 declarations in 8 packages in a few. The time
-grows with the square of the number of packages. It's also slow on many thousands of interfaces or
-unnamed structs that differ only in their members' signatures. Go's own type checker can take over ten
-minutes on 50,000 functions that each lead to most of the others.
+It plans net/http in under 2 seconds, and 50,000 declarations in 8 packages in a few. The time grows with
+the square of the number of packages, and 20 of them have taken over 40 seconds. It's also slow on many
+thousands of interfaces or unnamed structs that differ only in their members' signatures. Go's own type
+checker can take over ten minutes on 50,000 functions that each lead to most of the others.
 
-## What's proved, checked and tested
-The proofs and checks start from the declarations, references, bonds and private names that the Go
-code reports. Finding those is only tested, and that includes binding each method to its type, and
-telling each declaration's file, what's start-up code, what it calls and names, and which fields go with
-a name.
+## What's proved and what's only tested
+`stet prove` runs the proofs, and `stet test --scripts` the tests. The proofs start from what the Go code
+reports about your package, such as its references, bonds, private names, fields and start-up code.
+Finding those is only tested.
 
-**Checked on every run,** by checks that are proved to be enough. The search isn't proved. If it broke
-one of these rules, the program would crash and print no plan.
-- In a plan, each declaration has exactly one package, and bound declarations stay together.
-- Every pin that wins is honored. So everything in a pinned file is in that file's package, unless it's
-  pinned by name or place, or is a command's `func main`.
-- A plan's imports never form a circle, nothing imports `main`, and a shared package imports only
-  shared ones.
-- A refusal's references and bonds are real, and they leave no division that keeps the rules above.
-- If a chain of references and bonds leads from start-up code to a named variable in another package,
-  the plan has a warning about that code and that package.
+**These are proved.**
+- If the arguments are accepted, their pins rank as described above, whatever their order. Nothing else is
+  pinned, every package has a pin, and the shared packages are those that `--share` names.
+- Each package is listed once, after those that it imports, with exactly its declarations. Its imports are
+  worked out exactly. The shared ones come first, and only their code is marked extra.
+- A private name is listed if, and only if, the plan parts the code that mentions it or its counterparts,
+  such as an interface's method and those that satisfy it. Exactly the other packages with such code are
+  named after "for".
+- Each field that becomes public gets a warning. If the plan has a `main`, so does all start-up code in
+  the packages that it doesn't import, directly or through others.
+- No unpinned code could move to a higher package without breaking a bond or the order of imports, leaving
+  a private name that it shares, or parting start-up code from a variable that it has joined.
+
+**These are checked on every run,** by checks that are proved to be enough. If the search broke one, the
+program would crash and print no plan.
+- Each declaration has one package, bound ones stay together, and every pin that wins is honored.
+- Imports never form a circle, nothing imports `main`, and shared packages import only each other.
+- A refusal's chains are real, and no division could have honored the pins.
+- Start-up code gets a warning for each other package with a named variable that it leads to.
 - Nothing that a shared package needs is marked extra.
-- Once the references to cut are removed, no shared pin leads to an outside pin, and no fewer would do.
+- The references to cut are enough, and no fewer would do.
 
-**Proved**
-- If the arguments are accepted, each declaration that they give by name or place is pinned to that
-  package. Failing that, a command's `func main` is pinned to `main`, and anything else in a pinned file
-  to that file's package. Nothing else is pinned, and every package has a pin.
-  The shared packages are exactly those that `--share` names.
-- Any two orders of the same arguments, if both are accepted, pin the same declarations to the same
-  packages. Unpinned code may still land differently.
-- No plan leaves a free lift. That is, no set of unpinned declarations could move to one higher package
-  without doing one of these:
-  - parting bound declarations, or making a package import one that isn't below it
-  - parting code from a private name that it declares, uses or has to match
-  - parting start-up code from a variable that it has joined
-- So unpinned code is in the highest package if nothing uses it, it shares no private name, and it's
-  neither bound nor start-up code. That each package is higher than all those listed before it is only
-  tested.
-- Each package is listed once, after those that it imports, with exactly its declarations. Its imports
-  are worked out exactly. The shared ones come first, and only their declarations are marked extra.
-- A private name is listed if, and only if, the plan parts the declarations that mention it or a name
-  that it has to match. The packages after "for" are exactly the others that mention those names.
-- Every struct field that becomes public with a listed name is in the warning about encoders.
-- If a plan has a `main`, there's a warning about each piece of start-up code in another package that main
-  doesn't import, directly or through others.
-
-The proofs cover which declarations, names and warnings get a line. They don't cover a line's words, or
-joining the lines to print them. Nor do they show that the other lines are there: a package's name and
-imports, the totals, the blank imports and the files left out. Nothing is proved about speed.
-
-**Only tested**
-- **Reading Go.** Random packages whose references and names are known are read exactly, including those
-  whose locals hide top-level names. Packages whose private members meet the library's are read the same
-  under the library's name as under another. Plans for 750 other random packages, and for net/http,
-  go/types and a few more, are carried out. The results have to pass Go's type checker, with every
-  top-level constant unchanged, and with the same top-level types satisfying the same interfaces
-  (generic ones aside). Each field that was exported has to be in the warning. The new code isn't run,
-  so nothing checks the order in which variables and `init` functions start up, or what else reflection
-  sees.
-- **The printed text** of plans and refusals. Random packages of up to 60 declarations go from Go source
-  through the command, with and without `--share`, and every line that it prints is checked.
-- **That pins with no conflict get a plan,** and not a crash. This is tried on random packages of up
-  to 300 declarations, with up to 12 new packages, and on one of 50,000.
-- **How few names are exposed.** On random packages of up to 12 declarations, a search of every
-  division finds none better for two packages. With 7 declarations, it finds a better one in at most
-  1% of cases for three or four. The same goes for the divisions that `--share` allows.
-- **That lifting does no harm.** It lowers nothing, keeps the packages' order, exposes no more names,
-  and parts nothing that a free lift wouldn't. This is tried on every division, in one order, of random
-  packages of 7 declarations.
-- **The rest of sharing:** that all the code that isn't needed is marked extra, that cuts are listed
-  whenever they'd help, which of the smallest sets is taken, its order, and that each chain is a shortest
-  one through just its own cut. Random packages of up to 60 declarations are compared with a slow search.
-- **That start-up code joins its variables where it can, and no others.** On random packages of 8
-  declarations, no move that the rule in NOTES.md allows is left to make. On ones of 10 with no private
-  names, a lower package gets only what its pins and the start-up code of their variables need.
-- **That no warning is made up,** that one about start-up names the first variable, and their order.
-- **Speed.** Twenty packages of 50,000 declarations, in random chains and hubs, are each planned or refused
-  within a time limit. On small random cases, the search picks the same moves with and without its shortcuts.
-- **The rest of the command:** which files are read, which arguments are refused, and the exit codes.
-  Random mixes of files, names and places are compared with a slow model, and files of 50,000
-  declarations are pinned within a time limit.
+**The rest is only tested,** mostly on random packages and against a slow model. That includes these:
+- Few names are exposed. On small packages, a search of every division never does better with two parts,
+  and does better in at most 1% of cases with three or four.
+- Pins with no conflict get a plan and not a crash, and packages of 50,000 declarations take seconds.
+- Plans can be carried out. The tests carry out over 750, including net/http's, and Go's type checker has
+  to accept the results. Those aren't run, so nothing checks the order of start-up, or what reflection sees.
+- Start-up code joins its variables where it can, no warning is made up, all code that isn't needed is
+  marked extra, and cuts are listed whenever they'd help.
+- Each line has the right words, the headings and totals are printed, and the packages come lowest first.
+- The right files are read, bad arguments are refused, and the exit codes are as above.
