@@ -21,17 +21,37 @@ There are none.
 10. No plan leaves code in a lower package when a free lift would take it higher.
 
 ## Other rules
-- Size plays no part. A package with one pin may get little else, and more pins are the way to steer it.
-- A long chain of code is planned in seconds, whether references, private names or start-up code hold it
-  together. No plan exposes more names, or joins less start-up code, for the sake of speed.
-- The old package lives on only if something is pinned to its name.
-- Only the standard library may be imported, along with the golang.org/x packages that come inside it.
-  Any other import, including cgo's, is refused, since uses could hide behind its types.
+README.md explains the words, and gives the rules that aren't repeated here.
+
+### Reading the package
+- Tests are left out and named, like files for other systems. Subfolders, and files that begin with `.` or
+  `_`, are ignored.
+- `GOOS`, `CGO_ENABLED` and the tags in `GOFLAGS` don't change which files are read.
+- A file in `package documentation` stops a plan, though `go build` ignores it.
+- A Go file that's a link to outside its folder is refused, though Go would follow it, and so is a link to
+  nowhere. That holds even if the file would be left out.
+- The standard library includes the golang.org/x packages that come inside it. Any other import, including
+  cgo's, is refused, since uses could hide behind its types.
+- `--goroot` can't follow a `src` that's a link to outside it, unless it leads into the system's own folders.
+- Source that Go's type checker rejects is refused with Go's messages, before any pin is looked at.
 - A package that's named like one that it imports gets the same plan as under another name.
 - A local name that only hides a top-level one is no reference. A use before it's hidden is one, as in a
   function's `const (unit = unit << iota; double)`.
-- Names that are declared in one list (`var a, b = …`) stay together. So does a whole `const` group if
-  it uses `iota` or repeats a line, and so do declarations that refer to each other in a circle.
+
+### Arguments
+- Spaces around a name don't count. Repeating a pin or a shared name is harmless, and the names from
+  several `--share` options add up.
+- Standard error names the package or the file that makes an argument bad.
+- `init` is accepted as a package's name, though Go can only import it under another.
+- A pin applies to every declaration with that name or place, so `init` means all of them.
+- It's a bad argument to pin one declaration to two packages by name or place. It's bad for a file too, even
+  if all of its declarations are exceptions.
+- A control character in a file's name is given as it is on disk, though the plan prints U+FFFD. A file
+  whose name has a comma, begins with a space or isn't UTF-8 can't be pinned whole.
+- It's a bad argument to share every package, or a name that's empty, is `main` or isn't one of the pins'
+  packages. A command's `func main` counts as a pin of `main`, so all of its other packages can be shared.
+
+### Private names
 - Private fields and methods count as names, even where a literal without keys uses them unnamed.
 - A member of a type that's written for a list (`var a, b struct{ n int }`) is listed once, as `a.n`.
 - An interface's private method is exposed together with those that satisfy it, and a field with those
@@ -41,97 +61,64 @@ There are none.
   them together. Generic ones are matched by their members' names alone.
 - A private member may hide an embedded method, as `Wall.open` hides `Door.open`. If that's all that keeps
   a type from satisfying an interface, the pair is exposed whenever it's parted, wherever the interface lands.
-- The list doesn't suggest new spellings, and a capitalized name that's already taken gets no warning.
-- *Start-up code* is an `init`, or a `var _ = …` whose value has a call. A conversion isn't a call.
-  Any call that's written in the value counts, as in `var _ Payer = new(Card)`, `var _ = func() { f() }`
-  and the `_` of `var a, _ = f()`.
-- It isn't inseparable from its variables, so pins may part them.
-- It joins the variables that it names, or that are named in the functions and methods that it
-  calls by name, at any depth. A function that's only passed or stored isn't followed, whether it's
-  named or written in place, and nor is a call through an interface or a variable. A literal that's
-  called where it's written is followed, and `go`, `defer` and a `range` over a function all call it.
-- It joins each of those variables, with all that it needs, if the pins and the order of the packages
+
+### Start-up code
+- A conversion isn't a call. Any call that's written in a blank variable's value counts, as in
+  `var _ Payer = new(Card)`, `var _ = func() { f() }` and the `_` of `var a, _ = f()`.
+- To find the variables to join, calls by name are followed to any depth. A function that's only passed or
+  stored isn't followed, whether it's named or written in place, and nor is a call through an interface or
+  a variable. A literal that's called where it's written is followed, and `go`, `defer` and a `range` over
+  a function all call it.
+- The code joins each of those variables, with all that it needs, if the pins and the order of the packages
   allow it, and that exposes no other name and takes no start-up code from another variable. They don't
   meet below the variable's package, unless another variable draws them there.
-- Beyond that, where exposure is equal, code stays near the private names that it uses, and otherwise
-  goes to the highest package that it can. Where the pins leave the order open, packages named earlier
-  start lower.
+- There's one warning for each piece of start-up code and each other package that holds a variable that it
+  leads to. It names the first such variable, by file name and then position, and never a blank one.
+
+### Where code goes
+- Size plays no part. A package with one pin may get little else, and more pins are the way to steer it.
+- The old package lives on only if something is pinned to its name.
+- Where exposure is equal and start-up code has joined its variables, code stays near the private names
+  that it uses, and otherwise goes to the highest package that it can. But it doesn't follow an exposed name
+  that start-up code takes to a lower package.
+- Where the pins and `--share` leave the order open, packages named earlier start lower.
 - A *lift* moves some unpinned declarations into one package that's listed later than theirs, and the
   packages keep their order. It's *free* if all of these hold:
-  - Each package still imports only those listed before it, and inseparable declarations stay together.
+  - Each package still imports only those listed before it, and bound declarations stay together.
   - It exposes no name that wasn't exposed.
   - It parts no declaration from a private name that it uses, or from one that has to match that name.
     Declaring a name counts as using it.
   - It parts no start-up code from a variable that it has joined.
-- Lifts come last, with or without `--share`, and only free ones are made. Code rises a package at a
-  time, lowest first, so it stops where it meets a private name that it uses and that can't rise.
-- Code doesn't follow an exposed name that start-up code takes to a lower package.
-- Warnings about variables follow every chain of references and inseparable declarations. There's one for
-  each piece of start-up code and each other package that holds a variable that it leads to. It names the
-  first such variable, by file name and then position, and never a blank one.
-- If a plan has a package `main`, there's a warning that start-up code never runs for each piece in another
-  package that main doesn't import, directly or through others. It changes nothing else in the plan.
-- The warnings end the listing of the package that holds the start-up code, with those about variables
-  first. Each kind is in the order of its declarations, and then by the other package's name.
+- Lifts come last, and only free ones are made. Code rises a package at a time, lowest first, so it stops
+  where it meets a private name that it uses and that can't rise.
+
+### What a plan prints
+- It doesn't suggest new spellings, or mention the assembly or `//go:embed` files that have to move with a
+  declaration.
+- Each kind of warning about start-up code is in the order of its declarations, and then by the other
+  package's name.
+- With `--share`, the line after "Divided" names the shared packages, sorted, and counts their declarations
+  and the extra ones. Its numbers are written as that line's are, as in "1,200 extra".
 - After the count of private names, one line lists the fields that become public, in the order of the
   make-public lines. The next lists every blank import in the files that were read, by file name and
   then position. Each is omitted if it would list nothing.
-- An embedded field becomes public with its type. With `type Account struct{ token }`, the make-public
-  line names only `token`, and the fields list `Account.token`, at its type's place in the order.
-- A new package's name has to be one that Go accepts after `package`. Any other is a bad argument, and
-  is quoted on standard error. Spaces around it don't count. `init` is accepted, though Go can only import
-  it under another name.
-- A package named `main` is never imported. A command's `func main` is pinned there, unless a pin by its
-  name or place puts it elsewhere.
-- A pin applies to every declaration with that name or place, so `init` means all of them. Pinning one
-  declaration to two packages by name or place is a bad argument.
+- With `type Account struct{ token }`, the make-public line names only `token`, and the fields list
+  `Account.token` at its type's place in the order.
+
+### Refusals
 - A refusal shows one conflict, or one list of references to cut. There may be other conflicts behind it.
-- Tests, and files that aren't built on this system, are left out and named. Assembly files, subfolders
-  and files that begin with `.` or `_` are ignored. None of these stops a plan.
-- `GOOS`, `CGO_ENABLED` and the tags in `GOFLAGS` don't change which files are read.
-- A plan doesn't mention the assembly or `//go:embed` files that have to move with a declaration.
-- A file in `package documentation` stops a plan, though `go build` ignores it.
-- A Go file that's a link to outside its folder is refused, though Go would follow it, and so is a link to
-  nowhere. That holds even if the file would be left out.
-- `--goroot` can't follow a `src` that's a link to outside it, unless it leads into the system's own folders.
-- Source that Go's type checker rejects is refused, with Go's messages.
-
-## Other rules for a file's pin
-- A name that ends in `.go` is a file, spelled as the plan prints it, with no folder or wildcard.
-- A control character is given as it is on disk, though the plan prints U+FFFD. A file whose name has a
-  comma, begins with a space or isn't UTF-8 can't be pinned whole.
-- It pins each declaration in the file, and those count like any other pins. A pin by name or place
-  outranks it, and so does the pin to `main` of a command's `func main`.
-- An exception takes nothing along. So `billing=billing.go web=Invoice` is refused if Invoice has a method
-  in billing.go, until that method is named too.
-- Pinning a file to the same package again is harmless. Pinning it to two is a bad argument, even if all
-  of its declarations are exceptions.
-- So is a file that's missing, left out or ignored, or that declares nothing, and so is a package whose
-  pins are all outranked. Standard error names the file or the package. A command's `func main` counts as
-  a pin of `main`.
-- Pinning a file of 50,000 declarations doesn't make a plan or a refusal much slower.
-
-## Other rules for `--share`
-- It may be repeated, and the names add up. Spaces around a name and repeated names don't count.
-- Sharing every package is a bad argument. So is a name that's empty, is `main` or isn't one of the
-  pins' packages, and that's quoted on standard error. A command's `main` counts as a package, so all
-  of its others can be shared.
-- A *shared pin* is a declaration that's pinned to a shared package. An *outside pin* is any other
-  that's pinned, including a command's `func main`. One declaration *leads to* another by any chain of
-  references and bonds.
-- The shared packages are listed before all others. Within that limit, the rules above apply.
-- A declaration in a shared package is *needed* if it's a shared pin, is start-up code in a shared
-  package, or one of those leads to it. Each other one is marked extra.
-- The line after "Divided" names the shared packages, sorted, and counts their declarations and the
-  extra ones. Its numbers are written as that line's are, as in "1,200 extra".
-- If a shared pin leads to an outside pin, the refusal lists the references to cut, even if the pins
-  have another conflict too. A reference is one declaration naming another, however often, and is shown
-  at its first place. A bond can't be cut.
-- Of the sets that are equally small, it's the one that leaves the shared pins leading to the most
+- A *shared pin* is a declaration that's pinned to a shared package. An *outside pin* is any other that's
+  pinned, including a command's `func main`. If there are references to cut between them, those are listed
+  even if the pins have another conflict too.
+- A reference counts once, however often one declaration names the other, and is shown at its first place.
+- Of the sets of cuts that are equally small, it's the one that leaves the shared pins leading to the most
   declarations.
-- They're listed in the order of the referring declarations, by file name and then position, and then
+- Cuts are listed in the order of the referring declarations, by file name and then position, and then
   by the other's name, with capitals first.
-- Each has a chain from a shared pin to an outside pin. It crosses that reference and no other listed
+- Each cut has a chain from a shared pin to an outside pin. It crosses that reference and no other listed
   one, and is any shortest chain that does.
-- If bonds alone tie a shared pin to an outside pin, or none leads to one, any refusal is the same as
-  without the option.
+
+### Speed
+- A long chain of code is planned in seconds, whether references, private names or start-up code hold it
+  together, and pinning a file of 50,000 declarations doesn't make a plan or a refusal much slower.
+- No plan exposes more names, or joins less start-up code, for the sake of speed.

@@ -4,6 +4,9 @@
 // only the names that the plan lists, for the packages that it lists, and allows only the imports
 // that it lists. Then it checks that the code still means the same. It shares no code with the
 // planner.
+//
+// It may reject a good plan if a file needs the cgo tag, which it skips, or if a struct has two blank
+// fields, which it gives the same new name.
 package main
 
 import (
