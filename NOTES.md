@@ -41,7 +41,8 @@ README.md explains the words, and gives the rules that aren't repeated here.
 ### Arguments
 - Spaces around a name don't count. Repeating a pin or a shared name is harmless, and the names from
   several `--share` options add up.
-- Standard error names the package or the file that makes an argument bad.
+- Standard error quotes a package's name that Go wouldn't accept or that can't be shared. It names a file
+  that can't be pinned, or a package whose pins are all outranked.
 - `init` is accepted as a package's name, though Go can only import it under another.
 - A pin applies to every declaration with that name or place, so `init` means all of them.
 - It's a bad argument to pin one declaration to two packages by name or place. It's bad for a file too, even

@@ -240,7 +240,8 @@ Finding those is only tested.
 - Each field that becomes public gets a warning. If the plan has a `main`, so does all start-up code in
   the packages that it doesn't import, directly or through others.
 - No unpinned code could move to a higher package without breaking a bond or the order of imports, leaving
-  a private name that it shares, or parting start-up code from a variable that it has joined.
+  a private name that it shares, or parting start-up code from a variable that it has joined. That
+  "higher" means listed later is only tested.
 
 **These are checked on every run,** by checks that are proved to be enough. If the search broke one, the
 program would crash and print no plan.
@@ -259,5 +260,6 @@ program would crash and print no plan.
   to accept the results. Those aren't run, so nothing checks the order of start-up, or what reflection sees.
 - Start-up code joins its variables where it can, no warning is made up, all code that isn't needed is
   marked extra, and cuts are listed whenever they'd help.
-- Each line has the right words, the headings and totals are printed, and the packages come lowest first.
+- The printed text is right. The proofs say which declarations, names and warnings get a line, but not
+  what its words are, or that the other lines are there.
 - The right files are read, bad arguments are refused, and the exit codes are as above.
