@@ -1,5 +1,5 @@
-// The specification of pins: what an argument asks for, and which pin wins. It's only for claims,
-// which pins.stet and requests.stet are proved to meet.
+// The specification of pins: what an argument asks for, and which pin wins. It never runs, and is
+// kept apart from the code that it judges, in requests.stet and pins.stet.
 import ./problem { Problem }
 import ./source { Declaration, Source }
 
@@ -31,7 +31,7 @@ pub spec fn is_for(argument: Str, package: Str) -> Bool { argument.cut('=').0.tr
 
 // All of the declaration's pins of the highest rank are to this package. A name or a place comes
 // first, then the pin of a command's main function, and then a file.
-pub spec fn wins(code: Source, arguments: [Text], index: Size, package: Str) -> Bool {
+spec fn wins(code: Source, arguments: [Text], index: Size, package: Str) -> Bool {
   declaration = code.declarations.get(index) else return false
   if any argument in arguments { asks_for(argument, declaration) } {
     every argument in arguments {
@@ -47,7 +47,7 @@ pub spec fn wins(code: Source, arguments: [Text], index: Size, package: Str) -> 
 }
 
 // Some pin names the declaration, its place or its file, or it's a command's main function.
-pub spec fn is_wanted(code: Source, arguments: [Text], index: Size) -> Bool {
+spec fn is_wanted(code: Source, arguments: [Text], index: Size) -> Bool {
   declaration = code.declarations.get(index) else return false
   code.entry_point() == index or any argument in arguments {
     asks_for(argument, declaration) or asks_for_file(argument, declaration.file)
