@@ -40,7 +40,12 @@ fn describe_package(
 
   var lines = describe_heading(plan.problem, package, plan.imports(package))
   lines.append(describe_contents(plan, package, extras))
-  for group in plan.problem.code.name_groups {
+  spec start = lines
+  groups = plan.problem.code.name_groups
+  for done, group in groups {
+    // The prover finds this by itself only after a long search.
+    invariant lines == start + groups[..done].flat_map(it => describe_exports(plan, it, package))
+
     lines.append(describe_exports(plan, group, package))
   }
 
